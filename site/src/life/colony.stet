@@ -152,3 +152,123 @@ pub fn Colony.unload(edit self, ant: Size) {
 
   @ants[ant].load = :nothing
 }
+
+// ## Moving house
+
+// An ant with nothing to carry leaves her mound to found a new one, and takes a needle with her.
+// The last resident can't do that, and nor can one whose mound has no needles.
+pub fn Colony.found(edit self, ant: Size) -> MoundId? {
+  require ant < @ants.size
+  spec founder = old @ants[ant]
+  spec parent = old @mounds[founder.home]
+  spec is_able = founder.load == :nothing and parent.residents > 1 and parent.needles > 0
+  claim (result is not none) == (is_able and (old @mounds).has(Mound {}))
+  claim if result is none { identical(self, old self) }
+  claim if result is some(site) {
+    old @mounds[site] == Mound {} and has_moved(old self, self, ant, site)
+  }
+
+  // A new mound never costs the colony the one that it came from.
+  claim @mounds[founder.home].residents > 0
+
+  Ant { home, load } = @ants[ant]
+  if load != :nothing or @mounds[home].residents == 1 or @mounds[home].needles == 0 { return none }
+  site = try @mounds.find(Mound {})
+  @rehouse(ant, site)
+  site
+}
+
+// An ant with nothing to carry moves to another mound that's lived in.
+pub fn Colony.move(edit self, ant: Size, to: MoundId) -> Bool {
+  require ant < @ants.size
+  spec mover = old @ants[ant]
+  claim result == (mover.load == :nothing and mover.home != to and old @mounds[to].residents > 0)
+  claim if result { has_moved(old self, self, ant, to) } else { identical(self, old self) }
+
+  if @ants[ant].load != :nothing or @ants[ant].home == to or @mounds[to].residents == 0 {
+    return false
+  }
+
+  @rehouse(ant, to)
+  true
+}
+
+// She belongs to her new mound from the moment that she sets out, so she's never between homes.
+fn Colony.rehouse(edit self, ant: Size, to: MoundId) {
+  proved require ant < @ants.size and @ants[ant].load == :nothing and @ants[ant].home != to
+
+  from = @ants[ant].home
+  has_needle = @mounds[from].needles > 0
+  @mounds[from].residents -= 1
+  @mounds[to].residents += 1
+  if has_needle { @mounds[from].needles -= 1 }
+  @ants[ant] = Ant { home: to, load: if has_needle { :needle } else { :nothing } }
+}
+
+// Whether one ant has changed her home, taking a needle from the old one if it had any, while no
+// other ant, needle or drop of food has come, gone or moved.
+spec fn has_moved(before: Colony, after: Colony, ant: Int, to: MoundId) -> Bool {
+  from = before.ants[ant].home
+  taken = min(before.mounds[from].needles, 1)
+  load: Load = if taken == 1 { :needle } else { :nothing }
+  is_replaced(before.ants, after.ants, ant, Ant { home: to, load })
+    and after.litter == before.litter
+    and every id in 0..most_mounds {
+      after.mounds[id].food == before.mounds[id].food
+        and after.mounds[id].needles
+          == before.mounds[id].needles - (if id == from { taken } else { 0 })
+    }
+}
+
+// ## Living and dying
+
+// A mound that's lived in turns some of its food into a new ant, who goes at the end of the list.
+pub fn Colony.hatch(edit self, home: MoundId) -> Bool {
+  spec before = old @mounds[home]
+  claim result
+    == (before.residents > 0 and before.food >= brood_cost and old @ants.size < most_ants)
+  claim if result { @ants == old @ants + [Ant { home }] } else { identical(self, old self) }
+  claim if result { @mounds[home].food == before.food - brood_cost }
+  claim is_replaced(old @mounds, @mounds, home, @mounds[home])
+
+  if @mounds[home].residents == 0 or @mounds[home].food < brood_cost or @ants.size == most_ants {
+    return false
+  }
+
+  @mounds[home].food -= brood_cost
+  @spent += brood_cost
+  @mounds[home].residents += 1
+  @ants.push(Ant { home })
+  true
+}
+
+// An ant with nothing to carry dies, unless the colony is at its smallest. The last ant in the list
+// takes her place there.
+pub fn Colony.bury(edit self, ant: Size) -> Bool {
+  require ant < @ants.size
+  claim result == (old @ants[ant].load == :nothing and old @ants.size > fewest_ants)
+  claim if result { @ants.size == old @ants.size - 1 } else { identical(self, old self) }
+  claim every k in 0..@ants.size { k == ant or @ants[k] == (old @ants)[k] }
+  claim if result and ant < @ants.size { @ants[ant] == old @ants[@ants.size - 1] }
+  claim every id in 0..most_mounds { @mounds[id].food == (old @mounds)[id].food }
+
+  if @ants[ant].load != :nothing or @ants.size == fewest_ants { return false }
+  @mounds[@ants[ant].home].residents -= 1
+  _ = @ants.swap_remove(ant)
+  true
+}
+
+// A mound's food is eaten or spoils, and some of its needles slip back to the forest floor. It
+// can't lose more of either than it has.
+pub fn Colony.use_up(edit self, id: MoundId, food: Size, needles: Size) {
+  spec before = old @mounds[id]
+  claim @mounds[id].food == max(before.food - food, 0)
+  claim @mounds[id].needles == max(before.needles - needles, 0)
+  claim is_replaced(old @mounds, @mounds, id, @mounds[id]) and @ants == old @ants
+
+  (eaten, shed) = (min(food, @mounds[id].food), min(needles, @mounds[id].needles))
+  @mounds[id].food -= eaten
+  @spent += eaten
+  @mounds[id].needles -= shed
+  @litter += shed
+}
