@@ -1,0 +1,39 @@
+import random
+
+const middle: Vec2 = vec2(1200, 750)
+
+fn a_forest() -> Forest {
+  var rng = random.new(1)
+  Forest.new(edit rng, vec2(400, 400))
+}
+
+fn run_for(edit forest: Forest, seconds: Int) {
+  for _ in 0..seconds { forest.step(1) }
+}
+
+test "a clearing fells just the trees inside it, and lets the sun in" {
+  var forest = a_forest()
+  expect forest.sunlight(middle) < 0.5
+  forest.clear(middle)
+  run_for(edit forest, 10)
+  expect forest.sunlight(middle) == 1
+  expect forest.trees.all(tree => tree.is_standing() == (distance(tree.at, middle) >= 170))
+}
+
+test "a felled tree is replaced once it has rotted, but a clearing stays open for longer" {
+  var forest = a_forest()
+  forest.trees[0].fell()
+  forest.clear(middle)
+  run_for(edit forest, 150)
+  expect forest.trees[0].is_standing() and forest.trees[0].growth < 0.3
+  expect forest.trees.any(tree => not tree.is_standing())
+
+  run_for(edit forest, 220)
+  expect forest.clearings.is_empty() and forest.trees.all(tree => tree.is_standing())
+}
+
+test "a seedling needs room, and has to be inland" {
+  var forest = a_forest()
+  expect forest.plant(vec2(400, 400), :birch)
+  expect not forest.plant(vec2(410, 400), :birch) and not forest.plant(vec2(400, 10), :birch)
+}
