@@ -1,0 +1,49 @@
+// Everything that a worker can run into.
+import random { Rng }
+import shading { Vec2 }
+import ./colony { Colony, Headcount, MoundId, most_mounds }
+import ./forest { Forest }
+import ./land { distance }
+import ./roads { Roads }
+import ./site { Errand, Site }
+
+// `sites` goes with the colony's mounds, id for id. A site means nothing while its id is free.
+pub data Habitat { colony: Colony, sites: List<Site>, forest: Forest, roads: Roads, rng: Rng }
+
+pub fn Habitat.new(seed: Int, first_mound: Vec2, headcount: Headcount) -> Habitat {
+  var rng = random.new(seed)
+  forest = Forest.new(edit rng, first_mound)
+  sites = List.filled(most_mounds, Site { at: first_mound, name: site.name_for(0) })
+  var habitat = Habitat { colony: Colony.new(headcount), sites, forest, roads: Roads(), rng }
+  habitat.survey(0)
+  habitat
+}
+
+pub fn Habitat.is_lived_in(self, id: MoundId) -> Bool { @colony.mounds[id].residents > 0 }
+
+pub fn Habitat.place_of(self, errand: Errand) -> Vec2 {
+  match errand {
+    :tree(index) => @forest.trees[index].at
+    :neighbor(id) => @sites[id].at
+    :needles(at) => at
+  }
+}
+
+// Brings a mound's knowledge of its surroundings up to date.
+pub fn Habitat.survey(edit self, id: MoundId) {
+  at = @sites[id].at
+  var nearby = List<Errand>()
+  for index, tree in @forest.trees {
+    if tree.is_standing() and distance(at, tree.at) < site.tree_reach { nearby.push(:tree(index)) }
+  }
+
+  for other, mound in @colony.mounds {
+    is_there = other != id and (mound.residents > 0 or mound.food > 0)
+    if is_there and distance(at, @sites[other].at) < site.neighbor_reach {
+      nearby.push(:neighbor(other))
+    }
+  }
+
+  @sites[id].nearby = nearby
+  @sites[id].sunlight = @forest.sunlight(at)
+}

@@ -1,0 +1,40 @@
+// What there is to a mound besides its books: where it stands, and what its ants have been doing.
+import shading { Vec2, sqrt }
+import ./colony { Mound, MoundId }
+
+// Workers go no farther from home than this for a tree, or for a neighboring mound.
+pub const tree_reach: F32 = 270
+pub const neighbor_reach: F32 = 380
+
+// A worker treats a neighboring mound just as she does a tree.
+pub type Errand = tree(Size) | neighbor(MoundId) | needles(Vec2)
+
+pub data Site {
+  at: Vec2,
+  name: Text,
+  sunlight: F32 = 0,
+  nearby: List<Errand> = [],  // The trees and mounds that are within reach.
+  news: Errand? = none,       // Where the last worker who brought food home had found it.
+}
+
+// The size of a heap of needles on the ground.
+pub fn radius_of(mound: Mound) -> F32 { 7 + sqrt(F32(mound.needles)) * 1.6 }
+
+// The drops of food for each resident.
+pub fn stock_of(mound: Mound) -> F32 { F32(mound.food) / F32(max(mound.residents, 1)) }
+
+pub fn wants_needles(mound: Mound) -> Bool { mound.needles < mound.residents * 4 }
+
+const first_words: [Str; _] = [
+  "Needle", "Bilberry", "Resin", "Fern", "Cone", "Moss", "Lichen", "Amber", "Cowberry", "Sorrel",
+  "Heather", "Bracken", "Juniper", "Toadstool", "Thatch", "Twinflower", "Larch",
+]
+
+const last_words: [Str; _] = [
+  "Hill", "End", "Green", "Rise", "Cross", "Heights", "Park", "Row", "Close", "Gardens", "Vale",
+]
+
+// The two lists' sizes have no common factor, so every pair is used before any comes round again.
+pub fn name_for(number: Size) -> Text {
+  "{first_words[number % first_words.size]} {last_words[number % last_words.size]}"
+}

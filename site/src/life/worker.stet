@@ -1,0 +1,142 @@
+// One worker's day. She keeps going back to wherever she last found food. When that fails her, she
+// follows a nestmate who did better, or tries somewhere new.
+import shading { Vec2, direction, vec2 }
+import ./colony { MoundId }
+import ./habitat { Habitat }
+import ./land { distance, random_around, random_between }
+import ./site { Errand }
+
+const climbing_speed: F32 = 30
+
+pub type Task =
+  | indoors(seconds_left: F32)
+  | going(Errand)
+  | climbing(tree: Size)
+  | descending(tree: Size)
+  | returning
+
+// `height` is how far up a trunk she is. `quirk` is a random number from 0.0 to 1.0 that sets her
+// apart from her sisters. `last_step` lets her be drawn between two steps.
+pub data Worker {
+  at: Vec2,
+  heading: Vec2 = vec2(1, 0),
+  height: F32 = 0,
+  last_step: Vec2 = Vec2.zero(),
+  task: Task,
+  favorite: Errand? = none,
+  quirk: F32,
+}
+
+pub fn Worker.new(edit habitat: Habitat, home: MoundId) -> Worker {
+  Worker {
+    at: habitat.sites[home].at,
+    task: :indoors(random_between(edit habitat.rng, 0, 10)),
+    quirk: random_between(edit habitat.rng, 0, 1),
+  }
+}
+
+// Where she's drawn, which is above where she stands if she's up a tree.
+pub fn Worker.seen_at(self) -> Vec2 { @at - vec2(0, @height) }
+
+// `ant` is her place in the colony's books.
+pub fn Worker.step(edit self, ant: Size, edit habitat: Habitat, seconds: F32) {
+  before = @seen_at()
+  home = habitat.colony.ants[ant].home
+  match @task {
+    :indoors(left) if left > seconds => @task = :indoors(left - seconds)
+    :indoors(_) => @set_out(home, edit habitat)
+    :going(errand) => {
+      if @walk(habitat.place_of(errand), edit habitat, seconds) {
+        @arrive(ant, errand, edit habitat)
+      }
+    }
+    :climbing(tree) => @climb(ant, tree, edit habitat, seconds)
+    :descending(tree) => @descend(tree, habitat, seconds)
+    :returning => {
+      if @walk(habitat.sites[home].at, edit habitat, seconds) { @come_home(ant, edit habitat) }
+    }
+  }
+
+  @last_step = @seen_at() - before
+}
+
+// Takes a step toward a place, and returns whether she has got there.
+fn Worker.walk(edit self, goal: Vec2, edit habitat: Habitat, seconds: F32) -> Bool {
+  wobble = @heading.perpendicular() * random_between(edit habitat.rng, -0.45, 0.45)
+  wanted = habitat.roads.steer(@at, @heading, goal) + wobble
+  @heading = (@heading + wanted * 0.7).normalize() else wanted.normalize_or_zero()
+  @at += @heading * ((34 + @quirk * 14) * seconds)
+  habitat.roads.tread(@at, seconds)
+  distance(@at, goal) < 7
+}
+
+fn Worker.set_out(edit self, home: MoundId, edit habitat: Habitat) {
+  errand = @choose_errand(home, edit habitat)
+  @heading = (habitat.place_of(errand) - @at).normalize_or_zero()
+    .rotate(direction(random_between(edit habitat.rng, -1, 1)))
+  @task = :going(errand)
+}
+
+fn Worker.choose_errand(edit self, home: MoundId, edit habitat: Habitat) -> Errand {
+  is_building = site.wants_needles(habitat.colony.mounds[home]) and habitat.rng.chance(0.3)
+  if not is_building {
+    @reconsider(home, edit habitat)
+    if @favorite is some(errand) { return errand }
+  }
+
+  :needles(random_around(edit habitat.rng, habitat.sites[home].at, 45, 120))
+}
+
+// Even a lucky worker explores now and then, or new trees would never be found.
+fn Worker.reconsider(edit self, home: MoundId, edit habitat: Habitat) {
+  place = habitat.sites[home]
+  if @favorite is some(errand) and place.nearby.has(errand) and habitat.rng.chance(0.94) { return }
+  @favorite = if place.news is some(news) and place.nearby.has(news) and habitat.rng.chance(0.6) {
+    news
+  } else {
+    habitat.rng.choice(place.nearby)
+  }
+}
+
+fn Worker.arrive(edit self, ant: Size, errand: Errand, edit habitat: Habitat) {
+  match errand {
+    :tree(tree) => {
+      @task = :climbing(tree)
+      return
+    }
+    :neighbor(id) => if not habitat.colony.take_food(ant, id) { @favorite = none }
+    :needles(_) => _ = habitat.colony.gather_needle(ant)
+  }
+
+  (@task, @heading) = (:returning, @heading * -1)
+}
+
+fn Worker.climb(edit self, ant: Size, index: Size, edit habitat: Habitat, seconds: F32) {
+  edit tree = habitat.forest.trees[index]
+  @hug_trunk(tree.at, tree.growth, seconds)
+  (@height, @heading) = (@height + climbing_speed * seconds, vec2(0, -1))
+  if tree.is_standing() and @height < tree.height() * (0.35 + @quirk * 0.15) { return }
+
+  if not (tree.milk() and habitat.colony.harvest(ant)) { @favorite = none }
+  @task = :descending(index)
+}
+
+// If the tree has been felled under her, she drops to the ground.
+fn Worker.descend(edit self, index: Size, habitat: Habitat, seconds: F32) {
+  speed = if habitat.forest.trees[index].is_standing() { climbing_speed } else { 200 }
+  (@height, @heading) = (max(@height - speed * seconds, 0), vec2(0, 1))
+  if @height == 0 { @task = :returning }
+}
+
+// Each ant keeps to her own lane on the bark.
+fn Worker.hug_trunk(edit self, foot: Vec2, growth: F32, seconds: F32) {
+  lane = ((@quirk * 37).floor_mod(1) - 0.5) * 8 * growth
+  @at = @at.mix(foot + vec2(lane, 0), seconds * 5)
+}
+
+fn Worker.come_home(edit self, ant: Size, edit habitat: Habitat) {
+  entry = habitat.colony.ants[ant]
+  if entry.load == :food { habitat.sites[entry.home].news = @favorite }
+  habitat.colony.unload(ant)
+  @task = :indoors(random_between(edit habitat.rng, 0.5, 4))
+}

@@ -1,0 +1,73 @@
+import ./tree { Tree }
+
+const first_home: Vec2 = vec2(600, 600)
+
+// One mound of 100 ants, with no trees about.
+fn bare_habitat() -> Habitat {
+  var habitat = Habitat.new(1, first_home, 100)
+  habitat.forest.trees = []
+  habitat.survey(0)
+  habitat
+}
+
+// Ant 99 lives alone in mound 1, with this much food.
+fn with_neighbor(food: Int) -> Habitat {
+  var habitat = bare_habitat()
+  expect habitat.colony.found(99) == 1
+  habitat.sites[1].at = vec2(850, 650)
+  stock(edit habitat, 99, food)
+  habitat.survey(0)
+  habitat
+}
+
+fn stock(edit habitat: Habitat, ant: Size, food: Int) {
+  for _ in 0..food {
+    habitat.colony.unload(ant)
+    expect habitat.colony.harvest(ant)
+  }
+
+  habitat.colony.unload(ant)
+}
+
+// Has ant 0 run one errand, and returns her once she's indoors again.
+fn run_errand(edit habitat: Habitat, errand: Errand) -> Worker {
+  var worker = Worker { at: first_home, task: :going(errand), favorite: errand, quirk: 0.5 }
+  for _ in 0..400 {
+    worker.step(0, edit habitat, 0.1)
+    if worker.task is :indoors(_) { break }
+  }
+
+  expect worker.task is :indoors(_) and worker.height == 0 and distance(worker.at, first_home) < 7
+  worker
+}
+
+test "a worker brings honeydew home from a tree, and spreads the news" {
+  var habitat = bare_habitat()
+  habitat.forest.trees.push(Tree { at: vec2(780, 520), species: :pine, growth: 1, honeydew: 1 })
+  expect run_errand(edit habitat, :tree(0)).favorite == some(:tree(0))
+  expect habitat.colony.mounds[0].food == 1 and habitat.sites[0].news == some(:tree(0))
+
+  // That was the tree's only drop, so she gives up on it.
+  expect run_errand(edit habitat, :tree(0)).favorite is none
+  expect habitat.colony.mounds[0].food == 1
+}
+
+test "a worker forages at a better-stocked neighbor" {
+  var habitat = with_neighbor(5)
+  expect habitat.sites[0].nearby == [:neighbor(1)]
+  expect run_errand(edit habitat, :neighbor(1)).favorite == some(:neighbor(1))
+  expect habitat.colony.mounds[0].food == 1 and habitat.colony.mounds[1].food == 4
+}
+
+test "a worker comes back from a poorer neighbor with nothing, and gives up on it" {
+  var habitat = with_neighbor(1)
+  stock(edit habitat, 0, 200)
+  expect run_errand(edit habitat, :neighbor(1)).favorite is none
+  expect habitat.colony.mounds[0].food == 200 and habitat.colony.mounds[1].food == 1
+}
+
+test "a worker finds her way there and back, wherever the needles are" (x: u8, y: u8) {
+  var habitat = bare_habitat()
+  _ = run_errand(edit habitat, :needles(first_home + vec2(F32(x) - 128, F32(y) - 128) * 2))
+  expect habitat.colony.mounds[0].needles == 301
+}

@@ -1,0 +1,44 @@
+// The whole living world, with nothing in it about drawing.
+import shading { Vec2, vec2 }
+import ./colony { most_mounds }
+import ./habitat { Habitat }
+import ./worker { Worker }
+
+const steps_a_second = 10
+pub const step_seconds: F32 = 1.0 / F32(steps_a_second)
+
+const first_mound: Vec2 = vec2(620, 860)
+const first_headcount = 420
+
+// `workers` goes with the colony's ants, place for place.
+pub type World {
+  pub readonly habitat: Habitat,
+  pub readonly workers: List<Worker>,
+  pub readonly steps: Size = 0,
+}
+
+pub fn World.new(seed: Int) -> World {
+  var habitat = Habitat.new(seed, first_mound, first_headcount)
+  var workers = List<Worker>()
+  for _ in 0..first_headcount { workers.push(Worker.new(edit habitat, 0)) }
+  World { habitat, workers }
+}
+
+pub fn World.step(edit self) {
+  for ant, edit worker in @workers { worker.step(ant, edit @habitat, step_seconds) }
+  @steps += 1
+  if @steps % steps_a_second == 0 { @pass_a_second() }
+}
+
+pub fn World.run_for(edit self, seconds: Size) {
+  for _ in 0..seconds * steps_a_second { @step() }
+}
+
+// Everything but walking is slow enough to be done once a second.
+fn World.pass_a_second(edit self) {
+  @habitat.forest.step(1)
+  @habitat.roads.weather(1)
+  for id in 0..most_mounds {
+    if @habitat.is_lived_in(id) { @habitat.survey(id) }
+  }
+}
