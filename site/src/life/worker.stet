@@ -8,6 +8,9 @@ import ./site { Errand }
 
 const climbing_speed: F32 = 30
 
+// Each meal that a worker misses takes this many seconds off her life.
+const cost_of_hunger: F32 = 25
+
 pub type Task =
   | indoors(seconds_left: F32)
   | going(Errand)
@@ -25,6 +28,7 @@ pub data Worker {
   task: Task,
   favorite: Errand? = none,
   quirk: F32,
+  seconds_to_live: F32 = 200,
 }
 
 pub fn Worker.new(edit habitat: Habitat, home: MoundId) -> Worker {
@@ -32,11 +36,15 @@ pub fn Worker.new(edit habitat: Habitat, home: MoundId) -> Worker {
     at: habitat.sites[home].at,
     task: :indoors(random_between(edit habitat.rng, 0, 10)),
     quirk: random_between(edit habitat.rng, 0, 1),
+    seconds_to_live: random_between(edit habitat.rng, 90, 330),
   }
 }
 
 // Where she's drawn, which is above where she stands if she's up a tree.
 pub fn Worker.seen_at(self) -> Vec2 { @at - vec2(0, @height) }
+
+// An old ant dies at home, so that nobody vanishes from a road.
+pub fn Worker.is_dying(self) -> Bool { @seconds_to_live < 0 and @task is :indoors(_) }
 
 // `ant` is her place in the colony's books.
 pub fn Worker.step(edit self, ant: Size, edit habitat: Habitat, seconds: F32) {
@@ -58,6 +66,7 @@ pub fn Worker.step(edit self, ant: Size, edit habitat: Habitat, seconds: F32) {
   }
 
   @last_step = @seen_at() - before
+  @seconds_to_live -= seconds
 }
 
 // Takes a step toward a place, and returns whether she has got there.
@@ -138,5 +147,6 @@ fn Worker.come_home(edit self, ant: Size, edit habitat: Habitat) {
   entry = habitat.colony.ants[ant]
   if entry.load == :food { habitat.sites[entry.home].news = @favorite }
   habitat.colony.unload(ant)
+  if habitat.colony.mounds[entry.home].food == 0 { @seconds_to_live -= cost_of_hunger }
   @task = :indoors(random_between(edit habitat.rng, 0.5, 4))
 }

@@ -1,7 +1,8 @@
 // The whole living world, with nothing in it about drawing.
 import shading { Vec2, vec2 }
-import ./colony { most_mounds }
+import ./colony { MoundId, most_mounds }
 import ./habitat { Habitat }
+import ./household
 import ./worker { Worker }
 
 const steps_a_second = 10
@@ -39,6 +40,23 @@ fn World.pass_a_second(edit self) {
   @habitat.forest.step(1)
   @habitat.roads.weather(1)
   for id in 0..most_mounds {
-    if @habitat.is_lived_in(id) { @habitat.survey(id) }
+    household.use_stores(edit @habitat, id)
+    if not @habitat.is_lived_in(id) { continue }
+    @habitat.survey(id)
+    @hatch_brood(id)
+  }
+
+  @bury_the_dead()
+}
+
+fn World.hatch_brood(edit self, id: MoundId) {
+  for _ in 0..household.brood_due(edit @habitat, id) {
+    if @habitat.colony.hatch(id) { @workers.push(Worker.new(edit @habitat, id)) }
+  }
+}
+
+fn World.bury_the_dead(edit self) {
+  for ant in reverse 0..@workers.size {
+    if @workers[ant].is_dying() and @habitat.colony.bury(ant) { _ = @workers.swap_remove(ant) }
   }
 }
