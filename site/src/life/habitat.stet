@@ -7,8 +7,20 @@ import ./land { distance }
 import ./roads { Roads }
 import ./site { Errand, Site }
 
+pub type Event = founded(name: Text, parent: Text)
+
 // `sites` goes with the colony's mounds, id for id. A site means nothing while its id is free.
-pub data Habitat { colony: Colony, sites: List<Site>, forest: Forest, roads: Roads, rng: Rng }
+pub data Habitat {
+  colony: Colony,
+  sites: List<Site>,
+  forest: Forest,
+  roads: Roads,
+  rng: Rng,
+  founded: Size = 0,
+  latest_events: List<Event> = [],
+}
+
+const events_kept = 3
 
 pub fn Habitat.new(seed: Int, first_mound: Vec2, headcount: Headcount) -> Habitat {
   var rng = random.new(seed)
@@ -20,6 +32,11 @@ pub fn Habitat.new(seed: Int, first_mound: Vec2, headcount: Headcount) -> Habita
 }
 
 pub fn Habitat.is_lived_in(self, id: MoundId) -> Bool { @colony.mounds[id].residents > 0 }
+
+pub fn Habitat.record(edit self, take event: Event) {
+  @latest_events.push(event)
+  if @latest_events.size > events_kept { _ = @latest_events.remove(0) }
+}
 
 pub fn Habitat.place_of(self, errand: Errand) -> Vec2 {
   match errand {

@@ -9,9 +9,15 @@ pub const neighbor_reach: F32 = 380
 // A worker treats a neighboring mound just as she does a tree.
 pub type Errand = tree(Size) | neighbor(MoundId) | needles(Vec2)
 
+// What a mound's ants do as they come through it. While it's budding, the next one out founds a new
+// mound, and then it's sending the rest of the settlers after her.
+pub type Plan = staying | budding(at: Vec2, settlers: Size) | sending(to: MoundId, settlers: Size)
+
 pub data Site {
   at: Vec2,
   name: Text,
+  plan: Plan = :staying,
+  settled_for: F32 = 0,  // The seconds since it was founded, or last sent settlers out.
   sunlight: F32 = 0,
   nearby: List<Errand> = [],  // The trees and mounds that are within reach.
   news: Errand? = none,       // Where the last worker who brought food home had found it.

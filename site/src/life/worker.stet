@@ -1,9 +1,11 @@
 // One worker's day. She keeps going back to wherever she last found food. When that fails her, she
 // follows a nestmate who did better, or tries somewhere new.
+import math { tau }
 import shading { Vec2, direction, vec2 }
 import ./colony { MoundId }
 import ./habitat { Habitat }
 import ./land { distance, random_around, random_between }
+import ./settling
 import ./site { Errand }
 
 const climbing_speed: F32 = 30
@@ -17,6 +19,7 @@ pub type Task =
   | climbing(tree: Size)
   | descending(tree: Size)
   | returning
+  | settling
 
 // `height` is how far up a trunk she is. `quirk` is a random number from 0.0 to 1.0 that sets her
 // apart from her sisters. `last_step` lets her be drawn between two steps.
@@ -52,7 +55,7 @@ pub fn Worker.step(edit self, ant: Size, edit habitat: Habitat, seconds: F32) {
   home = habitat.colony.ants[ant].home
   match @task {
     :indoors(left) if left > seconds => @task = :indoors(left - seconds)
-    :indoors(_) => @set_out(home, edit habitat)
+    :indoors(_) => @set_out(ant, edit habitat)
     :going(errand) => {
       if @walk(habitat.place_of(errand), edit habitat, seconds) {
         @arrive(ant, errand, edit habitat)
@@ -60,7 +63,7 @@ pub fn Worker.step(edit self, ant: Size, edit habitat: Habitat, seconds: F32) {
     }
     :climbing(tree) => @climb(ant, tree, edit habitat, seconds)
     :descending(tree) => @descend(tree, habitat, seconds)
-    :returning => {
+    :returning | :settling => {
       if @walk(habitat.sites[home].at, edit habitat, seconds) { @come_home(ant, edit habitat) }
     }
   }
@@ -79,11 +82,13 @@ fn Worker.walk(edit self, goal: Vec2, edit habitat: Habitat, seconds: F32) -> Bo
   distance(@at, goal) < 7
 }
 
-fn Worker.set_out(edit self, home: MoundId, edit habitat: Habitat) {
-  errand = @choose_errand(home, edit habitat)
-  @heading = (habitat.place_of(errand) - @at).normalize_or_zero()
-    .rotate(direction(random_between(edit habitat.rng, -1, 1)))
-  @task = :going(errand)
+fn Worker.set_out(edit self, ant: Size, edit habitat: Habitat) {
+  @heading = direction(random_between(edit habitat.rng, 0, tau))
+  if settling.enlist(edit habitat, ant) {
+    (@task, @favorite) = (:settling, none)
+  } else {
+    @task = :going(@choose_errand(habitat.colony.ants[ant].home, edit habitat))
+  }
 }
 
 fn Worker.choose_errand(edit self, home: MoundId, edit habitat: Habitat) -> Errand {

@@ -3,6 +3,7 @@ import shading { Vec2, vec2 }
 import ./colony { MoundId, most_mounds }
 import ./habitat { Habitat }
 import ./household
+import ./settling
 import ./worker { Worker }
 
 const steps_a_second = 10
@@ -44,6 +45,7 @@ fn World.pass_a_second(edit self) {
     if not @habitat.is_lived_in(id) { continue }
     @habitat.survey(id)
     @hatch_brood(id)
+    settling.make_plans(edit @habitat, id)
   }
 
   @bury_the_dead()

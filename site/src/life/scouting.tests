@@ -1,0 +1,48 @@
+import shading { vec2 }
+import ./forest
+
+const home: Vec2 = vec2(1200, 750)
+
+fn habitat_with_trees(places: [Vec2]) -> Habitat {
+  var habitat = Habitat.new(1, home, 300)
+  habitat.forest.trees = places.map(at => Tree { at, species: :birch, growth: 1, shade: 1 })
+  habitat
+}
+
+// Twenty searches, all of which have to succeed.
+fn sites_found(edit habitat: Habitat) -> List<Vec2> {
+  var found = List<Vec2>()
+  for _ in 0..20 {
+    found.push(find_site(edit habitat, 0) else panic("no site was found"))
+  }
+
+  found
+}
+
+test "there's nowhere to go if there's no food" {
+  var habitat = habitat_with_trees([])
+  expect find_site(edit habitat, 0) is none
+}
+
+test "a new mound stands near food, but clear of the trunks and of its parent" {
+  trees = [vec2(1560, 700), vec2(1560, 820)]
+  var habitat = habitat_with_trees(trees)
+  for at in sites_found(edit habitat) {
+    expect trees.all(tree => 66 <= distance(tree, at))
+      and trees.any(tree => distance(tree, at) < 270)
+    expect 190 <= distance(home, at) <= neighbor_reach
+  }
+}
+
+test "settlers prefer a clearing to a place with the same food" {
+  var habitat =
+    habitat_with_trees([vec2(1640, 700), vec2(1640, 800), vec2(760, 700), vec2(760, 800)])
+  habitat.forest.clearings.push(forest.Clearing { at: vec2(940, 750), age: 10 })
+  expect sites_found(edit habitat).count(at => at.x < home.x) >= 17
+}
+
+test "settlers head for a far tree whose aphids have been encouraged" {
+  var habitat = habitat_with_trees([vec2(1200, 200), vec2(1200, 1300)])
+  habitat.forest.trees[1].encourage()
+  expect sites_found(edit habitat).all(at => at.y > home.y + 100)
+}
