@@ -31,7 +31,8 @@ pub fn Forest.new(edit rng: Rng, glade: Vec2) -> Forest {
       if not land.is_inland(at) or distance(at, glade) < 120 or rng.chance(0.16) { continue }
       species = species_in(noise(at / 420 + stands) + random_between(edit rng, -0.25, 0.25))
       growth = min(random_between(edit rng, 0.3, 1.4), 1)
-      trees.push(Tree { at, species, growth, aphids: 0.2, shade: growth })
+      sap = random_between(edit rng, 0.4, 1)
+      trees.push(Tree { at, species, growth, sap, aphids: 0.2, shade: growth })
     }
   }
 

@@ -7,7 +7,7 @@ import ./land { distance }
 import ./roads { Roads }
 import ./site { Errand, Site }
 
-pub type Event = founded(name: Text, parent: Text)
+pub type Event = founded(name: Text, parent: Text) | abandoned(name: Text)
 
 // `sites` goes with the colony's mounds, id for id. A site means nothing while its id is free.
 pub data Habitat {
@@ -17,6 +17,7 @@ pub data Habitat {
   roads: Roads,
   rng: Rng,
   founded: Size = 0,
+  abandoned: Size = 0,
   latest_events: List<Event> = [],
 }
 
@@ -25,13 +26,23 @@ const events_kept = 3
 pub fn Habitat.new(seed: Int, first_mound: Vec2, headcount: Headcount) -> Habitat {
   var rng = random.new(seed)
   forest = Forest.new(edit rng, first_mound)
-  sites = List.filled(most_mounds, Site { at: first_mound, name: site.name_for(0) })
+  var sites = List.filled(most_mounds, Site { at: first_mound, name: "", plan: :deserted })
+  sites[0] = Site { at: first_mound, name: site.name_for(0) }
   var habitat = Habitat { colony: Colony.new(headcount), sites, forest, roads: Roads(), rng }
   habitat.survey(0)
   habitat
 }
 
 pub fn Habitat.is_lived_in(self, id: MoundId) -> Bool { @colony.mounds[id].residents > 0 }
+
+pub fn Habitat.mounds_near(self, at: Vec2, reach: F32) -> Size {
+  var count = 0
+  for id, place in @sites {
+    if @is_lived_in(id) and distance(place.at, at) < reach { count += 1 }
+  }
+
+  count
+}
 
 pub fn Habitat.record(edit self, take event: Event) {
   @latest_events.push(event)

@@ -6,11 +6,11 @@ import ./habitat { Habitat }
 import ./site
 
 // These are all for one second, and for each ant, drop or needle.
-const appetite: F32 = 0.007
+const appetite: F32 = 0.009
 const spoilage: F32 = 0.006
 const thatch_wear: F32 = 0.003
 const ruin_wear: F32 = 0.014
-const fertility: F32 = 0.024
+const fertility: F32 = 0.017
 
 pub fn use_stores(edit habitat: Habitat, id: MoundId) {
   mound = habitat.colony.mounds[id]

@@ -1,33 +1,40 @@
-// Choosing where a new mound should stand: near food that nobody else has claimed, and in the sun.
+// Choosing where a new mound should stand: near food that nobody else has claimed, in the sun, and
+// not too far from company.
 import shading { Vec2, smoothstep }
 import ./colony { MoundId }
 import ./habitat { Habitat }
 import ./land { distance, random_around }
-import ./site { neighbor_reach }
+import ./site { tree_reach }
 import ./tree { Tree }
 
-const places_tried = 24
-const least_appeal: F32 = 1.6
+const places_tried = 60
+const least_appeal: F32 = 0.6
 
 const gap_from_trees: F32 = 66
-const gap_from_neighbors: F32 = 190
+const gap_from_neighbors: F32 = 175
 const gap_from_ruins: F32 = 80
 
 // A herd that the viewer has encouraged can be smelled from this far away.
 const scent_reach: F32 = 1000
 
-// The best of a few places within walking distance of a mound, unless they're all poor.
-pub fn find_site(edit habitat: Habitat, from: MoundId) -> Vec2? {
+// Settlers like to stay close, but a starving colony will trek across a drained forest.
+pub table Search | longest_move: F32 | love_of_company: Int {
+  close          | 310.0             | 3
+  far            | 900.0             | 0
+}
+
+// The best of a few places around a mound, unless they're all poor.
+pub fn find_site(edit habitat: Habitat, from: MoundId, search: Search) -> Vec2? {
   var best: Vec2? = none, best_appeal = least_appeal
   for _ in 0..places_tried {
     at = random_around(
       edit habitat.rng,
       habitat.sites[from].at,
       gap_from_neighbors,
-      neighbor_reach - 30,
+      search.longest_move,
     )
     if not is_vacant(habitat, at) { continue }
-    appeal = appeal_of(habitat, at)
+    appeal = appeal_of(habitat, at, search)
     if appeal > best_appeal { (best, best_appeal) = (at, appeal) }
   }
 
@@ -48,21 +55,29 @@ fn is_vacant(habitat: Habitat, at: Vec2) -> Bool {
   land.is_inland(at) and habitat.forest.has_room(at, gap_from_trees)
 }
 
-fn appeal_of(habitat: Habitat, at: Vec2) -> F32 {
+fn appeal_of(habitat: Habitat, at: Vec2, search: Search) -> F32 {
   food = habitat.forest.trees.sum(tree => worth_of(tree, habitat, at))
-  food * (0.35 + habitat.forest.sunlight(at).powi(2) * 3)
+  warmth = 0.35 + habitat.forest.sunlight(at).powi(2) * 3
+  scent =
+    habitat.forest.trees.sum(tree => tree.bloom * smoothstep(scent_reach, 0, distance(tree.at, at)))
+  (food * company(habitat, at).powi(search.love_of_company) + scent * 8) * warmth
 }
 
 // What a tree would be worth to a mound here, which has to share it with any others nearby.
 fn worth_of(tree: Tree, habitat: Habitat, at: Vec2) -> F32 {
   walk = distance(tree.at, at)
-  scent = tree.bloom * 12 * smoothstep(scent_reach, 0, walk)
-  if walk > site.tree_reach { return scent }
+  if walk > tree_reach { return 0 }
+  tree.promise() * smoothstep(tree_reach * 1.4, 60, walk)
+    / F32(1 + habitat.mounds_near(tree.at, 200))
+}
 
-  var sharers: F32 = 1
-  for id, place in habitat.sites {
-    if habitat.is_lived_in(id) and distance(place.at, tree.at) < 210 { sharers += 1 }
+// How strongly a place smells of the colony, from 0.0 to 1.0. Without this, the settlement would
+// spread outward in a ring and break up, instead of creeping along as one.
+fn company(habitat: Habitat, at: Vec2) -> F32 {
+  var ants_nearby: F32 = 0
+  for id, mound in habitat.colony.mounds {
+    ants_nearby += F32(mound.residents) * smoothstep(900, 300, distance(habitat.sites[id].at, at))
   }
 
-  scent + tree.promise() * smoothstep(site.tree_reach * 1.3, 60, walk) / sharers
+  ants_nearby / F32(habitat.colony.ants.size)
 }

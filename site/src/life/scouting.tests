@@ -13,7 +13,7 @@ fn habitat_with_trees(places: [Vec2]) -> Habitat {
 fn sites_found(edit habitat: Habitat) -> List<Vec2> {
   var found = List<Vec2>()
   for _ in 0..20 {
-    found.push(find_site(edit habitat, 0) else panic("no site was found"))
+    found.push(find_site(edit habitat, 0, :close) else panic("no site was found"))
   }
 
   found
@@ -21,7 +21,7 @@ fn sites_found(edit habitat: Habitat) -> List<Vec2> {
 
 test "there's nowhere to go if there's no food" {
   var habitat = habitat_with_trees([])
-  expect find_site(edit habitat, 0) is none
+  expect find_site(edit habitat, 0, :close) is none
 }
 
 test "a new mound stands near food, but clear of the trunks and of its parent" {
@@ -30,7 +30,7 @@ test "a new mound stands near food, but clear of the trunks and of its parent" {
   for at in sites_found(edit habitat) {
     expect trees.all(tree => 66 <= distance(tree, at))
       and trees.any(tree => distance(tree, at) < 270)
-    expect 190 <= distance(home, at) <= neighbor_reach
+    expect 175 <= distance(home, at) <= site.neighbor_reach
   }
 }
 
@@ -45,4 +45,15 @@ test "settlers head for a far tree whose aphids have been encouraged" {
   var habitat = habitat_with_trees([vec2(1200, 200), vec2(1200, 1300)])
   habitat.forest.trees[1].encourage()
   expect sites_found(edit habitat).all(at => at.y > home.y + 100)
+}
+
+test "only a far search finds food beyond the next few trees" {
+  var habitat = habitat_with_trees([vec2(1900, 600), vec2(1900, 750), vec2(1900, 900)])
+  var found_close = 0, found_far = 0
+  for _ in 0..20 {
+    if find_site(edit habitat, 0, :close) is not none { found_close += 1 }
+    if find_site(edit habitat, 0, :far) is not none { found_far += 1 }
+  }
+
+  expect found_close == 0 and found_far >= 10
 }

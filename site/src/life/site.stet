@@ -3,7 +3,7 @@ import shading { Vec2, sqrt }
 import ./colony { Mound, MoundId }
 
 // Workers go no farther from home than this for a tree, or for a neighboring mound.
-pub const tree_reach: F32 = 270
+pub const tree_reach: F32 = 220
 pub const neighbor_reach: F32 = 380
 
 // A worker treats a neighboring mound just as she does a tree.
@@ -11,7 +11,12 @@ pub type Errand = tree(Size) | neighbor(MoundId) | needles(Vec2)
 
 // What a mound's ants do as they come through it. While it's budding, the next one out founds a new
 // mound, and then it's sending the rest of the settlers after her.
-pub type Plan = staying | budding(at: Vec2, settlers: Size) | sending(to: MoundId, settlers: Size)
+pub type Plan =
+  | staying
+  | budding(at: Vec2, settlers: Size)
+  | sending(to: MoundId, settlers: Size)
+  | leaving(to: MoundId)
+  | deserted
 
 pub data Site {
   at: Vec2,
@@ -19,8 +24,9 @@ pub data Site {
   plan: Plan = :staying,
   settled_for: F32 = 0,  // The seconds since it was founded, or last sent settlers out.
   sunlight: F32 = 0,
+  recent_trade: F32 = 0,  // The drops that it has lately fetched from trees or passed to neighbors.
   nearby: List<Errand> = [],  // The trees and mounds that are within reach.
-  news: Errand? = none,       // Where the last worker who brought food home had found it.
+  news: Errand? = none,  // Where the last worker who brought food home had found it.
 }
 
 // The size of a heap of needles on the ground.

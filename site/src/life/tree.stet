@@ -4,15 +4,15 @@ import shading { Vec2, saturate }
 
 // `richness` is the drops of honeydew that a full herd gives each second.
 pub table Species | label: Str | full_height: F32 | richness: F32 {
-  spruce          | "Spruce"   | 190.0            | 3.6
+  spruce          | "Spruce"   | 190.0            | 5.0
   pine            | "Pine"     | 200.0            | 3.0
-  birch           | "Birch"    | 165.0            | 4.2
+  birch           | "Birch"    | 165.0            | 7.0
 }
 
 const seedling_growth: F32 = 0.12
 const seconds_to_grow: F32 = 150
 const seconds_to_drain: F32 = 150
-const seconds_to_recover: F32 = 420
+const seconds_to_recover: F32 = 600
 pub const seconds_to_rot: F32 = 140
 const wild_herd: F32 = 0.2
 const most_honeydew: F32 = 12

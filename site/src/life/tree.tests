@@ -30,7 +30,7 @@ test "a tended herd booms, drains its tree, and comes back after the tree has re
   expect tree.is_resting and tree.promise() == 0
   expect tend(edit tree, 60, 4) <= 1
 
-  _ = tend(edit tree, 420, 0)
+  _ = tend(edit tree, 600, 0)
   expect not tree.is_resting and tree.aphids > 0.15
 }
 

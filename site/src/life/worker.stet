@@ -105,7 +105,10 @@ fn Worker.choose_errand(edit self, home: MoundId, edit habitat: Habitat) -> Erra
 fn Worker.reconsider(edit self, home: MoundId, edit habitat: Habitat) {
   place = habitat.sites[home]
   if @favorite is some(errand) and place.nearby.has(errand) and habitat.rng.chance(0.94) { return }
-  @favorite = if place.news is some(news) and place.nearby.has(news) and habitat.rng.chance(0.6) {
+  neighbors = place.nearby.filter(errand => errand is :neighbor(_))
+  @favorite = if not neighbors.is_empty() and habitat.rng.chance(0.25) {
+    habitat.rng.choice(neighbors)
+  } else if place.news is some(news) and place.nearby.has(news) and habitat.rng.chance(0.6) {
     news
   } else {
     habitat.rng.choice(place.nearby)
@@ -118,7 +121,13 @@ fn Worker.arrive(edit self, ant: Size, errand: Errand, edit habitat: Habitat) {
       @task = :climbing(tree)
       return
     }
-    :neighbor(id) => if not habitat.colony.take_food(ant, id) { @favorite = none }
+    :neighbor(id) => {
+      if habitat.colony.take_food(ant, id) {
+        habitat.sites[id].recent_trade += 1
+      } else {
+        @favorite = none
+      }
+    }
     :needles(_) => _ = habitat.colony.gather_needle(ant)
   }
 
@@ -131,7 +140,12 @@ fn Worker.climb(edit self, ant: Size, index: Size, edit habitat: Habitat, second
   (@height, @heading) = (@height + climbing_speed * seconds, vec2(0, -1))
   if tree.is_standing() and @height < tree.height() * (0.35 + @quirk * 0.15) { return }
 
-  if not (tree.milk() and habitat.colony.harvest(ant)) { @favorite = none }
+  if tree.milk() and habitat.colony.harvest(ant) {
+    habitat.sites[habitat.colony.ants[ant].home].recent_trade += 1
+  } else {
+    @favorite = none
+  }
+
   @task = :descending(index)
 }
 

@@ -42,10 +42,10 @@ fn World.pass_a_second(edit self) {
   @habitat.roads.weather(1)
   for id in 0..most_mounds {
     household.use_stores(edit @habitat, id)
+    settling.make_plans(edit @habitat, id)
     if not @habitat.is_lived_in(id) { continue }
     @habitat.survey(id)
     @hatch_brood(id)
-    settling.make_plans(edit @habitat, id)
   }
 
   @bury_the_dead()
@@ -61,4 +61,11 @@ fn World.bury_the_dead(edit self) {
   for ant in reverse 0..@workers.size {
     if @workers[ant].is_dying() and @habitat.colony.bury(ant) { _ = @workers.swap_remove(ant) }
   }
+}
+
+// The middle of the settlement.
+pub fn World.center(self) -> Vec2 {
+  var sum = Vec2.zero()
+  for worker in @workers { sum += worker.at }
+  sum / F32(@workers.size)
 }

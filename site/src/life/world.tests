@@ -1,3 +1,5 @@
+import ./land
+
 test "the first mound finds its trees, and wears roads to them" {
   var world = World.new(1)
   world.run_for(40)
@@ -12,4 +14,17 @@ test "a colony with no trees dwindles, but doesn't die out" {
   world.run_for(200)
   expect world.workers.size == colony.fewest_ants
   expect world.habitat.colony.ants.size == colony.fewest_ants
+}
+
+test "left alone, the settlement thrives, trades and creeps through the forest" {
+  set_time_limit(2m)
+  var world = World.new(each(1, 2, 3)), farthest: F32 = 0
+  for _ in 0..20 {
+    world.run_for(60)
+    farthest = max(farthest, land.distance(world.center(), first_mound))
+    expect world.workers.size == world.habitat.colony.ants.size > 400
+  }
+
+  expect farthest > 400 and world.habitat.founded > 20 and world.habitat.abandoned > 10
+  expect world.workers.count(worker => worker.favorite is some(:neighbor(_))) > 50
 }
