@@ -26,6 +26,13 @@ pub fn World.new(seed: Int) -> World {
   World { habitat, workers }
 }
 
+// A world that's old enough to have a few suburbs and the roads between them.
+pub fn World.established(seed: Int) -> World {
+  var world = World.new(seed)
+  world.run_for(170)
+  world
+}
+
 pub fn World.step(edit self) {
   for ant, edit worker in @workers { worker.step(ant, edit @habitat, step_seconds) }
   @steps += 1

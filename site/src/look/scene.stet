@@ -1,0 +1,48 @@
+// Draws the world, from the ground up.
+import browser
+import graphics { Frame, RenderPass, Texture }
+import shading { Camera2d, Rgb, Vec2, black, exp, transparent, vec2 }
+import ../life/world { World }
+import ./ground
+import ./maps { Maps }
+import ./sky { Sky }
+
+// The roads change slowly and are costly to send to the GPU, so they're sent only this often.
+const seconds_between_charts: F32 = 0.25
+
+// What the viewer sees of the world, and when. `time` is in the viewer's seconds, so the wind
+// doesn't race when the ants are sped up.
+pub data Shot { camera: Camera2d, time: F32 }
+
+// What's kept on the GPU from frame to frame. It can all be made again from the world.
+pub type Scene { roads: Texture, charted_at: F32 = 0 }
+
+pub fn Scene.new(world: World) -> Scene { Scene { roads: maps.chart_roads(world.habitat.roads) } }
+
+pub fn Scene.draw(edit self, canvas: HTMLCanvasElement, world: World, shot: Shot) {
+  if (shot.time - @charted_at).abs() > seconds_between_charts {
+    (@roads, @charted_at) = (maps.chart_roads(world.habitat.roads), shot.time)
+  }
+
+  var frame = Frame.new(canvas)
+  sky = Sky.new(shot.time, shot.camera.size.y / F32(frame.height))
+  charts = Maps { roads: @roads, cover: maps.chart_cover(edit frame, world.habitat.forest) }
+  picture = frame.render_to_texture(frame.width, frame.height, transparent, (edit pass) => {
+    pass.camera = shot.camera
+    draw_floor(edit pass, charts, sky)
+  })
+
+  frame.render_to_screen(black, (edit pass) => {
+    pass.fill(pixel => develop(pixel.sample(picture, pixel.uv).rgb(), pixel.uv))
+  })
+}
+
+fn draw_floor(edit pass: RenderPass, charts: Maps, sky: Sky) {
+  pass.fill(pixel => ground.color_at(pixel.position_2d(), charts, sky) * sky.light(0.6))
+}
+
+// Darkens the corners, and lets bright colors roll off gently instead of clipping.
+fn develop(light: Rgb, uv: Vec2) -> Rgb {
+  vignette = 1.1 - (uv - vec2(0.5, 0.5)).length_squared() * 0.9
+  (light * vignette).map(amount => (1 - exp(max(amount, 0) * -1.7)).pow(1.15))
+}

@@ -1,0 +1,60 @@
+// Which part of the land the window shows.
+import shading { Camera2d, Vec2, vec2 }
+import extra/gestures { Motion }
+import extra/zoomable/zoom { Extent, Zoom }
+import ../life/land
+
+const opening_scale = 2.0
+const closest_scale = 9.0
+
+// The window's size is in CSS pixels. At a scale of 1, the land just covers it.
+pub type Camera { zoom: Zoom, width: F64, height: F64 }
+
+pub fn Camera.new(center: Vec2, width: Int, height: Int) -> Camera {
+  share = (center / land.extent).to_f64()
+  var camera = Camera { zoom: Zoom.new(opening_scale, share.x, share.y), width: 1, height: 1 }
+  camera.resize(width, height)
+  camera
+}
+
+pub fn Camera.resize(edit self, width: Int, height: Int) {
+  (@width, @height) = (F64(max(width, 1)), F64(max(height, 1)))
+  @keep_on_land()
+}
+
+pub fn Camera.move(edit self, motion: Motion) {
+  (across, down) = @extents()
+  @zoom.follow(motion, across, down, closest_scale)
+}
+
+// Any motion stops at the edges, even one that goes nowhere.
+fn Camera.keep_on_land(edit self) { @move(Motion { x: 0, y: 0 }) }
+
+fn Camera.extents(self) -> (Extent, Extent) {
+  size = land.extent.to_f64()
+  cover = max(@width / size.x, @height / size.y)
+  (Extent.new(@width, size.x * cover), Extent.new(@height, size.y * cover))
+}
+
+// The place on the land that's under a pixel of the window.
+pub fn Camera.to_land(self, x: F64, y: F64) -> Vec2 {
+  (across, down) = @extents()
+  vec2(
+    F32(zoom.point_at(x, @zoom.x, @zoom.scale, across)),
+    F32(zoom.point_at(y, @zoom.y, @zoom.scale, down)),
+  ) * land.extent
+}
+
+pub fn Camera.to_window(self, at: Vec2) -> (F64, F64) {
+  (across, down) = @extents()
+  share = (at / land.extent).to_f64()
+  (
+    zoom.drawn_at(share.x, @zoom.x, @zoom.scale, across),
+    zoom.drawn_at(share.y, @zoom.y, @zoom.scale, down),
+  )
+}
+
+pub fn Camera.in_view(self) -> Camera2d {
+  top_left = @to_land(0, 0)
+  Camera2d { top_left, size: @to_land(@width, @height) - top_left }
+}
