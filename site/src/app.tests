@@ -1,6 +1,10 @@
-import shading { Vec2, vec2 }
+import shading { Vec2, direction }
 import test_tabs { BrowserTab, TestColor, css, open_blank_tab, open_tab, wait }
+import ./life/colony { Load }
+import ./life/land { distance }
 import ./life/world { World }
+import ./look/ants { Figure }
+import ./look/mounds
 import ./page/camera { Camera }
 
 with test_tabs
@@ -61,6 +65,70 @@ test "busy roads are paler than the forest floor" {
   busy = places_in_view(camera).filter(at => roads.patch_at(at).traffic > 2)
   untrodden = places_in_view(camera).filter(at => roads.patch_at(at).wear == 0)
   expect average_brightness(tab, camera, busy) > average_brightness(tab, camera, untrodden) + 30
+}
+
+// Whether a place is well inside the window, and isn't behind a tree.
+fn is_in_plain_view(world: World, at: Vec2) -> Bool {
+  (x, y) = opening_camera(world).to_window(at)
+  is_hidden = world.habitat.forest.trees.any(
+    tree => (at.x - tree.at.x).abs() < 65 and -10 < tree.at.y - at.y < tree.height() + 25
+  )
+  20 < x < F64(width - 20) and 20 < y < F64(height - 20) and not is_hidden
+}
+
+// The ants with this load who have nobody else on top of them, and aren't on a mound.
+fn lone_ants(world: World, load: Load) -> List<Figure> {
+  figures = ants.figures_of(world, 0).walking
+  figures.filter(ant => {
+    ant.load == load
+      and is_in_plain_view(world, ant.at)
+      and figures.count(other => distance(other.at, ant.at) < 11) == 1
+      and world.habitat.mounds_near(ant.at, 60) == 0
+  })
+}
+
+// The color at a point of an ant's body, where x is forward from her waist.
+fn color_on(tab: BrowserTab, camera: Camera, ant: Figure, x: F32) -> TestColor {
+  color_of(tab, camera, ant.at + ant.heading * (x * ant.size))
+}
+
+test "an ant's gaster is dark when it's empty, and amber when it's full" {
+  set_time_limit(2m)
+  (tab, world) = (open_still(), World.established(1))
+  camera = opening_camera(world)
+  (empty, full) = (lone_ants(world, :nothing), lone_ants(world, :food))
+  expect empty.size >= 5 and full.size >= 3
+  for ant in empty[..5] { expect brightness(color_on(tab, camera, ant, -3)) < 80 }
+  for ant in full[..3] {
+    color = color_on(tab, camera, ant, -3.7)
+    expect color.r > 200 and color.r > color.b + 120
+  }
+}
+
+test "settlers are drawn with bright needles in their jaws" {
+  set_time_limit(2m)
+  (tab, world) = (open_still(), World.established(1))
+  camera = opening_camera(world)
+  settlers = ants.figures_of(world, 0).walking
+    .filter(ant => ant.is_settler and is_in_plain_view(world, ant.at))
+  expect settlers.size >= 10
+  expect settlers[..10].count(ant => color_on(tab, camera, ant, 4.4).b > 130) >= 6
+}
+
+test "each mound is a heap of brown thatch" {
+  set_time_limit(2m)
+  (tab, world) = (open_still(), World.established(1))
+  camera = opening_camera(world)
+  domes = mounds.domes_of(world.habitat)
+    .filter(dome => dome.radius > 25 and is_in_plain_view(world, dome.at))
+  expect domes.size >= 2
+  for dome in domes {
+    colors = List.filled_by(
+      8,
+      k => color_of(tab, camera, dome.at + direction(F32(k) * 0.8) * (dome.radius * 0.5)),
+    )
+    expect colors.count(color => color.r > color.g * 5 / 4 and color.r > color.b * 7 / 4) >= 6
+  }
 }
 
 test "a browser with no GPU is told so" {

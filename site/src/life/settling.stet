@@ -75,6 +75,7 @@ fn nearest_busy_mound(habitat: Habitat, from: MoundId) -> MoundId? {
 fn desert(edit habitat: Habitat, id: MoundId) {
   if habitat.sites[id].plan == :deserted { return }
   habitat.sites[id].plan = :deserted
+  habitat.sites[id].settled_for = 0
   habitat.abandoned += 1
   habitat.record(:abandoned(habitat.sites[id].name))
 }

@@ -22,7 +22,7 @@ pub data Site {
   at: Vec2,
   name: Text,
   plan: Plan = :staying,
-  settled_for: F32 = 0,  // The seconds since it was founded, or last sent settlers out.
+  settled_for: F32 = 0,  // The seconds since it was founded, budded or deserted.
   sunlight: F32 = 0,
   recent_trade: F32 = 0,  // The drops that it has lately fetched from trees or passed to neighbors.
   nearby: List<Errand> = [],  // The trees and mounds that are within reach.

@@ -3,8 +3,10 @@ import browser
 import graphics { Frame, RenderPass, Texture }
 import shading { Camera2d, Rgb, Vec2, black, exp, transparent, vec2 }
 import ../life/world { World }
+import ./ants
 import ./ground
 import ./maps { Maps }
+import ./mounds
 import ./sky { Sky }
 
 // The roads change slowly and are costly to send to the GPU, so they're sent only this often.
@@ -12,7 +14,7 @@ const seconds_between_charts: F32 = 0.25
 
 // What the viewer sees of the world, and when. `time` is in the viewer's seconds, so the wind
 // doesn't race when the ants are sped up.
-pub data Shot { camera: Camera2d, time: F32 }
+pub data Shot { camera: Camera2d, time: F32, step_progress: F32 }
 
 // What's kept on the GPU from frame to frame. It can all be made again from the world.
 pub type Scene { roads: Texture, charted_at: F32 = 0 }
@@ -30,6 +32,10 @@ pub fn Scene.draw(edit self, canvas: HTMLCanvasElement, world: World, shot: Shot
   picture = frame.render_to_texture(frame.width, frame.height, transparent, (edit pass) => {
     pass.camera = shot.camera
     draw_floor(edit pass, charts, sky)
+    mounds.draw(edit pass, mounds.domes_of(world.habitat), sky)
+    figures = ants.figures_of(world, shot.step_progress)
+    ants.draw(edit pass, figures.walking, sky)
+    ants.draw(edit pass, figures.climbing, sky)
   })
 
   frame.render_to_screen(black, (edit pass) => {

@@ -60,7 +60,11 @@ fn show(edit world: World, edit clock: Playhead, canvas: HTMLCanvasElement) {
 
     if not @is_paused { advance(edit world, edit clock, seconds) }
     fit_to_window(canvas)
-    scene.draw(canvas, world, Shot { camera: @camera.in_view(), time: clock.time })
+    scene.draw(canvas, world, Shot {
+      camera: @camera.in_view(),
+      time: clock.time,
+      step_progress: clock.unspent / step_seconds,
+    })
   }
 }
 
