@@ -1,7 +1,7 @@
-import shading { Vec2, direction }
+import shading { Vec2, direction, vec2 }
 import test_tabs { BrowserTab, TestColor, css, open_blank_tab, open_tab, wait }
-import ./life/colony { Load }
 import ./life/land { distance }
+import ./life/tree { Species, Tree }
 import ./life/world { World }
 import ./look/ants { Figure }
 import ./look/mounds
@@ -76,15 +76,17 @@ fn is_in_plain_view(world: World, at: Vec2) -> Bool {
   20 < x < F64(width - 20) and 20 < y < F64(height - 20) and not is_hidden
 }
 
-// The ants with this load who have nobody else on top of them, and aren't on a mound.
-fn lone_ants(world: World, load: Load) -> List<Figure> {
+// The ants in plain view who have no other drawn on top of them, and aren't on a mound.
+fn uncovered_ants(world: World) -> List<Figure> {
   figures = ants.figures_of(world, 0).walking
-  figures.filter(ant => {
-    ant.load == load
-      and is_in_plain_view(world, ant.at)
-      and figures.count(other => distance(other.at, ant.at) < 11) == 1
-      and world.habitat.mounds_near(ant.at, 60) == 0
-  })
+  var found = List<Figure>()
+  for k, ant in figures {
+    is_covered = figures[k + 1..].any(other => distance(other.at, ant.at) < 11)
+    is_on_mound = world.habitat.mounds_near(ant.at, 55) > 0
+    if is_in_plain_view(world, ant.at) and not is_covered and not is_on_mound { found.push(ant) }
+  }
+
+  found
 }
 
 // The color at a point of an ant's body, where x is forward from her waist.
@@ -96,7 +98,8 @@ test "an ant's gaster is dark when it's empty, and amber when it's full" {
   set_time_limit(2m)
   (tab, world) = (open_still(), World.established(1))
   camera = opening_camera(world)
-  (empty, full) = (lone_ants(world, :nothing), lone_ants(world, :food))
+  empty = uncovered_ants(world).filter(ant => ant.load == :nothing)
+  full = uncovered_ants(world).filter(ant => ant.load == :food)
   expect empty.size >= 5 and full.size >= 3
   for ant in empty[..5] { expect brightness(color_on(tab, camera, ant, -3)) < 80 }
   for ant in full[..3] {
@@ -105,14 +108,18 @@ test "an ant's gaster is dark when it's empty, and amber when it's full" {
   }
 }
 
+fn is_mint(color: TestColor) -> Bool { color.b > 120 and color.g > color.r }
+
 test "settlers are drawn with bright needles in their jaws" {
   set_time_limit(2m)
   (tab, world) = (open_still(), World.established(1))
   camera = opening_camera(world)
-  settlers = ants.figures_of(world, 0).walking
-    .filter(ant => ant.is_settler and is_in_plain_view(world, ant.at))
-  expect settlers.size >= 10
-  expect settlers[..10].count(ant => color_on(tab, camera, ant, 4.4).b > 130) >= 6
+  settlers = uncovered_ants(world).filter(ant => ant.is_settler)
+  expect settlers.size >= 3
+
+  // A needle is thinner than a pixel, so this looks across it.
+  across: [F32; 3] = [3.6, 4.4, 5.2]
+  expect settlers.all(ant => across.any(x => is_mint(color_on(tab, camera, ant, x))))
 }
 
 test "each mound is a heap of brown thatch" {
@@ -129,6 +136,50 @@ test "each mound is a heap of brown thatch" {
     )
     expect colors.count(color => color.r > color.g * 5 / 4 and color.r > color.b * 7 / 4) >= 6
   }
+}
+
+// A few colors from the middle of a tree's crown.
+fn crown_colors(tab: BrowserTab, camera: Camera, tree: Tree) -> List<TestColor> {
+  List.filled_by(
+    6,
+    k => color_of(tab, camera, tree.at + vec2(F32(k) * 0.03 - 0.08, -0.72) * tree.height()),
+  )
+}
+
+fn trunk_colors(tab: BrowserTab, camera: Camera, tree: Tree) -> List<TestColor> {
+  List.filled_by(8, k => color_of(tab, camera, tree.at - vec2(0, F32(14 + k * 4))))
+}
+
+// Of the grown trees that no other stands in front of, the one with the fewest ants on it.
+fn tree_in_view(world: World, species: Species) -> Tree {
+  trees = world.habitat.forest.trees
+  camera = opening_camera(world)
+  candidates = trees.filter(tree => {
+    (x, y) = camera.to_window(tree.at)
+    tree.species == species
+      and tree.growth == 1
+      and 60 < x < F64(width - 60)
+      and 180 < y < F64(height - 10)
+      and not trees.any(
+        other => (other.at.x - tree.at.x).abs() < 60 and 0 < other.at.y - tree.at.y < 200
+      )
+  })
+
+  candidates.min_by(tree => tree.care) else panic("no {species.name} is in view")
+}
+
+test "a spruce has a blue-green crown, a pine a red trunk and a birch a white one" {
+  set_time_limit(2m)
+  (tab, world) = (open_still(), World.established(1))
+  camera = opening_camera(world)
+  expect crown_colors(tab, camera, tree_in_view(world, :spruce))
+      .count(color => color.b > color.r and color.g > color.b)
+    >= 5
+
+  pine = trunk_colors(tab, camera, tree_in_view(world, :pine))
+  expect pine.count(color => color.r > color.g * 3 / 2) >= 4
+  birch = trunk_colors(tab, camera, tree_in_view(world, :birch))
+  expect birch.count(color => color.b > 150) >= 3
 }
 
 test "a browser with no GPU is told so" {

@@ -7,7 +7,7 @@ import ./land { distance, random_around }
 import ./site { tree_reach }
 import ./tree { Tree }
 
-const places_tried = 60
+const places_tried = 90
 const least_appeal: F32 = 0.6
 
 const gap_from_trees: F32 = 66
@@ -52,7 +52,12 @@ fn is_vacant(habitat: Habitat, at: Vec2) -> Bool {
     if distance(place.at, at) < gap { return false }
   }
 
-  land.is_inland(at) and habitat.forest.has_room(at, gap_from_trees)
+  land.is_inland(at) and habitat.forest.has_room(at, gap_from_trees) and faces_south(habitat, at)
+}
+
+// Wood ants want an open view to the south. It also keeps the crowns from hiding their mounds.
+fn faces_south(habitat: Habitat, at: Vec2) -> Bool {
+  not habitat.forest.trees.any(tree => (tree.at.x - at.x).abs() < 52 and 0 < tree.at.y - at.y < 190)
 }
 
 fn appeal_of(habitat: Habitat, at: Vec2, search: Search) -> F32 {

@@ -26,10 +26,16 @@ pub fn World.new(seed: Int) -> World {
   World { habitat, workers }
 }
 
-// A world that's old enough to have a few suburbs and the roads between them.
+// A world that's old enough to have a few suburbs and the roads between them. If it can, it stops
+// at a moment when settlers are on their way to another.
 pub fn World.established(seed: Int) -> World {
   var world = World.new(seed)
   world.run_for(170)
+  for _ in 0..60 {
+    if world.workers.count(worker => worker.task == :settling) >= 55 { break }
+    world.run_for(1)
+  }
+
   world
 }
 
@@ -68,6 +74,11 @@ fn World.bury_the_dead(edit self) {
   for ant in reverse 0..@workers.size {
     if @workers[ant].is_dying() and @habitat.colony.bury(ant) { _ = @workers.swap_remove(ant) }
   }
+}
+
+// The seconds since the forest last moved on, when this much of the next step has passed.
+pub fn World.forest_age(self, step_progress: F32) -> F32 {
+  (F32(@steps % steps_a_second) + step_progress) * step_seconds
 }
 
 // The middle of the settlement.

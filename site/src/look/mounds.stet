@@ -50,7 +50,7 @@ fn Dome.color_at(self, at: Vec2, sky: Sky) -> Rgba? {
   shadow = smoothstep(0.25, -0.25, to_oval(offset - sky.shadow * 0.5, vec2(1.3, 0.72))) * 0.55
 
   // The top half of the outline is a dome that tapers, and the bottom half is the edge of its base.
-  taper = 0.9 - min(offset.y, 0) * 0.62
+  taper = 0.88 + offset.y.powi(2) * 0.2 - min(offset.y, 0) * 0.25
   on_dome = vec2(offset.x * taper, offset.y / (if offset.y < 0 { @rise } else { slant }))
   outside = (on_dome.length() - 1) * @radius + (mottle(at / 3) - 0.5) * 4
   covered = sky.coverage(outside)

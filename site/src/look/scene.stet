@@ -8,6 +8,7 @@ import ./ground
 import ./maps { Maps }
 import ./mounds
 import ./sky { Sky }
+import ./trees
 
 // The roads change slowly and are costly to send to the GPU, so they're sent only this often.
 const seconds_between_charts: F32 = 0.25
@@ -28,14 +29,22 @@ pub fn Scene.draw(edit self, canvas: HTMLCanvasElement, world: World, shot: Shot
 
   var frame = Frame.new(canvas)
   sky = Sky.new(shot.time, shot.camera.size.y / F32(frame.height))
-  charts = Maps { roads: @roads, cover: maps.chart_cover(edit frame, world.habitat.forest) }
+  domes = mounds.domes_of(world.habitat)
+  woods = trees.woods_of(world.habitat.forest, sky, world.forest_age(shot.step_progress))
+  figures = ants.figures_of(world, shot.step_progress)
+  charts = Maps {
+    roads: @roads,
+    cover: maps.chart_cover(edit frame, world.habitat.forest, woods.shadows),
+  }
+
   picture = frame.render_to_texture(frame.width, frame.height, transparent, (edit pass) => {
     pass.camera = shot.camera
     draw_floor(edit pass, charts, sky)
-    mounds.draw(edit pass, mounds.domes_of(world.habitat), sky)
-    figures = ants.figures_of(world, shot.step_progress)
+    mounds.draw(edit pass, domes, sky)
     ants.draw(edit pass, figures.walking, sky)
+    trees.draw(edit pass, woods.trunks, sky)
     ants.draw(edit pass, figures.climbing, sky)
+    trees.draw(edit pass, woods.crowns, sky)
   })
 
   frame.render_to_screen(black, (edit pass) => {
@@ -44,7 +53,10 @@ pub fn Scene.draw(edit self, canvas: HTMLCanvasElement, world: World, shot: Shot
 }
 
 fn draw_floor(edit pass: RenderPass, charts: Maps, sky: Sky) {
-  pass.fill(pixel => ground.color_at(pixel.position_2d(), charts, sky) * sky.light(0.6))
+  pass.fill(pixel => {
+    at = pixel.position_2d()
+    ground.color_at(at, charts, sky) * sky.light(charts.exposure(at))
+  })
 }
 
 // Darkens the corners, and lets bright colors roll off gently instead of clipping.
