@@ -1,14 +1,17 @@
-// The page: a canvas that fills the window.
-import browser
+// The page: a canvas that fills the window, with a few controls over it.
+import widgets/tooltips { Tooltips }
 import ./page/session
+import ./page/stage { Stage }
+import ./page/toolbar { Toolbar }
 
 view Page() {
   <main class="dark">
-    <canvas
-      role="img"
-      aria-label="A forest floor, where wood ants stream along roads between their mounds and the trees."
-      on.mount={session.show_on(element)}
-    ></canvas>
-    if session.has_gpu == false { <p class="no-gpu" role="alert">"This page needs WebGPU."</p> }
+    <Stage/>
+    if session.has_gpu == false {
+      <p class="no-gpu" role="alert">"This page needs WebGPU."</p>
+    } else {
+      <Toolbar/>
+    }
+    <Tooltips/>
   </main>
 }

@@ -182,6 +182,27 @@ test "a spruce has a blue-green crown, a pine a red trunk and a birch a white on
   expect birch.count(color => color.b > 150) >= 3
 }
 
+test "dragging moves the picture, and stops the camera from following the colony" {
+  set_time_limit(2m)
+  tab = open_still()
+  before = List.filled_by(5, k => tab.color_at(css("canvas"), 400 + F64(k) * 40, 300))
+  expect tab.attribute("Follow the colony", "aria-pressed") == "true"
+
+  tab.point_at(css("canvas"), 500, 320)
+  tab.pointer_down()
+  tab.point_at(css("canvas"), 460, 320)
+  tab.pointer_up()
+  redraw(tab)
+  expect tab.attribute("Follow the colony", "aria-pressed") == "false"
+
+  // The vignette doesn't move, so the colors change a little.
+  for k, color in before {
+    expect (
+      brightness(tab.color_at(css("canvas"), 360 + F64(k) * 40, 300)) - brightness(color)
+    ).abs() <= 3
+  }
+}
+
 test "a browser with no GPU is told so" {
   tab = open_tab("/")
   expect tab.is_visible("This page needs WebGPU.")

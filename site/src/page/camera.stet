@@ -27,6 +27,17 @@ pub fn Camera.move(edit self, motion: Motion) {
   @zoom.follow(motion, across, down, closest_scale)
 }
 
+// Moves the middle of the window this share of the way to a place.
+pub fn Camera.drift_toward(edit self, at: Vec2, share: F32) {
+  goal = (at / land.extent).to_f64()
+  @zoom = Zoom.new(
+    @zoom.scale,
+    @zoom.x + (goal.x - @zoom.x) * F64(share),
+    @zoom.y + (goal.y - @zoom.y) * F64(share),
+  )
+  @keep_on_land()
+}
+
 // Any motion stops at the edges, even one that goes nowhere.
 fn Camera.keep_on_land(edit self) { @move(Motion { x: 0, y: 0 }) }
 

@@ -11,3 +11,9 @@ test "the view stops at the edge of the land" {
   camera = Camera.new(vec2(10, 10), 900, 400)
   expect camera.in_view().top_left.length() < 0.01
 }
+
+test "drifting closes a share of the gap" {
+  var camera = Camera.new(vec2(1000, 700), 900, 400)
+  camera.drift_toward(vec2(1400, 900), 0.25)
+  expect land.distance(camera.to_land(450, 200), vec2(1100, 750)) < 0.1
+}

@@ -2,20 +2,16 @@
 import browser
 import gpu
 import graphics
-import shading { Vec2 }
 import ../life/world { World, step_seconds }
 import ../look/scene { Scene, Shot }
-import ./camera { Camera }
+import ./pace
+import ./viewpoint
 
 // A hidden tab gets no frames, and shouldn't have to catch up on them afterward.
 const longest_frame: F32 = 0.25
 
 var screen: HTMLCanvasElement? = none
 pub var has_gpu: Bool? = none
-pub var camera = Camera.new(Vec2.zero(), 1, 1)
-
-// Someone who has asked for less motion gets a still picture until they press play.
-pub var is_paused = Window.matches_media("(prefers-reduced-motion: reduce)")
 
 pub fn show_on(canvas: HTMLCanvasElement) { @screen = canvas }
 
@@ -37,8 +33,7 @@ task play {
   run while @screen is some(canvas)
 
   var world = World.established(1), clock = Playhead {}
-  (width, height) = Window.size()
-  @camera = Camera.new(world.center(), width, height)
+  viewpoint.start_at(world.center())
   loop {
     while @has_gpu != true { _ = await Window.next_frame() }
     await show(edit world, edit clock, canvas)
@@ -58,10 +53,14 @@ fn show(edit world: World, edit clock: Playhead, canvas: HTMLCanvasElement) {
     seconds = min(F32((now - (last_frame else now)) / 1000), longest_frame)
     last_frame = now
 
-    if not @is_paused { advance(edit world, edit clock, seconds) }
-    fit_to_window(canvas)
+    if not pace.is_paused { advance(edit world, edit clock, seconds) }
+    viewpoint.update(
+      world.center(),
+      if pace.is_paused { 0 } else { seconds * F32(pace.speed.factor) },
+    )
+    graphics.resize_to_display(canvas)
     scene.draw(canvas, world, Shot {
-      camera: @camera.in_view(),
+      camera: viewpoint.camera.in_view(),
       time: clock.time,
       step_progress: clock.unspent / step_seconds,
     })
@@ -70,15 +69,9 @@ fn show(edit world: World, edit clock: Playhead, canvas: HTMLCanvasElement) {
 
 fn advance(edit world: World, edit clock: Playhead, seconds: F32) {
   clock.time += seconds
-  clock.unspent += seconds
+  clock.unspent += seconds * F32(pace.speed.factor)
   while clock.unspent >= step_seconds {
     world.step()
     clock.unspent -= step_seconds
   }
-}
-
-fn fit_to_window(canvas: HTMLCanvasElement) {
-  graphics.resize_to_display(canvas)
-  (width, height) = Window.size()
-  @camera.resize(width, height)
 }

@@ -1,0 +1,20 @@
+// The canvas, and what a pointer does on it.
+import browser
+import extra/gestures
+import ./session
+import ./viewpoint
+
+pub view Stage() {
+  var pointers = gestures.Pointers.new()
+
+  <canvas
+    role="img"
+    aria-label="A forest floor, where wood ants stream along roads between their mounds and the trees."
+    on.mount={session.show_on(element)}
+    on.pointerdown={@pointers.press(event)}
+    on.pointermove={if @pointers.move(event) is some(motion) { viewpoint.move(motion) }}
+    on.pointerup={@pointers.lift(event)}
+    on.pointercancel={@pointers.cancel(event)}
+    on.wheel.prevent={viewpoint.move(gestures.wheel(event, always_zooms: true))}
+  ></canvas>
+}

@@ -1,0 +1,48 @@
+// The buttons along the bottom of the window.
+import icons { Icon }
+import ./pace { Speed }
+import ./viewpoint
+
+pub view Toolbar() {
+  <footer class="toolbar">
+    <PaceButtons/>
+    <ViewButtons/>
+  </footer>
+}
+
+view PaceButtons() {
+  <div class="glass pace" role="group" aria-label="Speed">
+    <IconButton
+      label={if pace.is_paused { "Play" } else { "Pause" }}
+      icon={if pace.is_paused { icons.play } else { icons.pause }}
+      on.click={pace.toggle_pause()}
+    />
+    for speed in Speed.all {
+      <button
+        class="ghost"
+        aria-label={speed.label}
+        aria-pressed={speed == pace.speed and not pace.is_paused}
+        on.click={pace.set_speed(speed)}
+      >
+        "{speed.factor}×"
+      </button>
+    }
+  </div>
+}
+
+view ViewButtons() {
+  <div class="glass views" role="group" aria-label="View">
+    <IconButton label="Zoom out" icon={icons.zoom_out} on.click={viewpoint.zoom_by(1 / 1.5)}/>
+    <IconButton label="Zoom in" icon={icons.zoom_in} on.click={viewpoint.zoom_by(1.5)}/>
+    <IconButton
+      label="Follow the colony"
+      icon={icons.locate_fixed}
+      aria-pressed={viewpoint.is_following}
+      on.click={viewpoint.toggle_following()}
+    />
+  </div>
+}
+
+view IconButton(label: Str, icon: icons.Drawing, ...button) {
+  <button class="ghost icon" aria-label={label} data-tip={label} ...><Icon name={icon}/></button>
+}

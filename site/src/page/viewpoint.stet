@@ -1,0 +1,31 @@
+// The viewer's camera. It follows the settlement until they drag it somewhere else.
+import shading { Vec2 }
+import extra/gestures { Motion }
+import ./camera { Camera }
+
+pub var camera = Camera.new(Vec2.zero(), 1, 1)
+pub var is_following = true
+
+pub fn start_at(center: Vec2) {
+  (width, height) = Window.size()
+  (@camera, @is_following) = (Camera.new(center, width, height), true)
+}
+
+// The page calls this on each frame. `seconds` is the world's time, so the camera keeps up with it.
+pub fn update(center: Vec2, seconds: F32) {
+  (width, height) = Window.size()
+  @camera.resize(width, height)
+  if @is_following { @camera.drift_toward(center, min(seconds * 0.25, 1)) }
+}
+
+pub fn toggle_following() { @is_following = not @is_following }
+
+pub fn move(motion: Motion) {
+  @is_following = false
+  @camera.move(motion)
+}
+
+pub fn zoom_by(factor: F64) {
+  (width, height) = Window.size()
+  @camera.move(Motion { x: F64(width) / 2, y: F64(height) / 2, scale: factor })
+}
