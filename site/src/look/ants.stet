@@ -4,8 +4,9 @@ import gpu
 import graphics { RenderPass }
 import shading { Quad, Rgb, Rgba, Vec2, sin, smoothstep, srgb, vec2 }
 import ../life/colony { Load }
+import ../life/worker { Worker }
 import ../life/world { World, step_seconds }
-import ./shapes { to_oval, to_segment }
+import ./shapes { over, to_oval, to_segment }
 import ./sky { Sky }
 
 const dark_shell = srgb(0x1c1210)
@@ -28,7 +29,7 @@ pub fn figures_of(world: World, progress: F32) -> Figures {
     if worker.task is :indoors(_) { continue }
     entry = world.habitat.colony.ants[ant]
     figure = Figure {
-      at: worker.seen_at() - worker.last_step * (1 - progress),
+      at: worker.seen_at() - worker.last_step * (1 - progress) + lane_of(worker),
       heading: worker.heading,
       size: (0.85 + worker.quirk * 0.3)
         * doorway_scale(worker.at, world.habitat.sites[entry.home].at),
@@ -41,6 +42,12 @@ pub fn figures_of(world: World, progress: F32) -> Figures {
   }
 
   figures
+}
+
+// On the ground ants keep to the right, so that both streams of a road can be seen.
+fn lane_of(worker: Worker) -> Vec2 {
+  worker.heading.perpendicular()
+    * (shading.fract(worker.quirk * 53) * 5 * smoothstep(8, 0, worker.height))
 }
 
 // An ant shrinks as she nears the middle of her mound, as if going down a hole.
@@ -94,9 +101,6 @@ fn Figure.color_at(self, at: Vec2, sky: Sky) -> Rgba {
   needle = if @is_settler { green_needle * 1.6 } else { dry_needle * light }
   over(color, needle, sky.coverage(to_segment(at, vec2(1.5, -6), vec2(6.5, 5.5)) - 0.45))
 }
-
-// Paints on a premultiplied color.
-fn over(under: Rgba, paint: Rgb, coverage: F32) -> Rgba { under.mix(paint.opaque(), coverage) }
 
 // The distance to her legs and feelers. She walks on three legs at a time.
 fn Figure.to_legs(self, at: Vec2) -> F32 {

@@ -88,7 +88,7 @@ fn tuft(piece: Piece, at: Vec2, sky: Sky) -> Surface {
   (lumps, bristles) = (noise(on_tuft / 7), noise(on_tuft * vec2(0.75, 0.45)))
   domed = vec2(at.x, max(0.25 - at.y, (at.y - 0.25) * 2) * 0.8)
   Surface {
-    outside: (domed.length() - 1 + lumps * 0.25 + bristles * 0.22) * size.y,
+    outside: (domed.length() - 1 + lumps * 0.25 + bristles * 0.22) * size.y * 0.5,
     color: piece.color * (0.65 + bristles * 0.5 - at.y * 0.35),
     exposure: saturate(0.3 + sunward(at, sky) * 0.6 + (lumps - 0.5) * 0.7),
   }

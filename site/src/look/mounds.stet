@@ -47,7 +47,7 @@ pub fn draw(edit pass: RenderPass, domes: [Dome], sky: Sky) {
 
 fn Dome.color_at(self, at: Vec2, sky: Sky) -> Rgba? {
   offset = (at - @at) / @radius
-  shadow = smoothstep(0.25, -0.25, to_oval(offset - sky.shadow * 0.5, vec2(1.3, 0.72))) * 0.55
+  shadow = smoothstep(0.25, -0.2, to_oval(offset - sky.shadow * 0.35, vec2(1.35, 0.78))) * 0.7
 
   // The top half of the outline is a dome that tapers, and the bottom half is the edge of its base.
   taper = 0.88 + offset.y.powi(2) * 0.2 - min(offset.y, 0) * 0.25

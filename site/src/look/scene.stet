@@ -1,5 +1,6 @@
 // Draws the world, from the ground up.
 import browser
+import gpu
 import graphics { Frame, RenderPass, Texture }
 import shading { Camera2d, Rgb, Vec2, black, exp, transparent, vec2 }
 import ../life/world { World }
@@ -7,6 +8,7 @@ import ./ants
 import ./ground
 import ./maps { Maps }
 import ./mounds
+import ./plants { Plant }
 import ./sky { Sky }
 import ./trees
 
@@ -18,9 +20,11 @@ const seconds_between_charts: F32 = 0.25
 pub data Shot { camera: Camera2d, time: F32, step_progress: F32 }
 
 // What's kept on the GPU from frame to frame. It can all be made again from the world.
-pub type Scene { roads: Texture, charted_at: F32 = 0 }
+pub type Scene { roads: Texture, undergrowth: gpu.Buffer<Plant>, charted_at: F32 = 0 }
 
-pub fn Scene.new(world: World) -> Scene { Scene { roads: maps.chart_roads(world.habitat.roads) } }
+pub fn Scene.new(world: World) -> Scene {
+  Scene { roads: maps.chart_roads(world.habitat.roads), undergrowth: gpu.Buffer.of(plants.sow()) }
+}
 
 pub fn Scene.draw(edit self, canvas: HTMLCanvasElement, world: World, shot: Shot) {
   if (shot.time - @charted_at).abs() > seconds_between_charts {
@@ -40,6 +44,7 @@ pub fn Scene.draw(edit self, canvas: HTMLCanvasElement, world: World, shot: Shot
   picture = frame.render_to_texture(frame.width, frame.height, transparent, (edit pass) => {
     pass.camera = shot.camera
     draw_floor(edit pass, charts, sky)
+    plants.draw(edit pass, @undergrowth, charts, sky)
     mounds.draw(edit pass, domes, sky)
     ants.draw(edit pass, figures.walking, sky)
     trees.draw(edit pass, woods.trunks, sky)
@@ -55,7 +60,7 @@ pub fn Scene.draw(edit self, canvas: HTMLCanvasElement, world: World, shot: Shot
 fn draw_floor(edit pass: RenderPass, charts: Maps, sky: Sky) {
   pass.fill(pixel => {
     at = pixel.position_2d()
-    ground.color_at(at, charts, sky) * sky.light(charts.exposure(at))
+    ground.color_at(at, charts, sky) * sky.light(ground.exposure_at(at, charts, sky))
   })
 }
 

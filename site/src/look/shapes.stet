@@ -1,5 +1,5 @@
 // Small formulas that the shaders share. Distances to a shape are negative inside it.
-import shading { Vec2, Vec3, noise, random, saturate, vec2, vec3 }
+import shading { Rgb, Rgba, Vec2, Vec3, noise, random, saturate, vec2, vec3 }
 
 pub fn to_segment(at: Vec2, from: Vec2, to: Vec2) -> F32 {
   along = saturate((at - from).dot(to - from) / max((to - from).length_squared(), 0.0001))
@@ -8,6 +8,9 @@ pub fn to_segment(at: Vec2, from: Vec2, to: Vec2) -> F32 {
 
 // This is only exact for a circle, but it's close enough near the edge.
 pub fn to_oval(at: Vec2, radii: Vec2) -> F32 { ((at / radii).length() - 1) * min(radii.x, radii.y) }
+
+// Paints on a premultiplied color.
+pub fn over(under: Rgba, paint: Rgb, coverage: F32) -> Rgba { under.mix(paint.opaque(), coverage) }
 
 // Noise at two scales. The finer one is turned, which hides the grid that both are made on.
 pub fn mottle(at: Vec2) -> F32 { noise(at) * 0.65 + noise(at.rotate(vec2(2.1, 1.6))) * 0.35 }

@@ -9,7 +9,7 @@ pub fn Sky.new(time: F32, pixel: F32) -> Sky {
   Sky {
     time,
     sun: rgb(1.25, 1.05, 0.68),
-    ambient: rgb(0.34, 0.46, 0.55),
+    ambient: rgb(0.3, 0.42, 0.56),
     shadow: vec2(0.6, 0.35),
     pixel,
   }

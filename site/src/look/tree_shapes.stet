@@ -94,7 +94,7 @@ fn pine(height: F32, seed: Int) -> List<Piece> {
     spread = (F32(k % 2) * 2 - 1) * (1 - up * up) * (0.09 + roll.x * 0.11)
     center = top * mix(0.7, 1.04, up) + vec2(spread * height, 0)
     color = srgb(0x2f5f48).mix(srgb(0x5f8f52), up * 0.7 + roll.y * 0.3)
-    pieces.push(limb(:bark, bark, top * mix(0.58, 0.95, up), center, 0.01 * height))
+    pieces.insert(1, limb(:bark, bark, top * mix(0.58, 0.95, up), center, 0.01 * height))
     pieces.push(clump(:tuft, color, center, vec2(0.13 + roll.y * 0.04, 0.075) * height, roll.z))
   }
 
@@ -111,7 +111,7 @@ fn birch(height: F32, seed: Int) -> List<Piece> {
     center = top * mix(0.6, 1.08, up) + vec2(spread * height, 0)
     color = srgb(0x5c9238).mix(srgb(0xb2cf58), up * 0.6 + roll.y * 0.4)
     if k < 5 {
-      pieces.push(limb(:birch_bark, bark, top * mix(0.4, 0.9, up), center, 0.009 * height))
+      pieces.insert(1, limb(:birch_bark, bark, top * mix(0.4, 0.9, up), center, 0.009 * height))
     }
 
     pieces.push(

@@ -1,0 +1,63 @@
+// Helpers for tests that look at the picture.
+import shading { Vec2 }
+import test_tabs { BrowserTab, TestColor, css, open_blank_tab, wait }
+import ./life/world { World }
+import ./page/camera { Camera }
+
+const width = 960
+const height = 600
+
+// An open page, beside a world and a camera that are the same as the ones it began with.
+pub data Viewing { tab: BrowserTab, world: World, camera: Camera }
+
+// With reduced motion the page opens paused, so it shows just what `World.established(1)` holds.
+pub fn open() -> Viewing {
+  tab = open_blank_tab()
+  tab.add_gpu()
+  tab.set_reduced_motion(true)
+  tab.resize(width, height)
+  tab.set_gpu_drawing(false)
+  tab.visit("/")
+  wait(50ms)
+  world = World.established(1)
+  Viewing { tab, camera: Camera.new(world.center(), width, height), world }
+}
+
+// A test's GPU is slow, so it only draws when there's something to look at.
+pub fn Viewing.redraw(self) {
+  @tab.set_gpu_drawing(true)
+  wait(35ms)
+  @tab.set_gpu_drawing(false)
+}
+
+pub fn Viewing.color_at(self, at: Vec2) -> TestColor {
+  (x, y) = @camera.to_window(at)
+  @tab.color_at(css("canvas"), x, y)
+}
+
+pub fn brightness(color: TestColor) -> Int { (color.r + color.g + color.b) / 3 }
+
+// The average brightness of ten of these places, spread through the list.
+pub fn Viewing.average_brightness(self, places: [Vec2]) -> Int {
+  expect places.size >= 10
+  List.filled_by(10, k => brightness(@color_at(places[k * places.size / 10]))).sum() / 10
+}
+
+pub fn Viewing.is_in_window(self, at: Vec2) -> Bool {
+  (x, y) = @camera.to_window(at)
+  20 < x < F64(width - 20) and 20 < y < F64(height - 20)
+}
+
+// Whether a place is in the window, and isn't behind a trunk or a crown.
+pub fn Viewing.is_in_plain_view(self, at: Vec2) -> Bool {
+  @is_in_window(at) and not @world.habitat.forest.trees.any(tree => {
+    (aside, above) = ((at.x - tree.at.x).abs(), (tree.at.y - at.y) / tree.height())
+    -0.05 < above < 1.1 and aside < (if above < 0.28 { 16 } else { 65 })
+  })
+}
+
+// Places on a grid over the window, which are in plain view and clear of the mounds.
+pub fn Viewing.open_ground(self) -> List<Vec2> {
+  List.filled_by(160 * 100, k => @camera.to_land(F64(k % 160 * 6), F64(k / 160 * 6)))
+    .filter(at => @is_in_plain_view(at) and @world.habitat.mounds_near(at, 65) == 0)
+}
