@@ -1,4 +1,5 @@
 // The page: a canvas that fills the window, with a few controls over it.
+import widgets/toasts { ToastList }
 import widgets/tooltips { Tooltips }
 import ./page/session
 import ./page/stage { Stage }
@@ -13,5 +14,6 @@ view Page() {
       <Toolbar/>
     }
     <Tooltips/>
+    <ToastList/>
   </main>
 }

@@ -1,4 +1,4 @@
-import shading { direction, vec2 }
+import shading { Vec2, direction, vec2 }
 import test_tabs { TestColor, css, open_tab }
 import ./life/land { distance }
 import ./life/tree { Species, Tree }
@@ -6,6 +6,7 @@ import ./look/ants { Figure }
 import ./look/mounds
 import ./look/plants
 import ./viewing { Viewing, brightness }
+import ./life/forest
 
 with test_tabs
 
@@ -125,6 +126,55 @@ fn expect_red_toadstools(page: Viewing) {
 
   // Most of them are behind the trees that shade them.
   expect caps.count(color => color.r > color.g * 3 / 2 + 20) >= 2
+}
+
+test "a felled tree's crown is gone, and an encouraged one glitters" {
+  set_time_limit(4m)
+  page = viewing.open()
+  page.hold_still()
+  spruce = tree_in_view(page, :spruce)
+  crown = spruce.at - vec2(0, spruce.height() * 0.6)
+  page.redraw()
+  expect beads_on(page, crown) == 0
+
+  page.use_tool("Aphids", crown)
+  page.redraw()
+  expect beads_on(page, crown) > 0
+
+  page.use_tool("Fell", crown)
+  page.run_for(15)
+  page.redraw()
+  expect crown_colors(page, spruce).count(is_spruce_green) <= 1
+
+  page.use_tool("Fell", spruce.at)
+  expect page.tab.is_visible("There's no tree there to fell.")
+}
+
+fn beads_on(page: Viewing, crown: Vec2) -> Int {
+  List
+    .filled_by(100, k => page.color_at(crown + vec2(F32(k % 10) - 5, F32(k / 10) - 5) * 2))
+    .count(color => color.r > 160)
+}
+
+test "a clearing is outlined under the pointer, and then lights up the ground" {
+  set_time_limit(4m)
+  page = viewing.open()
+  page.hold_still()
+  center = page.camera.to_land(830, 420)
+  inside = page.open_ground().filter(at => distance(at, center) < 110)
+  rim = List
+    .filled_by(24, k => center + direction(F32(k) * 0.26) * forest.clearing_radius)
+    .filter(at => page.is_in_plain_view(at))
+  page.tab.click("Clearing")
+  page.point_at(center)
+  page.redraw()
+  shaded = page.average_brightness(inside)
+  expect rim.size >= 4 and rim.all(at => brightness(page.color_at(at)) > 150)
+
+  page.use_tool("Clearing", center)
+  page.run_for(15)
+  page.redraw()
+  expect page.average_brightness(inside) > shaded + 30
 }
 
 test "dragging moves the picture, and stops the camera from following the colony" {

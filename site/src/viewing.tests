@@ -30,6 +30,32 @@ pub fn Viewing.redraw(self) {
   @tab.set_gpu_drawing(false)
 }
 
+// Runs the world at twelve times its speed for this many of its seconds, and pauses it again.
+pub fn Viewing.run_for(self, seconds: Int) {
+  @tab.set_frame_rate(4)
+  @tab.click("Fastest")
+  wait(1s * seconds / 12)
+  @tab.click("Pause")
+  @tab.set_frame_rate(60)
+  wait(300ms)
+}
+
+// Stops the camera from drifting away from the test's copy of it.
+pub fn Viewing.hold_still(self) { @tab.click("Follow the colony") }
+
+pub fn Viewing.point_at(self, at: Vec2) {
+  (x, y) = @camera.to_window(at)
+  @tab.point_at(css("canvas"), x, y)
+}
+
+pub fn Viewing.use_tool(self, label: Str, at: Vec2) {
+  @tab.click(label)
+  @point_at(at)
+  @tab.pointer_down()
+  @tab.pointer_up()
+  wait(50ms)
+}
+
 pub fn Viewing.color_at(self, at: Vec2) -> TestColor {
   (x, y) = @camera.to_window(at)
   @tab.color_at(css("canvas"), x, y)
@@ -58,6 +84,7 @@ pub fn Viewing.is_in_plain_view(self, at: Vec2) -> Bool {
 
 // Places on a grid over the window, which are in plain view and clear of the mounds.
 pub fn Viewing.open_ground(self) -> List<Vec2> {
-  List.filled_by(160 * 100, k => @camera.to_land(F64(k % 160 * 6), F64(k / 160 * 6)))
+  List
+    .filled_by(160 * 100, k => @camera.to_land(F64(k % 160 * 6), F64(k / 160 * 6)))
     .filter(at => @is_in_plain_view(at) and @world.habitat.mounds_near(at, 65) == 0)
 }

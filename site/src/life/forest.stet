@@ -83,9 +83,10 @@ pub fn Forest.clear(edit self, at: Vec2) {
   @clearings.push(Clearing { at })
 }
 
-// Returns false if there's no room for a seedling.
-pub fn Forest.plant(edit self, at: Vec2, species: Species) -> Bool {
-  if not land.is_inland(at) or not @has_room(at, least_tree_gap) { return false }
+pub fn Forest.can_plant(self, at: Vec2) -> Bool {
+  land.is_inland(at) and @has_room(at, least_tree_gap)
+}
+
+pub fn Forest.plant(edit self, at: Vec2, species: Species) {
   @trees.push(Tree { at, species, growth: 0.25 })
-  true
 }

@@ -34,6 +34,7 @@ test "a felled tree is replaced once it has rotted, but a clearing stays open fo
 
 test "a seedling needs room, and has to be inland" {
   var forest = a_forest()
-  expect forest.plant(vec2(400, 400), :birch)
-  expect not forest.plant(vec2(410, 400), :birch) and not forest.plant(vec2(400, 10), :birch)
+  expect forest.can_plant(vec2(400, 400))
+  forest.plant(vec2(400, 400), :birch)
+  expect not forest.can_plant(vec2(410, 400)) and not forest.can_plant(vec2(400, 10))
 }

@@ -4,6 +4,7 @@ import ./colony { MoundId, most_mounds }
 import ./habitat { Habitat }
 import ./household
 import ./settling
+import ./tools { Target, Tool }
 import ./worker { Worker }
 
 const steps_a_second = 10
@@ -47,6 +48,10 @@ pub fn World.step(edit self) {
 
 pub fn World.run_for(edit self, seconds: Size) {
   for _ in 0..seconds * steps_a_second { @step() }
+}
+
+pub fn World.use_tool(edit self, tool: Tool, at: Vec2) -> Target? {
+  tools.apply(edit @habitat, tool, at)
 }
 
 // Everything but walking is slow enough to be done once a second.

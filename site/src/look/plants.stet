@@ -93,7 +93,9 @@ fn shadow(at: Vec2, radii: Vec2, darkness: F32) -> Rgba {
 // A rosette of curling fronds, each a comb of leaflets that narrows to its tip.
 fn Plant.fern(self, at: Vec2, sky: Sky) -> Rgba {
   flat = at * vec2(1, 1.3)
-  turns = (flat.y.atan2(flat.x + 0.0001) + flat.length_squared() * shading.sign(@seed - 0.5) * 0.6) / 6.2832 * 10 + @seed
+  turns = (flat.y.atan2(flat.x + 0.0001) + flat.length_squared() * shading.sign(@seed - 0.5) * 0.6)
+      / 6.2832 * 10
+    + @seed
   length = 0.85 + sin(shading.floor(turns) * 1.885 + @seed * 9) * 0.13
   along = flat.length() / length
   across = (fract(turns) - 0.5).abs() * flat.length() * 0.63

@@ -9,6 +9,7 @@ import ./ground
 import ./maps { Maps }
 import ./mounds
 import ./plants { Plant }
+import ./rings { Ring }
 import ./sky { Sky }
 import ./trees
 
@@ -17,7 +18,7 @@ const seconds_between_charts: F32 = 0.25
 
 // What the viewer sees of the world, and when. `time` is in the viewer's seconds, so the wind
 // doesn't race when the ants are sped up.
-pub data Shot { camera: Camera2d, time: F32, step_progress: F32 }
+pub data Shot { camera: Camera2d, time: F32, step_progress: F32, rings: List<Ring> }
 
 // What's kept on the GPU from frame to frame. It can all be made again from the world.
 pub type Scene { roads: Texture, undergrowth: gpu.Buffer<Plant>, charted_at: F32 = 0 }
@@ -45,6 +46,7 @@ pub fn Scene.draw(edit self, canvas: HTMLCanvasElement, world: World, shot: Shot
     pass.camera = shot.camera
     draw_floor(edit pass, charts, sky)
     plants.draw(edit pass, @undergrowth, charts, sky)
+    rings.draw(edit pass, shot.rings, sky)
     mounds.draw(edit pass, domes, sky)
     ants.draw(edit pass, figures.walking, sky)
     trees.draw(edit pass, woods.trunks, sky)

@@ -2,8 +2,11 @@
 import browser
 import gpu
 import graphics
-import ../life/world { World, step_seconds }
-import ../look/scene { Scene, Shot }
+import widgets/toasts
+import ../look/scene { Scene }
+import ./game { Game }
+import ./hand
+import ./manual { manual_for }
 import ./pace
 import ./viewpoint
 
@@ -32,46 +35,35 @@ task find_gpu {
 task play {
   run while @screen is some(canvas)
 
-  var world = World.established(1), clock = Playhead {}
-  viewpoint.start_at(world.center())
+  var game = Game.new(1)
+  viewpoint.start_at(game.world.center())
   loop {
     while @has_gpu != true { _ = await Window.next_frame() }
-    await show(edit world, edit clock, canvas)
+    await show(edit game, canvas)
   }
 }
 
-// `time` is how long the viewer has watched. `unspent` is the world's time that's too short to make
-// a whole step yet.
-data Playhead { time: F32 = 0, unspent: F32 = 0 }
-
 // Plays for as long as there's a GPU.
-fn show(edit world: World, edit clock: Playhead, canvas: HTMLCanvasElement) {
-  var scene = Scene.new(world), last_frame: F64? = none
+fn show(edit game: Game, canvas: HTMLCanvasElement) {
+  var scene = Scene.new(game.world), last_frame: F64? = none
   loop {
     now = await Window.next_frame()
     if @has_gpu != true { return }
-    seconds = min(F32((now - (last_frame else now)) / 1000), longest_frame)
+    advance(edit game, min(F32((now - (last_frame else now)) / 1000), longest_frame))
     last_frame = now
 
-    if not pace.is_paused { advance(edit world, edit clock, seconds) }
-    viewpoint.update(
-      world.center(),
-      if pace.is_paused { 0 } else { seconds * F32(pace.speed.factor) },
-    )
     graphics.resize_to_display(canvas)
-    scene.draw(canvas, world, Shot {
-      camera: viewpoint.camera.in_view(),
-      time: clock.time,
-      step_progress: clock.unspent / step_seconds,
-    })
+    pointer = hand.pointer.map(((x, y)) => viewpoint.camera.to_land(x, y))
+    scene.draw(canvas, game.world, game.shot(viewpoint.camera.in_view(), hand.tool, pointer))
   }
 }
 
-fn advance(edit world: World, edit clock: Playhead, seconds: F32) {
-  clock.time += seconds
-  clock.unspent += seconds * F32(pace.speed.factor)
-  while clock.unspent >= step_seconds {
-    world.step()
-    clock.unspent -= step_seconds
+fn advance(edit game: Game, seconds: F32) {
+  for (tool, at) in hand.take_taps() {
+    if not game.use_tool(tool, at) { toasts.show(manual_for(tool).refusal, duration: 2s) }
   }
+
+  speed = if pace.is_paused { 0 } else { pace.speed.factor }
+  game.advance(seconds, speed)
+  viewpoint.update(game.world.center(), seconds * F32(speed))
 }

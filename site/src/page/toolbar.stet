@@ -1,13 +1,30 @@
 // The buttons along the bottom of the window.
 import icons { Icon }
+import ../life/tools { Tool }
+import ./hand
+import ./manual { manual_for }
 import ./pace { Speed }
 import ./viewpoint
 
 pub view Toolbar() {
   <footer class="toolbar">
+    <p class="glass hint">{manual_for(hand.tool).hint}</p>
     <PaceButtons/>
+    <ToolButtons/>
     <ViewButtons/>
   </footer>
+}
+
+view ToolButtons() {
+  <div class="glass tools" role="group" aria-label="Tools">
+    for tool in Tool.all {
+      manual = manual_for(tool)
+      <button class="ghost" aria-pressed={tool == hand.tool} on.click={hand.pick_up(tool)}>
+        <Icon name={manual.icon}/>
+        {manual.label}
+      </button>
+    }
+  </div>
 }
 
 view PaceButtons() {

@@ -1,0 +1,54 @@
+// The world, together with what the viewer has been doing to it.
+import shading { Camera2d, Vec2 }
+import ../life/tools { Tool }
+import ../life/world { World, step_seconds }
+import ../look/rings { Ring }
+import ../look/scene { Shot }
+import ./manual { manual_for }
+
+const ripple_seconds: F32 = 1.1
+
+// `time` is how long the viewer has watched it run. `unspent` is the world's time that's too short
+// to make a whole step yet. Each ripple is paired with its age.
+pub type Game {
+  pub readonly world: World,
+  time: F32 = 0,
+  unspent: F32 = 0,
+  ripples: List<(Ring, F32)> = [],
+}
+
+pub fn Game.new(seed: Int) -> Game { Game { world: World.established(seed) } }
+
+// `speed` is the world's seconds to each of the viewer's, and is 0 while it's paused.
+pub fn Game.advance(edit self, seconds: F32, speed: Int) {
+  for edit ripple in @ripples { ripple.1 += seconds }
+  @ripples.retain(((_, age)) => age < ripple_seconds)
+  if speed > 0 { @time += seconds }
+
+  @unspent += seconds * F32(speed)
+  while @unspent >= step_seconds {
+    @world.step()
+    @unspent -= step_seconds
+  }
+}
+
+// Returns false if the tool had nothing to act on.
+pub fn Game.use_tool(edit self, tool: Tool, at: Vec2) -> Bool {
+  target = @world.use_tool(tool, at) else return false
+  @ripples.push((ring_around(target, tool), 0))
+  true
+}
+
+// `pointer` is where on the land the viewer is holding the tool.
+pub fn Game.shot(self, camera: Camera2d, tool: Tool, pointer: Vec2?) -> Shot {
+  var marks = @ripples.map(((ring, age)) => ring.spread(age / ripple_seconds))
+  if pointer is some(at) and tools.target_of(@world.habitat, tool, at) is some(target) {
+    marks.push(ring_around(target, tool))
+  }
+
+  Shot { camera, time: @time, step_progress: @unspent / step_seconds, rings: marks }
+}
+
+fn ring_around(target: tools.Target, tool: Tool) -> Ring {
+  Ring { at: target.at, radius: target.radius, color: manual_for(tool).color }
+}
