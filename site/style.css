@@ -30,3 +30,42 @@ canvas { position: fixed; inset: 0; width: 100%; height: 100%; touch-action: non
 .toasts { --toasts-inset: auto 14px 70px auto; }
 .pace { grid-area: pace; justify-self: start; }
 .views { grid-area: views; justify-self: end; }
+
+.masthead { position: fixed; top: 14px; left: 14px; width: 300px; padding: 12px 16px; pointer-events: none; }
+.masthead h1, .mound-card h2 { margin: 0; font: 600 20px/1.25 Georgia, "Times New Roman", serif; color: #ffe2a6; }
+dl, dd { margin: 0; }
+dd { font-variant-numeric: tabular-nums; }
+dt { font-weight: 400; color: #c4c8b0; }
+.tally { display: flex; justify-content: space-between; margin-top: 6px; }
+.tally dt { font-size: 11px; }
+.tally dd { font-size: 17px; line-height: 1.2; }
+.news { margin: 8px 0 0; padding: 7px 0 0; border-top: 1px solid rgb(243 238 220 / 0.14); list-style: none; font-size: 12px; }
+.news li { margin: 0; }
+.news li + li { color: #aab098; }
+
+.signs { position: fixed; inset: 0; overflow: clip; pointer-events: none; }
+.sign {
+  position: absolute;
+  top: 3px;
+  left: 0;
+  transform: translateX(-50%);
+  width: auto;
+  padding: 1px 8px 4px;
+  overflow: hidden;
+  font-size: 11px;
+  line-height: 15px;
+  white-space: nowrap;
+  color: #f8f2e0;
+  background: rgb(20 27 17 / 0.72);
+  border-radius: 6px;
+  cursor: pointer;
+  pointer-events: auto;
+}
+.sign[aria-pressed="true"] { background: #145a86; }
+.gauge { position: absolute; left: 0; bottom: 0; height: 3px; background: #ffb62e; transition: width 0.8s; }
+
+.mound-card { position: fixed; top: 14px; right: 14px; width: 250px; padding: 10px 16px 12px; font-size: 13px; }
+.mound-card header { display: flex; justify-content: space-between; align-items: center; }
+.mound-card p { margin: 0 0 6px; color: #8fd4ff; }
+.mound-card dl { display: block; }
+.mound-card dl div { display: flex; justify-content: space-between; }

@@ -1,6 +1,7 @@
 // The page: a canvas that fills the window, with a few controls over it.
 import widgets/toasts { ToastList }
 import widgets/tooltips { Tooltips }
+import ./page/panels { Masthead, MoundCard, Signs }
 import ./page/session
 import ./page/stage { Stage }
 import ./page/toolbar { Toolbar }
@@ -11,6 +12,9 @@ view Page() {
     if session.has_gpu == false {
       <p class="no-gpu" role="alert">"This page needs WebGPU."</p>
     } else {
+      <Signs/>
+      <Masthead/>
+      if session.chosen_suburb is some(suburb) { <MoundCard suburb={suburb}/> }
       <Toolbar/>
     }
     <Tooltips/>

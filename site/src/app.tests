@@ -7,6 +7,7 @@ import ./look/mounds
 import ./look/plants
 import ./viewing { Viewing, brightness }
 import ./life/forest
+import ./life/colony
 
 with test_tabs
 
@@ -42,8 +43,8 @@ fn expect_brown_mounds(page: Viewing) {
 }
 
 // The ants in plain view who have no other drawn on top of them, and aren't on a mound.
-fn uncovered_ants(page: Viewing) -> List<Figure> {
-  figures = ants.figures_of(page.world, 0).walking
+fn uncovered_ants(page: Viewing, chosen: colony.MoundId? = none) -> List<Figure> {
+  figures = ants.figures_of(page.world, 0, chosen).walking
   var found = List<Figure>()
   for k, ant in figures {
     is_covered = figures[k + 1..].any(other => distance(other.at, ant.at) < 11)
@@ -175,6 +176,52 @@ test "a clearing is outlined under the pointer, and then lights up the ground" {
   page.run_for(15)
   page.redraw()
   expect page.average_brightness(inside) > shaded + 30
+}
+
+test "the page counts the colony, and puts a sign under each mound" {
+  set_time_limit(4m)
+  page = viewing.open()
+  habitat = page.world.habitat
+  mound_count = habitat.colony.mounds.count(mound => mound.residents > 0)
+  expect page.tab.texts(css(".tally dd")) == [
+    habitat.colony.ants.size.with_commas(),
+    "{mound_count}",
+    "{habitat.founded}",
+    "{habitat.abandoned}",
+  ]
+  expect habitat.latest_events.last() is some(:founded(name, parent))
+    and page.tab.texts(css(".news li"))[0] == "Settlers from {parent} found {name}."
+
+  expect page.tab.count(css(".sign")) == mound_count
+  sign = page.tab.bounding_box("Needle Hill")
+  (x, y) = page.camera.to_window(habitat.sites[0].at)
+  expect (sign.x + sign.width / 2).is_near(x, 1) and y + 10 < sign.y < y + 50
+}
+
+test "tapping a mound shows its figures, and marks just its own ants" {
+  set_time_limit(4m)
+  page = viewing.open()
+  mound = page.world.habitat.colony.mounds[1]
+  page.use_tool("Fell", page.world.habitat.sites[1].at)
+  expect page.tab.texts(css(".mound-card h2")) == ["Bilberry End"]
+  figures = page.tab.texts(css(".mound-card dd"))
+  expect figures[0] == "{mound.residents}" and figures[5] == mound.needles.with_commas()
+  expect figures[4] == (F64(mound.food) / F64(mound.residents)).to_fixed(2)
+
+  page.redraw()
+  ants_in_view = uncovered_ants(page, chosen: 1).filter(ant => not ant.is_settler)
+  own = ants_in_view.filter(ant => ant.is_marked)
+  others = ants_in_view.filter(ant => own.all(marked => distance(marked.at, ant.at) > 20))
+  expect own.size >= 3 and own[..3].all(ant => has_blue_halo(page, ant))
+  expect not others[..8].any(ant => has_blue_halo(page, ant))
+
+  page.tab.click("Close")
+  expect page.tab.count(css(".mound-card")) == 0
+}
+
+fn has_blue_halo(page: Viewing, ant: Figure) -> Bool {
+  color = page.color_at(ant.at + ant.heading.perpendicular() * (2.4 * ant.size))
+  color.b > color.r + 20
 }
 
 test "dragging moves the picture, and stops the camera from following the colony" {

@@ -44,6 +44,14 @@ pub fn Habitat.mounds_near(self, at: Vec2, reach: F32) -> Size {
   count
 }
 
+pub fn Habitat.mound_under(self, at: Vec2) -> MoundId? {
+  for id, mound in @colony.mounds {
+    if mound.residents > 0 and distance(@sites[id].at, at) < site.radius_of(mound) { return id }
+  }
+
+  none
+}
+
 pub fn Habitat.record(edit self, take event: Event) {
   @latest_events.push(event)
   if @latest_events.size > events_kept { _ = @latest_events.remove(0) }

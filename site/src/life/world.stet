@@ -81,6 +81,9 @@ fn World.bury_the_dead(edit self) {
   }
 }
 
+// In whole seconds.
+pub fn World.age(self) -> Size { @steps / steps_a_second }
+
 // The seconds since the forest last moved on, when this much of the next step has passed.
 pub fn World.forest_age(self, step_progress: F32) -> F32 {
   (F32(@steps % steps_a_second) + step_progress) * step_seconds

@@ -3,7 +3,7 @@
 import gpu
 import graphics { RenderPass }
 import shading { Quad, Rgb, Rgba, Vec2, sin, smoothstep, srgb, vec2 }
-import ../life/colony { Load }
+import ../life/colony { Load, MoundId }
 import ../life/worker { Worker }
 import ../life/world { World, step_seconds }
 import ./shapes { over, to_oval, to_segment }
@@ -12,17 +12,26 @@ import ./sky { Sky }
 const dark_shell = srgb(0x1c1210)
 const red_shell = srgb(0xa8381a)
 const amber = srgb(0xffa012)
+const marking = srgb(0x48b8ff)
 const dry_needle = srgb(0xf0d9a0)
 const green_needle = srgb(0xbdf0c8)
 
 // `stride` is the angle that her legs have reached in their cycle.
-pub data Figure { at: Vec2, heading: Vec2, size: F32, stride: F32, load: Load, is_settler: Bool }
+pub data Figure {
+  at: Vec2,
+  heading: Vec2,
+  size: F32,
+  stride: F32,
+  load: Load,
+  is_settler: Bool,
+  is_marked: Bool,
+}
 
 // The ants who are out of doors, either on the ground or up the trees.
 pub data Figures { walking: List<Figure> = [], climbing: List<Figure> = [] }
 
-// Each ant is drawn `progress` of the way through her last step.
-pub fn figures_of(world: World, progress: F32) -> Figures {
+// Each ant is drawn `progress` of the way through her last step. The chosen mound's are marked.
+pub fn figures_of(world: World, progress: F32, chosen: MoundId? = none) -> Figures {
   var figures = Figures {}
   seconds = (F32(world.steps % 1000) + progress) * step_seconds
   for ant, worker in world.workers {
@@ -36,6 +45,7 @@ pub fn figures_of(world: World, progress: F32) -> Figures {
       stride: seconds * 26 + worker.quirk * 60,
       load: entry.load,
       is_settler: worker.task == :settling,
+      is_marked: entry.home == chosen,
     }
 
     if worker.height > 0 { figures.climbing.push(figure) } else { figures.walking.push(figure) }
@@ -87,6 +97,10 @@ fn Figure.color_at(self, at: Vec2, sky: Sky) -> Rgba {
   }
 
   var color = shading.black.with_alpha(smoothstep(2, -1, to_oval(at, vec2(4.5, 1.4))) * 0.25)
+  if @is_marked {
+    color = over(color, marking * 1.5, smoothstep(1.5, -1, to_oval(at, vec2(6.5, 4))) * 0.85)
+  }
+
   color =
     over(color, dark_shell * light, sky.coverage(@to_legs(at)) * smoothstep(2.2, 0.3, sky.pixel))
   color = over(color, red_shell * light, sky.coverage(to_oval(at - vec2(0.3, 0), vec2(1.7, 0.85))))

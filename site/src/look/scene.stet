@@ -3,6 +3,7 @@ import browser
 import gpu
 import graphics { Frame, RenderPass, Texture }
 import shading { Camera2d, Rgb, Vec2, black, exp, transparent, vec2 }
+import ../life/colony { MoundId }
 import ../life/world { World }
 import ./ants
 import ./ground
@@ -18,7 +19,13 @@ const seconds_between_charts: F32 = 0.25
 
 // What the viewer sees of the world, and when. `time` is in the viewer's seconds, so the wind
 // doesn't race when the ants are sped up.
-pub data Shot { camera: Camera2d, time: F32, step_progress: F32, rings: List<Ring> }
+pub data Shot {
+  camera: Camera2d,
+  time: F32,
+  step_progress: F32,
+  rings: List<Ring>,
+  chosen: MoundId?,
+}
 
 // What's kept on the GPU from frame to frame. It can all be made again from the world.
 pub type Scene { roads: Texture, undergrowth: gpu.Buffer<Plant>, charted_at: F32 = 0 }
@@ -36,7 +43,7 @@ pub fn Scene.draw(edit self, canvas: HTMLCanvasElement, world: World, shot: Shot
   sky = Sky.new(shot.time, shot.camera.size.y / F32(frame.height))
   domes = mounds.domes_of(world.habitat)
   woods = trees.woods_of(world.habitat.forest, sky, world.forest_age(shot.step_progress))
-  figures = ants.figures_of(world, shot.step_progress)
+  figures = ants.figures_of(world, shot.step_progress, shot.chosen)
   charts = Maps {
     roads: @roads,
     cover: maps.chart_cover(edit frame, world.habitat.forest, woods.shadows),

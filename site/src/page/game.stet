@@ -1,5 +1,6 @@
 // The world, together with what the viewer has been doing to it.
 import shading { Camera2d, Vec2 }
+import ../life/colony { MoundId }
 import ../life/tools { Tool }
 import ../life/world { World, step_seconds }
 import ../look/rings { Ring }
@@ -40,13 +41,15 @@ pub fn Game.use_tool(edit self, tool: Tool, at: Vec2) -> Bool {
 }
 
 // `pointer` is where on the land the viewer is holding the tool.
-pub fn Game.shot(self, camera: Camera2d, tool: Tool, pointer: Vec2?) -> Shot {
+pub fn Game.shot(self, camera: Camera2d, tool: Tool, pointer: Vec2?, chosen: MoundId?) -> Shot {
   var marks = @ripples.map(((ring, age)) => ring.spread(age / ripple_seconds))
-  if pointer is some(at) and tools.target_of(@world.habitat, tool, at) is some(target) {
+  if pointer is some(at)
+      and @world.habitat.mound_under(at) is none
+      and tools.target_of(@world.habitat, tool, at) is some(target) {
     marks.push(ring_around(target, tool))
   }
 
-  Shot { camera, time: @time, step_progress: @unspent / step_seconds, rings: marks }
+  Shot { camera, time: @time, step_progress: @unspent / step_seconds, rings: marks, chosen }
 }
 
 fn ring_around(target: tools.Target, tool: Tool) -> Ring {

@@ -1,5 +1,6 @@
 // The tool that the viewer is holding, and where they've used it.
 import shading { Vec2 }
+import ../life/colony { MoundId }
 import ../life/tools { Tool }
 
 pub var tool = Tool.aphids
@@ -7,10 +8,15 @@ pub var tool = Tool.aphids
 // Where a mouse is over the canvas, in the window's pixels.
 pub var pointer: (F64, F64)? = none
 
+// The mound that the viewer is looking into.
+pub var chosen: MoundId? = none
+
 // The taps that the world hasn't heard about yet.
 var taps: List<(Tool, Vec2)> = []
 
-pub fn pick_up(chosen: Tool) { @tool = chosen }
+pub fn pick_up(next: Tool) { @tool = next }
+
+pub fn choose(mound: MoundId?) { @chosen = mound }
 
 pub fn hover(at: (F64, F64)?) { @pointer = at }
 

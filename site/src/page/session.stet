@@ -2,12 +2,15 @@
 import browser
 import gpu
 import graphics
+import shading { Vec2 }
 import widgets/toasts
+import ../life/tools { Tool }
 import ../look/scene { Scene }
 import ./game { Game }
 import ./hand
 import ./manual { manual_for }
 import ./pace
+import ./report { Report, report_on }
 import ./viewpoint
 
 // A hidden tab gets no frames, and shouldn't have to catch up on them afterward.
@@ -15,6 +18,8 @@ const longest_frame: F32 = 0.25
 
 var screen: HTMLCanvasElement? = none
 pub var has_gpu: Bool? = none
+pub var report = Report {}
+pub live chosen_suburb = @report.suburbs.first_where(suburb => suburb.id == hand.chosen)
 
 pub fn show_on(canvas: HTMLCanvasElement) { @screen = canvas }
 
@@ -36,6 +41,7 @@ task play {
   run while @screen is some(canvas)
 
   var game = Game.new(1)
+  @report = report_on(game.world)
   viewpoint.start_at(game.world.center())
   loop {
     while @has_gpu != true { _ = await Window.next_frame() }
@@ -54,16 +60,30 @@ fn show(edit game: Game, canvas: HTMLCanvasElement) {
 
     graphics.resize_to_display(canvas)
     pointer = hand.pointer.map(((x, y)) => viewpoint.camera.to_land(x, y))
-    scene.draw(canvas, game.world, game.shot(viewpoint.camera.in_view(), hand.tool, pointer))
+    scene.draw(
+      canvas,
+      game.world,
+      game.shot(viewpoint.camera.in_view(), hand.tool, pointer, hand.chosen),
+    )
   }
 }
 
 fn advance(edit game: Game, seconds: F32) {
-  for (tool, at) in hand.take_taps() {
-    if not game.use_tool(tool, at) { toasts.show(manual_for(tool).refusal, duration: 2s) }
-  }
+  for (tool, at) in hand.take_taps() { hear_tap(edit game, tool, at) }
 
   speed = if pace.is_paused { 0 } else { pace.speed.factor }
+  age = game.world.age()
   game.advance(seconds, speed)
+  if game.world.age() != age { @report = report_on(game.world) }
+  if @chosen_suburb is none { hand.choose(none) }
   viewpoint.update(game.world.center(), seconds * F32(speed))
+}
+
+// A tap on a mound looks into it, whichever tool is in hand.
+fn hear_tap(edit game: Game, tool: Tool, at: Vec2) {
+  if game.world.habitat.mound_under(at) is some(id) {
+    hand.choose(id)
+  } else if not game.use_tool(tool, at) {
+    toasts.show(manual_for(tool).refusal, duration: 2s)
+  }
 }

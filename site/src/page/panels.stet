@@ -1,0 +1,72 @@
+// What the page says about the colony.
+import icons { Icon }
+import ./hand
+import ./report { Suburb }
+import ./session
+import ./viewpoint
+
+// The stock that fills a sign's gauge.
+const full_stock: F32 = 3
+
+pub view Masthead() {
+  report = session.report
+
+  <header class="glass masthead">
+    <h1>"The Wood Ants’ Suburbs"</h1>
+    <dl class="tally">
+      <Figure label="Ants" value={report.ants.with_commas()}/>
+      <Figure label="Mounds" value="{report.suburbs.size}"/>
+      <Figure label="Founded" value="{report.founded}"/>
+      <Figure label="Abandoned" value="{report.abandoned}"/>
+    </dl>
+    <ol class="news" aria-label="Latest news">
+      for index, line in report.news key index { <li>{line}</li> }
+    </ol>
+  </header>
+}
+
+view Figure(label: Str, value: Str) {
+  <div><dt>{label}</dt><dd>{value}</dd></div>
+}
+
+// A name under each mound, with a gauge of its food for each resident.
+pub view Signs() {
+  <div class="signs">
+    for suburb in session.report.suburbs {
+      (x, y) = viewpoint.camera.to_window(suburb.foot)
+      <button
+        class="plain sign"
+        style.translate="{x.round_to(1)}px {y.round_to(1)}px"
+        aria-pressed={hand.chosen == suburb.id}
+        on.click={hand.choose(if hand.chosen == suburb.id { none } else { suburb.id })}
+      >
+        {suburb.name}
+        <span
+          class="gauge"
+          style.width="{(suburb.stock / full_stock * 100).to_int_clamped(0, 100)}%"
+        ></span>
+      </button>
+    }
+  </div>
+}
+
+pub view MoundCard(suburb: Suburb) {
+  <aside class="glass mound-card" aria-label="The chosen mound">
+    <header>
+      <h2>{suburb.name}</h2>
+      <button class="ghost icon small" aria-label="Close" on.click={hand.choose(none)}>
+        <Icon name={icons.x}/>
+      </button>
+    </header>
+    <p>{suburb.doing}</p>
+    <dl>
+      <Figure label="Residents, marked in blue" value={suburb.residents.with_commas()}/>
+      <Figure label="Foraging at trees" value="{suburb.at_trees}"/>
+      <Figure label="Foraging at neighbors" value="{suburb.at_neighbors}"/>
+      <Figure label="Neighbors foraging here" value="{suburb.visitors}"/>
+      <Figure label="Food per resident" value={suburb.stock.to_fixed(2)}/>
+      <Figure label="Needles" value={suburb.needles.with_commas()}/>
+      <Figure label="Sunlight" value="{(suburb.sunlight * 100).to_fixed(0)}%"/>
+    </dl>
+  </aside>
+}

@@ -1,0 +1,91 @@
+// The colony in words and figures.
+import shading { Vec2, vec2 }
+import ../life/colony { MoundId }
+import ../life/habitat { Event, Habitat }
+import ../life/settling
+import ../life/site
+import ../life/world { World }
+
+// `foot` is the front edge of the mound, and `stock` is its drops of food for each resident.
+pub data Suburb {
+  key id: MoundId,
+  name: Text,
+  foot: Vec2,
+  residents: Size,
+  stock: F32,
+  needles: Size,
+  sunlight: F32,
+  doing: Text,
+  at_trees: Size = 0,      // Its workers who forage at a tree.
+  at_neighbors: Size = 0,  // Its workers who forage at another mound.
+  visitors: Size = 0,      // Other mounds' workers who forage here.
+}
+
+// The news has the latest first.
+pub data Report {
+  ants: Size = 0,
+  founded: Size = 0,
+  abandoned: Size = 0,
+  suburbs: List<Suburb> = [],
+  news: List<Text> = [],
+}
+
+pub fn report_on(world: World) -> Report {
+  var suburbs = List<Suburb>()
+  for id in 0..colony.most_mounds {
+    if world.habitat.is_lived_in(id) { suburbs.push(suburb_of(world, id)) }
+  }
+
+  Report {
+    ants: world.habitat.colony.ants.size,
+    founded: world.habitat.founded,
+    abandoned: world.habitat.abandoned,
+    suburbs,
+    news: world.habitat.latest_events.reversed().map(headline),
+  }
+}
+
+fn suburb_of(world: World, id: MoundId) -> Suburb {
+  (mound, place) = (world.habitat.colony.mounds[id], world.habitat.sites[id])
+  var suburb = Suburb {
+    id,
+    name: place.name,
+    foot: place.at + vec2(0, site.radius_of(mound) * 0.62),
+    residents: mound.residents,
+    stock: site.stock_of(mound),
+    needles: mound.needles,
+    sunlight: place.sunlight,
+    doing: doing(world.habitat, id),
+  }
+
+  for ant, worker in world.workers {
+    is_resident = world.habitat.colony.ants[ant].home == id
+    match worker.favorite {
+      some(:tree(_)) if is_resident => suburb.at_trees += 1
+      some(:neighbor(_)) if is_resident => suburb.at_neighbors += 1
+      some(:neighbor(other)) if other == id => suburb.visitors += 1
+      else => continue
+    }
+  }
+
+  suburb
+}
+
+fn doing(habitat: Habitat, id: MoundId) -> Text {
+  match habitat.sites[id].plan {
+    :budding(_, _) => "Mustering settlers"
+    :sending(to, _) => "Sending settlers to {habitat.sites[to].name}"
+    :leaving(to) => "Leaving for {habitat.sites[to].name}"
+    :deserted => "Abandoned"
+    :staying if habitat.colony.mounds[id].residents >= settling.crowd => "Crowded"
+    :staying if site.wants_needles(habitat.colony.mounds[id]) => "Foraging and building"
+    :staying => "Foraging"
+  }
+}
+
+fn headline(event: Event) -> Text {
+  match event {
+    :founded(name, parent) => "Settlers from {parent} found {name}."
+    :abandoned(name) => "{name} is abandoned."
+  }
+}

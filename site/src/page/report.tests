@@ -1,0 +1,20 @@
+test "the report accounts for every ant, and for both ends of each visit" {
+  report = report_on(World.established(1))
+  expect report.suburbs.sum(suburb => suburb.residents) == report.ants
+  expect report.suburbs.size == 1 + report.founded - report.abandoned
+  visits = report.suburbs.sum(suburb => suburb.visitors)
+  expect 0 < visits == report.suburbs.sum(suburb => suburb.at_neighbors)
+  expect report.suburbs.all(suburb => suburb.at_trees + suburb.at_neighbors <= suburb.residents)
+  expect report.suburbs.sum(suburb => suburb.at_trees) > visits
+}
+
+test "a new world has one mound, and no news" {
+  report = report_on(World.new(1))
+  expect report.news.is_empty()
+  expect report.suburbs.map(suburb => (suburb.name, suburb.residents, suburb.needles, suburb.doing))
+    == [("Needle Hill", 420, 1260, "Crowded")]
+}
+
+test "an abandoned mound makes the news" {
+  expect headline(:abandoned("Moss End")) == "Moss End is abandoned."
+}
