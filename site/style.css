@@ -59,10 +59,12 @@ dt { font-weight: 400; color: #c4c8b0; }
   background: rgb(20 27 17 / 0.72);
   border-radius: 6px;
   cursor: pointer;
+  transition: none;
+  will-change: translate;
   pointer-events: auto;
 }
 .sign[aria-pressed="true"] { background: #145a86; }
-.gauge { position: absolute; left: 0; bottom: 0; height: 3px; background: #ffb62e; transition: width 0.8s; }
+.gauge { position: absolute; inset: auto 0 0; height: 3px; background: #ffb62e; transform-origin: left; }
 
 .mound-card { position: fixed; top: 14px; right: 14px; width: 250px; padding: 10px 16px 12px; font-size: 13px; }
 .mound-card header { display: flex; justify-content: space-between; align-items: center; }

@@ -6,7 +6,7 @@ import ./session
 import ./viewpoint
 
 // The stock that fills a sign's gauge.
-const full_stock: F32 = 3
+const full_stock: F32 = 2
 
 pub view Masthead() {
   report = session.report
@@ -43,7 +43,7 @@ pub view Signs() {
         {suburb.name}
         <span
           class="gauge"
-          style.width="{(suburb.stock / full_stock * 100).to_int_clamped(0, 100)}%"
+          style.scale="{(suburb.stock / full_stock * 100).to_int_clamped(0, 100)}% 1"
         ></span>
       </button>
     }
