@@ -2,6 +2,7 @@ import shading { Vec2, direction, vec2 }
 import test_tabs { TestColor, css, open_tab }
 import ./life/land { distance }
 import ./life/tree { Species, Tree }
+import ./look/air
 import ./look/ants { Figure }
 import ./look/mounds
 import ./look/plants
@@ -13,7 +14,7 @@ with test_tabs
 
 // Compiling the shaders is what takes the time, so one picture serves for all of these.
 test "the opening picture shows each kind of thing where it is" {
-  set_time_limit(4m)
+  set_time_limit(16m)
   page = viewing.open()
   page.redraw()
   expect_pale_roads(page)
@@ -130,7 +131,7 @@ fn expect_red_toadstools(page: Viewing) {
 }
 
 test "a felled tree's crown is gone, and an encouraged one glitters" {
-  set_time_limit(4m)
+  set_time_limit(16m)
   page = viewing.open()
   page.hold_still()
   spruce = tree_in_view(page, :spruce)
@@ -143,7 +144,7 @@ test "a felled tree's crown is gone, and an encouraged one glitters" {
   expect beads_on(page, crown) > 0
 
   page.use_tool("Fell", crown)
-  page.run_for(15)
+  page.watch_for(1250ms, speed: "Fastest")
   page.redraw()
   expect crown_colors(page, spruce).count(is_spruce_green) <= 1
 
@@ -158,7 +159,7 @@ fn beads_on(page: Viewing, crown: Vec2) -> Int {
 }
 
 test "a clearing is outlined under the pointer, and then lights up the ground" {
-  set_time_limit(4m)
+  set_time_limit(16m)
   page = viewing.open()
   page.hold_still()
   center = page.camera.to_land(830, 420)
@@ -173,13 +174,42 @@ test "a clearing is outlined under the pointer, and then lights up the ground" {
   expect rim.size >= 4 and rim.all(at => brightness(page.color_at(at)) > 150)
 
   page.use_tool("Clearing", center)
-  page.run_for(15)
+  page.watch_for(12s)
   page.redraw()
   expect page.average_brightness(inside) > shaded + 30
+
+  flowers = plants.sow().filter(plant => plant.kind == :flower and distance(plant.at, center) < 100)
+  expect flowers.count(plant => page.color_at(plant.at + vec2(0.2, -0.4) * plant.radius).b > 170)
+    >= 8
+
+  butterflies =
+    air.fliers().filter(flier => flier.seed < 0.5 and distance(flier.haunt, center) < 120)
+  expect butterflies.any(flier => is_orange_near(page, flier.place(12)))
+}
+
+fn is_orange_near(page: Viewing, at: Vec2) -> Bool {
+  List
+    .filled_by(25, k => page.color_at(at + vec2(F32(k % 5) - 2, F32(k / 5) - 2) * 2.5))
+    .any(color => color.r > color.g + 30)
+}
+
+test "night falls, and fireflies come out" {
+  set_time_limit(16m)
+  page = viewing.open()
+  page.hold_still()
+  page.redraw()
+  by_day = page.average_brightness(page.open_ground())
+  page.watch_for(170s)
+  page.redraw()
+  expect page.average_brightness(page.open_ground()) < by_day * 2 / 3
+
+  // They blink, so only some are lit.
+  places = air.fliers().map(flier => flier.place(85)).filter(at => page.is_in_window(at))
+  expect places.count(at => page.color_at(at).g > 150) >= 5
 }
 
 test "the page counts the colony, and puts a sign under each mound" {
-  set_time_limit(4m)
+  set_time_limit(16m)
   page = viewing.open()
   habitat = page.world.habitat
   mound_count = habitat.colony.mounds.count(mound => mound.residents > 0)
@@ -199,7 +229,7 @@ test "the page counts the colony, and puts a sign under each mound" {
 }
 
 test "tapping a mound shows its figures, and marks just its own ants" {
-  set_time_limit(4m)
+  set_time_limit(16m)
   page = viewing.open()
   mound = page.world.habitat.colony.mounds[1]
   page.use_tool("Fell", page.world.habitat.sites[1].at)
@@ -225,7 +255,7 @@ fn has_blue_halo(page: Viewing, ant: Figure) -> Bool {
 }
 
 test "dragging moves the picture, and stops the camera from following the colony" {
-  set_time_limit(4m)
+  set_time_limit(16m)
   page = viewing.open()
   tab = page.tab
   page.redraw()

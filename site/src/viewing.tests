@@ -30,11 +30,11 @@ pub fn Viewing.redraw(self) {
   @tab.set_gpu_drawing(false)
 }
 
-// Runs the world at twelve times its speed for this many of its seconds, and pauses it again.
-pub fn Viewing.run_for(self, seconds: Int) {
+// Lets the world run for a while, and pauses it again.
+pub fn Viewing.watch_for(self, time: Duration, speed: Str = "Normal speed") {
   @tab.set_frame_rate(4)
-  @tab.click("Fastest")
-  wait(1s * seconds / 12)
+  @tab.click(speed)
+  wait(time)
   @tab.click("Pause")
   @tab.set_frame_rate(60)
   wait(300ms)

@@ -8,13 +8,14 @@ const tree_spacing: F32 = 165
 const least_tree_gap: F32 = 70
 pub const shade_radius: F32 = 175
 pub const clearing_radius: F32 = 170
+const seconds_to_open: F32 = 5
 const clearing_seconds: F32 = 360
 
 pub data Clearing { at: Vec2, age: F32 = 0 }
 
 // This rises from 0.0 to 1.0 as flowers come up, and falls again as the forest closes in.
 pub fn Clearing.openness(self) -> F32 {
-  smoothstep(0, 5, @age) * smoothstep(clearing_seconds, clearing_seconds - 60, @age)
+  smoothstep(0, seconds_to_open, @age) * smoothstep(clearing_seconds, clearing_seconds - 60, @age)
 }
 
 // A tree keeps its place in the list for ever, since a seedling comes up wherever one has rotted.
@@ -80,7 +81,12 @@ pub fn Forest.clear(edit self, at: Vec2) {
     if distance(tree.at, at) < clearing_radius { tree.fell() }
   }
 
-  @clearings.push(Clearing { at })
+  // Clearing the same place again only renews it, so that sunbeams don't pile up.
+  if @clearings.find_where(open => distance(open.at, at) < clearing_radius / 3) is some(index) {
+    @clearings[index].age = min(@clearings[index].age, seconds_to_open)
+  } else {
+    @clearings.push(Clearing { at })
+  }
 }
 
 pub fn Forest.can_plant(self, at: Vec2) -> Bool {

@@ -32,6 +32,14 @@ test "a felled tree is replaced once it has rotted, but a clearing stays open fo
   expect forest.clearings.is_empty() and forest.trees.all(tree => tree.is_standing())
 }
 
+test "clearing the same place again renews the clearing" {
+  var forest = a_forest()
+  forest.clear(middle)
+  run_for(edit forest, 350)
+  forest.clear(middle + vec2(20, 0))
+  expect forest.clearings.size == 1 and forest.sunlight(middle) == 1
+}
+
 test "a seedling needs room, and has to be inland" {
   var forest = a_forest()
   expect forest.can_plant(vec2(400, 400))

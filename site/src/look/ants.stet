@@ -110,9 +110,15 @@ fn Figure.color_at(self, at: Vec2, sky: Sky) -> Rgba {
     sky.coverage(to_oval(at - vec2(2.8, 0), vec2(1.2, 1.05))),
   )
   color = over(color, gaster_color, sky.coverage(gaster))
+  if is_full {
+    color += (
+      amber * (smoothstep(5.5, 0, (at + vec2(3.5, 0)).length()).powi(2) * sky.night)
+    ).with_alpha(0)
+  }
+
   if @load != :needle { return color }
 
-  needle = if @is_settler { green_needle * 1.6 } else { dry_needle * light }
+  needle = if @is_settler { green_needle * (1.6 - sky.night) } else { dry_needle * light }
   over(color, needle, sky.coverage(to_segment(at, vec2(1.5, -6), vec2(6.5, 5.5)) - 0.45))
 }
 

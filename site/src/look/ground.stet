@@ -38,7 +38,7 @@ fn undergrowth(at: Vec2, openness: F32, broad: F32, fine: F32) -> Rgb {
     .mix(lichen, smoothstep(0.72, 0.8, broad * 0.7 + fine * 0.15 + cushions * 0.15) * 0.6)
   litter = dark_litter.mix(pale_litter, fine * 0.5 + cushions * 0.2)
   blades = noise(at * vec2(0.7, 0.2))
-  meadow = grass.mix(dry_grass, broad * blades * 1.4)
+  meadow = (grass * (0.55 + cushions * 0.7)).mix(dry_grass, broad * blades * 1.2)
   litter
       .mix(moss, smoothstep(0.03, 0.2, openness + (cushions - 0.5) * 0.25 + (broad - 0.5) * 0.3))
       .mix(meadow, smoothstep(0.5, 0.9, openness))

@@ -18,12 +18,12 @@ pub table Kind | radius: F32 | least_sun: F32 | most_sun: F32 | share: Int {
   toadstool    | 8.0         | 0.0            | 0.22          | 3
   stone        | 13.0        | 0.0            | 1.0           | 2
   grass        | 13.0        | 0.5            | 1.0           | 34
-  flower       | 12.0        | 0.68           | 1.0           | 40
+  flower       | 12.0        | 0.76           | 1.0           | 40
 }
 
 pub data Plant { kind: Kind, at: Vec2, radius: F32, least_sun: F32, most_sun: F32, seed: F32 }
 
-const seed_count = 7000
+const seed_count = 9000
 
 pub fn sow() -> List<Plant> {
   kinds = Kind.all.flat_map(kind => List.filled(kind.share, kind))

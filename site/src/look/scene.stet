@@ -5,6 +5,7 @@ import graphics { Frame, RenderPass, Texture }
 import shading { Camera2d, Rgb, Vec2, black, exp, transparent, vec2 }
 import ../life/colony { MoundId }
 import ../life/world { World }
+import ./air { Flier }
 import ./ants
 import ./ground
 import ./maps { Maps }
@@ -28,10 +29,19 @@ pub data Shot {
 }
 
 // What's kept on the GPU from frame to frame. It can all be made again from the world.
-pub type Scene { roads: Texture, undergrowth: gpu.Buffer<Plant>, charted_at: F32 = 0 }
+pub type Scene {
+  roads: Texture,
+  undergrowth: gpu.Buffer<Plant>,
+  swarm: gpu.Buffer<Flier>,
+  charted_at: F32 = 0,
+}
 
 pub fn Scene.new(world: World) -> Scene {
-  Scene { roads: maps.chart_roads(world.habitat.roads), undergrowth: gpu.Buffer.of(plants.sow()) }
+  Scene {
+    roads: maps.chart_roads(world.habitat.roads),
+    undergrowth: gpu.Buffer.of(plants.sow()),
+    swarm: gpu.Buffer.of(air.fliers()),
+  }
 }
 
 pub fn Scene.draw(edit self, canvas: HTMLCanvasElement, world: World, shot: Shot) {
@@ -59,6 +69,7 @@ pub fn Scene.draw(edit self, canvas: HTMLCanvasElement, world: World, shot: Shot
     trees.draw(edit pass, woods.trunks, sky)
     ants.draw(edit pass, figures.climbing, sky)
     trees.draw(edit pass, woods.crowns, sky)
+    air.draw(edit pass, @swarm, world.habitat.forest.clearings, charts, sky)
   })
 
   frame.render_to_screen(black, (edit pass) => {

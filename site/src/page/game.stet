@@ -5,9 +5,13 @@ import ../life/tools { Tool }
 import ../life/world { World, step_seconds }
 import ../look/rings { Ring }
 import ../look/scene { Shot }
+import ../look/sky
 import ./manual { manual_for }
 
 const ripple_seconds: F32 = 1.1
+
+// An F32 gets too coarse to animate by, so the time starts again after this whole number of days.
+const longest_time = sky.day_seconds * 30
 
 // `time` is how long the viewer has watched it run. `unspent` is the world's time that's too short
 // to make a whole step yet. Each ripple is paired with its age.
@@ -24,7 +28,7 @@ pub fn Game.new(seed: Int) -> Game { Game { world: World.established(seed) } }
 pub fn Game.advance(edit self, seconds: F32, speed: Int) {
   for edit ripple in @ripples { ripple.1 += seconds }
   @ripples.retain(((_, age)) => age < ripple_seconds)
-  if speed > 0 { @time += seconds }
+  if speed > 0 { @time = (@time + seconds).floor_mod(longest_time) }
 
   @unspent += seconds * F32(speed)
   while @unspent >= step_seconds {
