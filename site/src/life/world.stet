@@ -3,6 +3,7 @@ import shading { Vec2, vec2 }
 import ./colony { MoundId, most_mounds }
 import ./habitat { Habitat }
 import ./household
+import ./land
 import ./settling
 import ./tools { Target, Tool }
 import ./worker { Worker }
@@ -94,4 +95,15 @@ pub fn World.center(self) -> Vec2 {
   var sum = Vec2.zero()
   for worker in @workers { sum += worker.at }
   sum / F32(@workers.size)
+}
+
+// The top left and bottom right of the rectangle that holds every mound that's lived in.
+pub fn World.bounds(self) -> (Vec2, Vec2) {
+  var top_left = land.extent, bottom_right = Vec2.zero()
+  for id, place in @habitat.sites {
+    if not @habitat.is_lived_in(id) { continue }
+    (top_left, bottom_right) = (top_left.min(place.at), bottom_right.max(place.at))
+  }
+
+  (top_left, bottom_right)
 }

@@ -6,6 +6,8 @@ import ../life/land
 
 const opening_scale = 2.0
 const closest_scale = 9.0
+const widest_framing = 1.35
+const framing_margin: Vec2 = vec2(320, 300)
 
 // The window's size is in CSS pixels. At a scale of 1, the land just covers it.
 pub type Camera { zoom: Zoom, width: F64, height: F64 }
@@ -27,16 +29,20 @@ pub fn Camera.move(edit self, motion: Motion) {
   @zoom.follow(motion, across, down, closest_scale)
 }
 
-// Moves the middle of the window this share of the way to a place.
-pub fn Camera.drift_toward(edit self, at: Vec2, share: F32) {
-  goal = (at / land.extent).to_f64()
+// Goes this share of the way toward showing a rectangle of the land, with some room around it.
+pub fn Camera.drift_toward(edit self, top_left: Vec2, bottom_right: Vec2, share: F32) {
+  middle = (top_left.mix(bottom_right, 0.5) / land.extent).to_f64()
+  fit = @in_view().size / (bottom_right - top_left + framing_margin)
+  scale = (@zoom.scale * F64(min(fit.x, fit.y))).clamp(widest_framing, opening_scale)
   @zoom = Zoom.new(
-    @zoom.scale,
-    @zoom.x + (goal.x - @zoom.x) * F64(share),
-    @zoom.y + (goal.y - @zoom.y) * F64(share),
+    eased(@zoom.scale, scale, share),
+    eased(@zoom.x, middle.x, share),
+    eased(@zoom.y, middle.y, share),
   )
   @keep_on_land()
 }
+
+fn eased(from: F64, to: F64, share: F32) -> F64 { from + (to - from) * F64(share) }
 
 // Any motion stops at the edges, even one that goes nowhere.
 fn Camera.keep_on_land(edit self) { @move(Motion { x: 0, y: 0 }) }

@@ -36,7 +36,7 @@ pub view Signs() {
       (x, y) = viewpoint.camera.to_window(suburb.foot)
       <button
         class="plain sign"
-        style.translate="{x.round_to(1)}px {y.round_to(1)}px"
+        style.translate="{x.round()}px {y.round()}px"
         aria-pressed={hand.chosen == suburb.id}
         on.click={hand.choose(if hand.chosen == suburb.id { none } else { suburb.id })}
       >

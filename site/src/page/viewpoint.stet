@@ -1,4 +1,4 @@
-// The viewer's camera. It follows the settlement until they drag it somewhere else.
+// The viewer's camera. It follows the settlement until they move it themselves.
 import shading { Vec2 }
 import extra/gestures { Motion }
 import ./camera { Camera }
@@ -12,10 +12,10 @@ pub fn start_at(center: Vec2) {
 }
 
 // The page calls this on each frame. `seconds` is the world's time, so the camera keeps up with it.
-pub fn update(center: Vec2, seconds: F32) {
+pub fn update(bounds: (Vec2, Vec2), seconds: F32) {
   (width, height) = Window.size()
   @camera.resize(width, height)
-  if @is_following { @camera.drift_toward(center, min(seconds * 0.25, 1)) }
+  if @is_following { @camera.drift_toward(bounds.0, bounds.1, min(seconds * 0.15, 1)) }
 }
 
 pub fn toggle_following() { @is_following = not @is_following }
@@ -27,5 +27,5 @@ pub fn move(motion: Motion) {
 
 pub fn zoom_by(factor: F64) {
   (width, height) = Window.size()
-  @camera.move(Motion { x: F64(width) / 2, y: F64(height) / 2, scale: factor })
+  move(Motion { x: F64(width) / 2, y: F64(height) / 2, scale: factor })
 }
