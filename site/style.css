@@ -71,3 +71,20 @@ dt { font-weight: 400; color: #c4c8b0; }
 .mound-card p { margin: 0 0 6px; color: #8fd4ff; }
 .mound-card dl { display: block; }
 .mound-card dl div { display: flex; justify-content: space-between; }
+
+.guide { width: min(38rem, 100% - 2rem); font-size: 14px; }
+.guide ul { margin: 0 0 12px; padding-left: 1.2em; }
+.guide li { margin: 2px 0; }
+.guide b { color: #ffe2a6; }
+.guide dl.shortcuts { columns: 2; column-gap: 2rem; }
+
+@media (width < 820px) {
+  .masthead { top: 8px; left: 8px; width: min(300px, 100% - 16px); padding: 8px 12px; }
+  .masthead h1 { font-size: 17px; }
+  .news li + li { display: none; }
+  .mound-card { top: 8px; right: 8px; width: min(360px, 100% - 16px); background: #141b11; }
+  .toolbar { inset: auto 8px 8px; grid-template: "hint hint" "tools tools" "pace views" / 1fr auto; gap: 6px; }
+  .toolbar button:not(.icon) { padding-inline: 9px; }
+  .tools { justify-self: center; }
+  .toasts { --toasts-inset: auto 8px 170px auto; }
+}

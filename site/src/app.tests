@@ -1,5 +1,5 @@
 import shading { Vec2, direction, vec2 }
-import test_tabs { TestColor, css, open_tab }
+import test_tabs { TestColor, css, open_tab, wait }
 import ./life/land { distance }
 import ./life/tree { Species, Tree }
 import ./look/air
@@ -220,7 +220,7 @@ test "the page counts the colony, and puts a sign under each mound" {
     "{habitat.abandoned}",
   ]
   expect habitat.latest_events.last() is some(:founded(name, parent))
-    and page.tab.texts(css(".news li"))[0] == "Settlers from {parent} found {name}."
+    and page.tab.texts(css(".news li"))[0] == "{parent} has founded {name}."
 
   expect page.tab.count(css(".sign")) == mound_count
   sign = page.tab.bounding_box("Needle Hill")
@@ -274,6 +274,58 @@ test "dragging moves the picture, and stops the camera from following the colony
     moved = tab.color_at(css("canvas"), 360 + F64(k) * 40, 300)
     expect (brightness(moved) - brightness(color)).abs() <= 3
   }
+}
+
+test "the keys pick up tools, set the pace and move the camera" {
+  set_time_limit(16m)
+  tab = viewing.open().tab
+  tab.press("f")
+  expect tab.attribute("Fell", "aria-pressed") == "true"
+    and tab.has_text(css(".hint"), "to fell it")
+  tab.press("2")
+  expect tab.attribute("Fast", "aria-pressed") == "true"
+  tab.press("p")
+  expect tab.is_visible("Play")
+
+  before = tab.bounding_box("Needle Hill").x
+  tab.press("right")
+  expect tab.bounding_box("Needle Hill").x.is_near(before - 96, 1)
+}
+
+test "the field guide can start a new forest" {
+  set_time_limit(16m)
+  tab = viewing.open().tab
+  before = tab.texts(css(".tally dd"))
+  tab.click("Field guide")
+  expect tab.has_text(css("dialog"), "Amber ants")
+  tab.click("Start a new forest")
+  wait(50ms)
+  expect tab.count(css("dialog")) == 0 and tab.texts(css(".tally dd")) != before
+}
+
+test "the controls fit on a phone, without overlapping" {
+  set_time_limit(16m)
+  tab = viewing.open().tab
+  tab.resize(360, 740)
+  boxes = tab.bounding_boxes(css(".glass"))
+  expect boxes.size == 5
+  for k, box in boxes {
+    expect box.x >= 0 and box.x + box.width <= 360
+    expect not boxes[..k].any(other => other.overlaps(box))
+  }
+}
+
+test "the same world is drawn again after the GPU has been lost" {
+  set_time_limit(16m)
+  page = viewing.open()
+  page.tab.lose_gpu(missing_for: 3s)
+  page.tab.set_frame_rate(4)
+  wait(10s)
+  page.tab.set_frame_rate(60)
+  wait(300ms)
+  page.redraw()
+  expect_pale_roads(page)
+  expect_dark_and_amber_gasters(page)
 }
 
 test "a browser with no GPU is told so" {

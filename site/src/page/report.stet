@@ -85,7 +85,7 @@ fn doing(habitat: Habitat, id: MoundId) -> Text {
 
 fn headline(event: Event) -> Text {
   match event {
-    :founded(name, parent) => "Settlers from {parent} found {name}."
-    :abandoned(name) => "{name} is abandoned."
+    :founded(name, parent) => "{parent} has founded {name}."
+    :abandoned(name) => "{name} has been abandoned."
   }
 }

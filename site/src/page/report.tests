@@ -16,5 +16,5 @@ test "a new world has one mound, and no news" {
 }
 
 test "an abandoned mound makes the news" {
-  expect headline(:abandoned("Moss End")) == "Moss End is abandoned."
+  expect headline(:abandoned("Moss End")) == "Moss End has been abandoned."
 }

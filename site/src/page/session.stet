@@ -17,11 +17,17 @@ import ./viewpoint
 const longest_frame: F32 = 0.25
 
 var screen: HTMLCanvasElement? = none
+
+// Everyone starts in the same forest.
+var seed = 1
+
 pub var has_gpu: Bool? = none
 pub var report = Report {}
 pub live chosen_suburb = @report.suburbs.first_where(suburb => suburb.id == hand.chosen)
 
 pub fn show_on(canvas: HTMLCanvasElement) { @screen = canvas }
+
+pub fn start_new_forest() { @seed = 2 + Random.below(1_000_000) }
 
 // A browser may take its GPU away, as after a long sleep, and then have none for a while.
 task find_gpu {
@@ -39,8 +45,10 @@ task find_gpu {
 // The world is all on the CPU, so it outlives a lost GPU.
 task play {
   run while @screen is some(canvas)
+  restart on @seed
 
-  var game = Game.new(1)
+  hand.choose(none)
+  var game = Game.new(@seed)
   @report = report_on(game.world)
   viewpoint.start_at(game.world.center())
   loop {

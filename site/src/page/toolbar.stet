@@ -1,6 +1,7 @@
 // The buttons along the bottom of the window.
 import icons { Icon }
 import ../life/tools { Tool }
+import ./commands
 import ./hand
 import ./manual { manual_for }
 import ./pace { Speed }
@@ -57,6 +58,7 @@ view ViewButtons() {
       aria-pressed={viewpoint.is_following}
       on.click={viewpoint.toggle_following()}
     />
+    <IconButton label="Field guide" icon={icons.book_open} on.click={commands.show_guide(true)}/>
   </div>
 }
 

@@ -15,7 +15,9 @@ pub fn start_at(center: Vec2) {
 pub fn update(bounds: (Vec2, Vec2), seconds: F32) {
   (width, height) = Window.size()
   @camera.resize(width, height)
-  if @is_following { @camera.drift_toward(bounds.0, bounds.1, min(seconds * 0.15, 1)) }
+  if @is_following {
+    @camera.drift_toward(bounds.0, bounds.1, min(seconds * 0.15, 1))
+  }
 }
 
 pub fn toggle_following() { @is_following = not @is_following }

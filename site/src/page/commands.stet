@@ -1,0 +1,46 @@
+// The keyboard's shortcuts.
+import extra/gestures
+import widgets/shortcuts { Command, Listener }
+import ../life/tools { Tool }
+import ./hand
+import ./pace { Speed }
+import ./viewpoint
+
+pub type Order = pick_up(Tool) | set_speed(Speed) | pause | follow | show_guide
+
+pub const commands: List<Command<Order>> = [
+  Command { id: :pick_up(:aphids), label: "Encourage aphids", keys: "a" },
+  Command { id: :pick_up(:axe), label: "Fell trees", keys: "f" },
+  Command { id: :pick_up(:clearing), label: "Open clearings", keys: "c" },
+  Command { id: :pick_up(:seedling), label: "Plant trees", keys: "t" },
+  Command { id: :pause, label: "Pause or play", keys: "p" },
+  Command { id: :set_speed(:normal), label: "Normal speed", keys: "1" },
+  Command { id: :set_speed(:fast), label: "Fast", keys: "2" },
+  Command { id: :set_speed(:fastest), label: "Fastest", keys: "3" },
+  Command { id: :follow, label: "Follow the colony", keys: "h" },
+  Command { id: :show_guide, label: "Field guide", keys: "?" },
+]
+
+var listener = Listener()
+pub var shows_guide = false
+
+pub fn show_guide(is_shown: Bool) { @shows_guide = is_shown }
+
+pub fn hear_key(key: KeyEvent) {
+  (width, height) = Window.size()
+  if @listener.press(key, commands) is some(order) {
+    obey(order)
+  } else if gestures.key(key, F64(width), F64(height)) is some(motion) {
+    viewpoint.move(motion)
+  }
+}
+
+fn obey(order: Order) {
+  match order {
+    :pick_up(tool) => hand.pick_up(tool)
+    :set_speed(speed) => pace.set_speed(speed)
+    :pause => pace.toggle_pause()
+    :follow => viewpoint.toggle_following()
+    :show_guide => show_guide(true)
+  }
+}

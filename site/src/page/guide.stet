@@ -1,0 +1,46 @@
+// A field guide to what's on the screen.
+import widgets/dialog { Dialog }
+import widgets/shortcuts
+import ./commands
+import ./session
+
+pub view Guide() {
+  <Dialog class="guide" aria-label="Field guide" on.close={commands.show_guide(false)}>
+    <h2>"Field guide"</h2>
+    <p>
+      "This is one colony in many mounds. Each worker belongs to just one of them, and fetches food "
+      "from a tree, or from a neighbor that has more for each resident than her own. Nobody is in "
+      "charge."
+    </p>
+    <ul>
+      <li><b>"Amber ants"</b>" are carrying honeydew home."</li>
+      <li>
+        <b>"Pale green needles"</b>" mark settlers, who are leaving a crowded or an idle mound."
+      </li>
+      <li>
+        <b>"Glittering trees"</b>" have thriving aphids. Yellow ones are drained, and must rest."
+      </li>
+      <li>
+        <b>"The bar under a name"</b>" is that mound’s food for each resident. Tap it for more."
+      </li>
+      <li><b>"Mossy humps and faint roads"</b>" show where the colony used to live."</li>
+    </ul>
+    <p>
+      "Drag or use the arrow keys to look around, and scroll or pinch to get close to the ants."
+    </p>
+    <shortcuts.Sheet class="wide-only" commands={commands.commands}/>
+    <footer class="row">
+      <button
+        on.click={
+          session.start_new_forest()
+          commands.show_guide(false)
+        }
+      >
+        "Start a new forest"
+      </button>
+      <button class="primary end" autofocus on.click={commands.show_guide(false)}>
+        "Back to the ants"
+      </button>
+    </footer>
+  </Dialog>
+}
