@@ -13,7 +13,7 @@ fn habitat_with_trees(places: [Vec2]) -> Habitat {
 fn sites_found(edit habitat: Habitat) -> List<Vec2> {
   var found = List<Vec2>()
   for _ in 0..20 {
-    found.push(find_site(edit habitat, 0, :close) else panic("no site was found"))
+    found.push(find_site(edit habitat, home, :close) else panic("no site was found"))
   }
 
   found
@@ -21,7 +21,7 @@ fn sites_found(edit habitat: Habitat) -> List<Vec2> {
 
 test "there's nowhere to go if there's no food" {
   var habitat = habitat_with_trees([])
-  expect find_site(edit habitat, 0, :close) is none
+  expect find_site(edit habitat, home, :close) is none
 }
 
 test "a new mound stands near food, but clear of the trunks and of its parent" {
@@ -41,18 +41,19 @@ test "settlers prefer a clearing to a place with the same food" {
   expect sites_found(edit habitat).count(at => at.x < home.x) >= 17
 }
 
-test "settlers head for a far tree whose aphids have been encouraged" {
-  var habitat = habitat_with_trees([vec2(1200, 200), vec2(1200, 1300)])
+test "an encouraged tree is a temptation until a mound stands beside it" {
+  var habitat = habitat_with_trees([vec2(1200, 200), vec2(1200, 1300), vec2(1300, 750)])
   habitat.forest.trees[1].encourage()
-  expect sites_found(edit habitat).all(at => at.y > home.y + 100)
+  habitat.forest.trees[2].encourage()
+  expect temptations(habitat) == [vec2(1200, 1300)]
 }
 
 test "only a far search finds food beyond the next few trees" {
   var habitat = habitat_with_trees([vec2(1900, 600), vec2(1900, 750), vec2(1900, 900)])
   var found_close = 0, found_far = 0
   for _ in 0..20 {
-    if find_site(edit habitat, 0, :close) is not none { found_close += 1 }
-    if find_site(edit habitat, 0, :far) is not none { found_far += 1 }
+    if find_site(edit habitat, home, :close) is not none { found_close += 1 }
+    if find_site(edit habitat, home, :far) is not none { found_far += 1 }
   }
 
   expect found_close == 0 and found_far >= 10

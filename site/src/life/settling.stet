@@ -1,4 +1,4 @@
-// How the settlement moves. Each mound goes only by its own state and by what its scouts find.
+// How the settlement moves. Each mound makes its own plans, and its ants carry them out one by one.
 import shading { Vec2 }
 import ./colony { MoundId }
 import ./habitat { Habitat }
@@ -25,48 +25,90 @@ pub fn make_plans(edit habitat: Habitat, id: MoundId) {
   if habitat.sites[id].plan != :staying { return }
 
   (residents, settled_for) = (habitat.colony.mounds[id].residents, habitat.sites[id].settled_for)
-  if is_idle(habitat, id) and settled_for > seconds_of_grace {
-    give_up(edit habitat, id)
-  } else if is_lonely(habitat, id) and settled_for > seconds_of_grace {
-    _ = take_refuge(edit habitat, id)
-  } else if residents >= crowd and settled_for > seconds_between_buds {
-    bud(edit habitat, id, residents * 2 / 5, :close)
+  if give_in_to_temptation(edit habitat, id) { return }
+  is_ready_to_bud = residents >= crowd and settled_for > seconds_between_buds
+  if is_ready_to_bud and bud(edit habitat, id, residents * 2 / 5, habitat.sites[id].at, :close) {
+    return
   }
+
+  if settled_for <= seconds_of_grace { return }
+  if is_idle(habitat, id) {
+    give_up(edit habitat, id)
+  } else if is_lonely(habitat, id) {
+    _ = take_refuge(edit habitat, id)
+  }
+}
+
+// Of the mounds that can spare settlers, the one that's nearest to a temptation sends them.
+fn give_in_to_temptation(edit habitat: Habitat, id: MoundId) -> Bool {
+  for at in scouting.temptations(habitat) {
+    if nearest_mound(habitat, at, other => can_spare_settlers(habitat, other)) != id { continue }
+    if bud(edit habitat, id, habitat.colony.mounds[id].residents / 2, at, :tempted) { return true }
+  }
+
+  false
+}
+
+fn can_spare_settlers(habitat: Habitat, id: MoundId) -> Bool {
+  place = habitat.sites[id]
+  habitat.colony.mounds[id].residents >= crowd * 2 / 3
+    and place.plan == :staying
+    and place.settled_for > 10
 }
 
 fn is_idle(habitat: Habitat, id: MoundId) -> Bool {
   habitat.sites[id].recent_trade < F32(habitat.colony.mounds[id].residents) * least_trade
 }
 
-// Whether it's too small to keep going, or has been left behind with no neighbor in reach.
+// Whether it's too small to keep going, or has been left behind with no neighbor in reach. An
+// outpost by an encouraged tree is content to be alone.
 fn is_lonely(habitat: Habitat, id: MoundId) -> Bool {
   residents = habitat.colony.mounds[id].residents
-  is_cut_off = not habitat.sites[id].nearby.any(errand => errand is :neighbor(_))
-  residents < fewest_residents or (is_cut_off and residents < crowd)
+  has_ties = habitat.sites[id].nearby.any(errand => match errand {
+    :neighbor(_) => true
+    :tree(index) => habitat.forest.trees[index].bloom > 0
+    :needles(_) => false
+  })
+
+  residents < fewest_residents or (residents < crowd and not has_ties)
 }
 
 // If there's no busy mound to join, most of an idle one's ants look for a better place of their
 // own.
 fn give_up(edit habitat: Habitat, id: MoundId) {
   if not take_refuge(edit habitat, id) {
-    bud(edit habitat, id, habitat.colony.mounds[id].residents * 3 / 4, :far)
+    _ = bud(
+      edit habitat,
+      id,
+      habitat.colony.mounds[id].residents * 3 / 4,
+      habitat.sites[id].at,
+      :far,
+    )
   }
 }
 
 // Plans for everyone to join the nearest busy mound, and returns false if there's none.
 fn take_refuge(edit habitat: Habitat, id: MoundId) -> Bool {
-  refuge = nearest_busy_mound(habitat, id) else return false
+  refuge = nearest_mound(
+    habitat,
+    habitat.sites[id].at,
+    other => other != id and is_busy(habitat, other),
+  ) else return false
   habitat.sites[id].plan = :leaving(refuge)
   true
 }
 
-fn nearest_busy_mound(habitat: Habitat, from: MoundId) -> MoundId? {
+fn is_busy(habitat: Habitat, id: MoundId) -> Bool {
+  habitat.sites[id].plan is not :leaving(_) and not is_idle(habitat, id)
+}
+
+fn nearest_mound(habitat: Habitat, at: Vec2, will_do: fn(MoundId) -> Bool) -> MoundId? {
   var nearest: MoundId? = none, shortest_walk = F32.infinity()
   for id, place in habitat.sites {
-    is_busy = habitat.is_lived_in(id) and place.plan is not :leaving(_) and not is_idle(habitat, id)
-    if id == from or not is_busy { continue }
-    walk = distance(place.at, habitat.sites[from].at)
-    if walk < shortest_walk { (nearest, shortest_walk) = (id, walk) }
+    walk = distance(place.at, at)
+    if habitat.is_lived_in(id) and will_do(id) and walk < shortest_walk {
+      (nearest, shortest_walk) = (id, walk)
+    }
   }
 
   nearest
@@ -80,10 +122,18 @@ fn desert(edit habitat: Habitat, id: MoundId) {
   habitat.record(:abandoned(habitat.sites[id].name))
 }
 
-fn bud(edit habitat: Habitat, id: MoundId, settlers: Size, search: scouting.Search) {
-  at = scouting.find_site(edit habitat, id, search) else return
+// Plans to send out settlers, and returns false if there's nowhere for them to go.
+fn bud(
+  edit habitat: Habitat,
+  id: MoundId,
+  settlers: Size,
+  center: Vec2,
+  search: scouting.Search,
+) -> Bool {
+  at = scouting.find_site(edit habitat, center, search) else return false
   habitat.sites[id].plan = :budding(at, settlers)
   habitat.sites[id].settled_for = 0
+  true
 }
 
 // An ant calls this on her way out of her mound. If it needs a settler, she moves house, and this

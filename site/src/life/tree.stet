@@ -12,7 +12,7 @@ pub table Species | label: Str | full_height: F32 | richness: F32 {
 const seedling_growth: F32 = 0.12
 const seconds_to_grow: F32 = 150
 const seconds_to_drain: F32 = 150
-const seconds_to_recover: F32 = 600
+const seconds_to_recover: F32 = 480
 pub const seconds_to_rot: F32 = 140
 const wild_herd: F32 = 0.2
 const most_honeydew: F32 = 12

@@ -28,3 +28,17 @@ test "left alone, the settlement thrives, trades and creeps through the forest" 
   expect farthest > 400 and world.habitat.founded > 20 and world.habitat.abandoned > 10
   expect world.workers.count(worker => worker.favorite is some(:neighbor(_))) > 50
 }
+
+test "settlers soon trek to an encouraged tree or a clearing, and otherwise wouldn't" {
+  set_time_limit(2m)
+  var tempted = World.established(each(1, 2, 3))
+  var untouched = copy tempted
+  goal = tempted.center() + vec2(750, 0)
+  tree =
+    tempted.habitat.forest.trees.min_by(tree => land.distance(tree.at, goal)) else panic("no trees")
+  expect tempted.use_tool(each(Tool.aphids, Tool.clearing), tree.at) is not none
+  tempted.run_for(30)
+  untouched.run_for(30)
+  expect tempted.habitat.mounds_near(tree.at, 175) == 1
+  expect untouched.habitat.mounds_near(tree.at, 175) == 0
+}
