@@ -51,6 +51,19 @@ pub fn Worker.is_dying(self) -> Bool { @seconds_to_live < 0 and @task is :indoor
 
 // `ant` is her place in the colony's books.
 pub fn Worker.step(edit self, ant: Size, edit habitat: Habitat, seconds: F32) {
+  // Whatever she does, even founding a mound, no ant comes or goes and no other ant is affected.
+  claim habitat.colony.ants.size == old habitat.colony.ants.size
+  claim every other, entry in old habitat.colony.ants {
+    other == ant or habitat.colony.ants[other] == entry
+  }
+
+  // No mound loses food to her unless it has more for each resident than her own.
+  spec own = old habitat.colony.mounds[habitat.colony.ants[ant].home]
+  claim every id, other in old habitat.colony.mounds {
+    habitat.colony.mounds[id].food >= other.food
+      or other.food * own.residents > own.food * other.residents
+  }
+
   before = @seen_at()
   home = habitat.colony.ants[ant].home
   match @task {

@@ -20,6 +20,8 @@ pub type World {
   pub readonly workers: List<Worker>,
   pub readonly steps: Size = 0,
 }
+  // Every ant in the books has a body, and there's no body that isn't in them.
+  claim @workers.size == @habitat.colony.ants.size
 
 pub fn World.new(seed: Int) -> World {
   var habitat = Habitat.new(seed, first_mound, first_headcount)
@@ -52,6 +54,8 @@ pub fn World.run_for(edit self, seconds: Size) {
 }
 
 pub fn World.use_tool(edit self, tool: Tool, at: Vec2) -> Target? {
+  claim @habitat.colony == old @habitat.colony
+
   tools.apply(edit @habitat, tool, at)
 }
 
