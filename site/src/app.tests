@@ -6,9 +6,12 @@ import ./look/air
 import ./look/ants { Figure }
 import ./look/mounds
 import ./look/plants
+import ./look/sky { Sky }
 import ./viewing { Viewing, brightness }
 import ./life/forest
 import ./life/colony
+import ./life/site
+import ./life/tools
 
 with test_tabs
 
@@ -23,6 +26,8 @@ test "the opening picture shows each kind of thing where it is" {
   expect_settlers_with_needles(page)
   expect_three_kinds_of_tree(page)
   expect_red_toadstools(page)
+  expect_ants_up_the_trunks(page)
+  expect_shadows(page)
 }
 
 fn expect_pale_roads(page: Viewing) {
@@ -32,13 +37,16 @@ fn expect_pale_roads(page: Viewing) {
   expect page.average_brightness(busy) > page.average_brightness(untrodden) + 30
 }
 
+fn ring_of_colors(page: Viewing, center: Vec2, radius: F32) -> List<TestColor> {
+  List.filled_by(8, k => page.color_at(center + direction(F32(k) * 0.8) * radius))
+}
+
 fn expect_brown_mounds(page: Viewing) {
   domes = mounds.domes_of(page.world.habitat)
     .filter(dome => dome.radius > 25 and page.is_in_plain_view(dome.at))
   expect domes.size >= 2
   for dome in domes {
-    colors =
-      List.filled_by(8, k => page.color_at(dome.at + direction(F32(k) * 0.8) * (dome.radius * 0.5)))
+    colors = ring_of_colors(page, dome.at, dome.radius * 0.5)
     expect colors.count(color => color.r > color.g * 5 / 4 and color.r > color.b * 7 / 4) >= 6
   }
 }
@@ -66,11 +74,10 @@ fn expect_dark_and_amber_gasters(page: Viewing) {
   full = uncovered_ants(page).filter(ant => ant.load == :food)
   expect empty.size >= 5 and full.size >= 3
   for ant in empty[..5] { expect brightness(color_on(page, ant, -3)) < 80 }
-  for ant in full[..3] {
-    color = color_on(page, ant, -3.7)
-    expect color.r > 200 and color.r > color.b + 120
-  }
+  for ant in full[..3] { expect is_amber(color_on(page, ant, -3.7)) }
 }
+
+fn is_amber(color: TestColor) -> Bool { color.r > 200 and color.r > color.b + 120 }
 
 fn expect_settlers_with_needles(page: Viewing) {
   settlers = uncovered_ants(page).filter(ant => ant.is_settler)
@@ -128,6 +135,83 @@ fn expect_red_toadstools(page: Viewing) {
 
   // Most of them are behind the trees that shade them.
   expect caps.count(color => color.r > color.g * 3 / 2 + 20) >= 2
+}
+
+fn expect_ants_up_the_trunks(page: Viewing) {
+  climbers = ants.figures_of(page.world, 0).climbing
+    .filter(ant => ant.load == :food and page.is_in_window(ant.at))
+
+  // Some are behind boughs, or behind each other.
+  expect climbers.size >= 20
+  expect climbers[..20].count(ant => is_amber(color_on(page, ant, -3.7))) >= 6
+}
+
+// Compares the ground where each crown's shadow should fall with the ground on the sun's side.
+fn expect_shadows(page: Viewing) {
+  shadow = Sky.new(0, 1).shadow
+  expect brightness_by_trees(page, shadow)
+    < brightness_by_trees(page, shadow * vec2(-1, 1)) * 9 / 10
+}
+
+// Roads are left out, since they're pale even in shadow.
+fn brightness_by_trees(page: Viewing, shadow: Vec2) -> Int {
+  habitat = page.world.habitat
+  places = habitat.forest.trees
+    .flat_map(
+      tree => List.filled_by(12, k => tree.at + shadow * (tree.height() * (0.62 + F32(k) * 0.025)))
+    )
+    .filter(
+      at => page.is_in_plain_view(at)
+        and habitat.roads.patch_at(at).wear == 0
+        and habitat.mounds_near(at, 65) == 0
+    )
+  page.average_brightness(places)
+}
+
+test "a few minutes on, the first mound is a mossy ruin among faint old roads" {
+  set_time_limit(16m)
+  var page = viewing.open()
+  page.hold_still()
+  page.watch_for(10s, speed: "Fastest")
+  page.world.run_for(120)
+  page.redraw()
+  expect not page.tab.texts(css(".sign")).has("Needle Hill")
+  expect page.tab.texts(css(".tally dd"))[3] != "0"
+
+  // The ruin is greener than thatch, and its shadow darkens the bare earth around it.
+  ruin = page.world.habitat.sites[0].at
+  radius = site.radius_of(page.world.habitat.colony.mounds[0])
+  expect ring_of_colors(page, ruin, radius * 0.4).count(color => color.g > color.r) >= 4
+  expect brightness(page.color_at(ruin + vec2(0, radius * 0.72)))
+    < brightness(page.color_at(ruin + vec2(0, radius * 1.5))) - 10
+
+  roads = page.world.habitat.roads
+  ground = page.open_ground()
+  busy = page.average_brightness(ground.filter(at => roads.patch_at(at).traffic > 1.5))
+  faint = page.average_brightness(
+    ground.filter(at => roads.patch_at(at).traffic < 0.02 and roads.patch_at(at).wear > 0.6)
+  )
+  untrodden = page.average_brightness(ground.filter(at => roads.patch_at(at).wear == 0))
+  expect untrodden + 10 < faint < busy - 10
+}
+
+test "a seedling appears where it's planted" {
+  set_time_limit(16m)
+  page = viewing.open()
+  at = page.open_ground().last_where(
+    at => tools.target_of(page.world.habitat, :seedling, at) is not none
+      and page.is_in_window(at + vec2(0, 150))
+      and page.is_in_plain_view(at - vec2(0, 45))
+  ) else panic("there's no room")
+  page.redraw()
+  before = ring_of_colors(page, at - vec2(0, 45), 4)
+  page.use_tool("Plant", at)
+  page.redraw()
+  after = ring_of_colors(page, at - vec2(0, 45), 4)
+  expect List
+      .filled_by(8, k => (after[k].r - before[k].r).abs() + (after[k].g - before[k].g).abs())
+      .count(change => change > 10)
+    >= 6
 }
 
 test "a felled tree's crown is gone, and an encouraged one glitters" {
