@@ -1,17 +1,14 @@
 import shading { Vec2, direction, vec2 }
-import test_tabs { TestColor, css, open_tab, wait }
-import ./life/land { distance }
-import ./life/tree { Species, Tree }
-import ./look/air
-import ./look/ants { Figure }
-import ./look/mounds
-import ./look/plants
-import ./look/sky { Sky }
-import ./viewing { Viewing, brightness }
+import test_tabs { css, open_tab, wait }
 import ./life/forest
-import ./life/colony
+import ./life/land { distance }
 import ./life/site
 import ./life/tools
+import ./look/air
+import ./look/ants { Figure }
+import ./look/plants
+import ./sights
+import ./viewing { Viewing, brightness }
 
 with test_tabs
 
@@ -20,152 +17,14 @@ test "the opening picture shows each kind of thing where it is" {
   set_time_limit(16m)
   page = viewing.open()
   page.redraw()
-  expect_pale_roads(page)
-  expect_brown_mounds(page)
-  expect_dark_and_amber_gasters(page)
-  expect_settlers_with_needles(page)
-  expect_three_kinds_of_tree(page)
-  expect_red_toadstools(page)
-  expect_ants_up_the_trunks(page)
-  expect_shadows(page)
-}
-
-fn expect_pale_roads(page: Viewing) {
-  roads = page.world.habitat.roads
-  busy = page.open_ground().filter(at => roads.patch_at(at).traffic > 1.5)
-  untrodden = page.open_ground().filter(at => roads.patch_at(at).wear == 0)
-  expect page.average_brightness(busy) > page.average_brightness(untrodden) + 30
-}
-
-fn ring_of_colors(page: Viewing, center: Vec2, radius: F32) -> List<TestColor> {
-  List.filled_by(8, k => page.color_at(center + direction(F32(k) * 0.8) * radius))
-}
-
-fn expect_brown_mounds(page: Viewing) {
-  domes = mounds.domes_of(page.world.habitat)
-    .filter(dome => dome.radius > 25 and page.is_in_plain_view(dome.at))
-  expect domes.size >= 2
-  for dome in domes {
-    colors = ring_of_colors(page, dome.at, dome.radius * 0.5)
-    expect colors.count(color => color.r > color.g * 5 / 4 and color.r > color.b * 7 / 4) >= 6
-  }
-}
-
-// The ants in plain view who have no other drawn on top of them, and aren't on a mound.
-fn uncovered_ants(page: Viewing, chosen: colony.MoundId? = none) -> List<Figure> {
-  figures = ants.figures_of(page.world, 0, chosen).walking
-  var found = List<Figure>()
-  for k, ant in figures {
-    is_covered = figures[k + 1..].any(other => distance(other.at, ant.at) < 11)
-    is_on_mound = page.world.habitat.mounds_near(ant.at, 55) > 0
-    if page.is_in_plain_view(ant.at) and not is_covered and not is_on_mound { found.push(ant) }
-  }
-
-  found
-}
-
-// The color at a point of an ant's body, where x is forward from her waist.
-fn color_on(page: Viewing, ant: Figure, x: F32) -> TestColor {
-  page.color_at(ant.at + ant.heading * (x * ant.size))
-}
-
-fn expect_dark_and_amber_gasters(page: Viewing) {
-  empty = uncovered_ants(page).filter(ant => ant.load == :nothing)
-  full = uncovered_ants(page).filter(ant => ant.load == :food)
-  expect empty.size >= 5 and full.size >= 3
-  for ant in empty[..5] { expect brightness(color_on(page, ant, -3)) < 80 }
-  for ant in full[..3] { expect is_amber(color_on(page, ant, -3.7)) }
-}
-
-fn is_amber(color: TestColor) -> Bool { color.r > 200 and color.r > color.b + 120 }
-
-fn expect_settlers_with_needles(page: Viewing) {
-  settlers = uncovered_ants(page).filter(ant => ant.is_settler)
-  expect settlers.size >= 3
-
-  // A needle is thinner than a pixel, so this looks across it.
-  across: [F32; 3] = [3.6, 4.4, 5.2]
-  expect settlers.all(ant => across.any(x => is_mint(color_on(page, ant, x))))
-}
-
-fn is_mint(color: TestColor) -> Bool { color.b > 120 and color.g > color.r }
-
-// Of the grown trees that no other stands in front of, the one with the fewest ants on it.
-fn tree_in_view(page: Viewing, species: Species) -> Tree {
-  trees = page.world.habitat.forest.trees
-  candidates = trees.filter(tree => {
-    tree.species == species
-      and tree.growth == 1
-      and page.is_in_window(tree.at - vec2(50, 0))
-      and page.is_in_window(tree.at + vec2(50, -200))
-      and not trees.any(
-        other => (other.at.x - tree.at.x).abs() < 60 and 0 < other.at.y - tree.at.y < 200
-      )
-  })
-
-  candidates.min_by(tree => tree.care) else panic("no such tree is in view")
-}
-
-fn crown_colors(page: Viewing, tree: Tree) -> List<TestColor> {
-  List.filled_by(6, k => page.color_at(tree.at + vec2(F32(k) * 0.03 - 0.08, -0.72) * tree.height()))
-}
-
-fn trunk_colors(page: Viewing, tree: Tree) -> List<TestColor> {
-  List.filled_by(8, k => page.color_at(tree.at - vec2(0, F32(14 + k * 4))))
-}
-
-fn is_spruce_green(color: TestColor) -> Bool { color.r < color.b < color.g }
-
-fn expect_three_kinds_of_tree(page: Viewing) {
-  expect crown_colors(page, tree_in_view(page, :spruce)).count(is_spruce_green) >= 5
-  expect trunk_colors(page, tree_in_view(page, :pine)).count(color => color.r > color.g * 3 / 2)
-    >= 4
-  expect trunk_colors(page, tree_in_view(page, :birch)).count(color => color.b > 150) >= 3
-}
-
-fn expect_red_toadstools(page: Viewing) {
-  toadstools = plants.sow().filter(plant => {
-    plant.kind == :toadstool
-      and plant.seed < 0.55
-      and page.is_in_window(plant.at)
-      and page.world.habitat.forest.sunlight(plant.at) < 0.22
-  })
-
-  caps = toadstools.map(plant => page.color_at(plant.at - vec2(0, plant.radius * 0.25)))
-
-  // Most of them are behind the trees that shade them.
-  expect caps.count(color => color.r > color.g * 3 / 2 + 20) >= 2
-}
-
-fn expect_ants_up_the_trunks(page: Viewing) {
-  climbers = ants.figures_of(page.world, 0).climbing
-    .filter(ant => ant.load == :food and page.is_in_window(ant.at))
-
-  // Some are behind boughs, or behind each other.
-  expect climbers.size >= 20
-  expect climbers[..20].count(ant => is_amber(color_on(page, ant, -3.7))) >= 6
-}
-
-// Compares the ground where each crown's shadow should fall with the ground on the sun's side.
-fn expect_shadows(page: Viewing) {
-  shadow = Sky.new(0, 1).shadow
-  expect brightness_by_trees(page, shadow)
-    < brightness_by_trees(page, shadow * vec2(-1, 1)) * 9 / 10
-}
-
-// Roads are left out, since they're pale even in shadow.
-fn brightness_by_trees(page: Viewing, shadow: Vec2) -> Int {
-  habitat = page.world.habitat
-  places = habitat.forest.trees
-    .flat_map(
-      tree => List.filled_by(12, k => tree.at + shadow * (tree.height() * (0.62 + F32(k) * 0.025)))
-    )
-    .filter(
-      at => page.is_in_plain_view(at)
-        and habitat.roads.patch_at(at).wear == 0
-        and habitat.mounds_near(at, 65) == 0
-    )
-  page.average_brightness(places)
+  sights.expect_pale_roads(page)
+  sights.expect_brown_mounds(page)
+  sights.expect_dark_and_amber_gasters(page)
+  sights.expect_settlers_with_needles(page)
+  sights.expect_three_kinds_of_tree(page)
+  sights.expect_red_toadstools(page)
+  sights.expect_ants_up_the_trunks(page)
+  sights.expect_shadows(page)
 }
 
 test "a few minutes on, the first mound is a mossy ruin among faint old roads" {
@@ -181,7 +40,7 @@ test "a few minutes on, the first mound is a mossy ruin among faint old roads" {
   // The ruin is greener than thatch, and its shadow darkens the bare earth around it.
   ruin = page.world.habitat.sites[0].at
   radius = site.radius_of(page.world.habitat.colony.mounds[0])
-  expect ring_of_colors(page, ruin, radius * 0.4).count(color => color.g > color.r) >= 4
+  expect sights.ring_of_colors(page, ruin, radius * 0.4).count(color => color.g > color.r) >= 4
   expect brightness(page.color_at(ruin + vec2(0, radius * 0.72)))
     < brightness(page.color_at(ruin + vec2(0, radius * 1.5))) - 10
 
@@ -193,6 +52,17 @@ test "a few minutes on, the first mound is a mossy ruin among faint old roads" {
   )
   untrodden = page.average_brightness(ground.filter(at => roads.patch_at(at).wear == 0))
   expect untrodden + 10 < faint < busy - 10
+
+  // Old roads tend to be in sunny places, so they're also compared with the ground right beside
+  // them.
+  aside = vec2(14, 0)
+  verged = ground.filter(at => {
+    (road, verge) = (roads.patch_at(at), roads.patch_at(at + aside))
+    road.traffic < 0.02 and road.wear > 0.6 and verge.wear < 0.1
+  })
+
+  expect page.average_brightness(verged)
+    > page.average_brightness(verged.map(at => at + aside)) + 25
 }
 
 test "a seedling appears where it's planted" {
@@ -204,10 +74,10 @@ test "a seedling appears where it's planted" {
       and page.is_in_plain_view(at - vec2(0, 45))
   ) else panic("there's no room")
   page.redraw()
-  before = ring_of_colors(page, at - vec2(0, 45), 4)
+  before = sights.ring_of_colors(page, at - vec2(0, 45), 4)
   page.use_tool("Plant", at)
   page.redraw()
-  after = ring_of_colors(page, at - vec2(0, 45), 4)
+  after = sights.ring_of_colors(page, at - vec2(0, 45), 4)
   expect List
       .filled_by(8, k => (after[k].r - before[k].r).abs() + (after[k].g - before[k].g).abs())
       .count(change => change > 10)
@@ -218,7 +88,7 @@ test "a felled tree's crown is gone, and an encouraged one glitters" {
   set_time_limit(16m)
   page = viewing.open()
   page.hold_still()
-  spruce = tree_in_view(page, :spruce)
+  spruce = sights.tree_in_view(page, :spruce)
   crown = spruce.at - vec2(0, spruce.height() * 0.6)
   page.redraw()
   expect beads_on(page, crown) == 0
@@ -230,7 +100,7 @@ test "a felled tree's crown is gone, and an encouraged one glitters" {
   page.use_tool("Fell", crown)
   page.watch_for(1250ms, speed: "Fastest")
   page.redraw()
-  expect crown_colors(page, spruce).count(is_spruce_green) <= 1
+  expect sights.crown_colors(page, spruce).count(sights.is_spruce_green) <= 1
 
   page.use_tool("Fell", spruce.at)
   expect page.tab.is_visible("There's no tree there to fell.")
@@ -323,7 +193,7 @@ test "tapping a mound shows its figures, and marks just its own ants" {
   expect figures[4] == (F64(mound.food) / F64(mound.residents)).to_fixed(2)
 
   page.redraw()
-  ants_in_view = uncovered_ants(page, chosen: 1).filter(ant => not ant.is_settler)
+  ants_in_view = sights.uncovered_ants(page, chosen: 1).filter(ant => not ant.is_settler)
   own = ants_in_view.filter(ant => ant.is_marked)
   others = ants_in_view.filter(ant => own.all(marked => distance(marked.at, ant.at) > 20))
   expect own.size >= 3 and own[..3].all(ant => has_blue_halo(page, ant))
@@ -408,8 +278,8 @@ test "the same world is drawn again after the GPU has been lost" {
   page.tab.set_frame_rate(60)
   wait(300ms)
   page.redraw()
-  expect_pale_roads(page)
-  expect_dark_and_amber_gasters(page)
+  sights.expect_pale_roads(page)
+  sights.expect_dark_and_amber_gasters(page)
 }
 
 test "a browser with no GPU is told so" {

@@ -2,7 +2,7 @@
 // swollen with it, and glows like amber.
 import gpu
 import graphics { RenderPass }
-import shading { Quad, Rgb, Rgba, Vec2, sin, smoothstep, srgb, vec2 }
+import shading { Quad, Rgba, Vec2, sin, smoothstep, srgb, vec2 }
 import ../life/colony { Load, MoundId }
 import ../life/worker { Worker }
 import ../life/world { World, step_seconds }

@@ -1,7 +1,7 @@
 // Stands the trees on the land, and lays their shadows across it.
 import gpu
 import graphics { RenderPass }
-import shading { Quad, Vec2, rgba, smoothstep, vec2 }
+import shading { Quad, rgba, smoothstep, vec2 }
 import ../life/forest { Forest }
 import ../life/tree { Tree }
 import ./foliage
