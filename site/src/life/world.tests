@@ -1,3 +1,4 @@
+import random
 import ./land
 
 test "the first mound finds its trees, and wears roads to them" {
@@ -41,4 +42,21 @@ test "settlers soon trek to an encouraged tree or a clearing, and otherwise woul
   untouched.run_for(30)
   expect tempted.habitat.mounds_near(tree.at, 175) == 1
   expect untouched.habitat.mounds_near(tree.at, 175) == 0
+}
+
+test "a viewer who uses every tool all over the place can't break the colony" {
+  set_time_limit(2m)
+  var world = World.established(4), rng = random.new(each(1, 2))
+  for _ in 0..400 {
+    at = land.random_around(edit rng, world.center(), 0, 900)
+    _ = world.use_tool(Tool.all[rng.below(Tool.all.size)], at)
+    world.run_for(1)
+    expect world.workers.all(worker => worker.at.is_finite())
+  }
+
+  // Anyone who's indoors is in the mound that the books say she lives in.
+  for ant, worker in world.workers {
+    home = world.habitat.sites[world.habitat.colony.ants[ant].home]
+    if worker.task is :indoors(_) { expect land.distance(worker.at, home.at) < 7 }
+  }
 }
