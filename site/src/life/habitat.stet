@@ -19,7 +19,7 @@ pub data Habitat {
   founded: Size = 0,
   abandoned: Size = 0,
   latest_events: List<Event> = [],
-}
+} where sites.size == most_mounds
 
 const events_kept = 3
 

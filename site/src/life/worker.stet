@@ -2,7 +2,7 @@
 // follows a nestmate who did better, or tries somewhere new.
 import math { tau }
 import shading { Vec2, direction, vec2 }
-import ./colony { MoundId }
+import ./colony { Ant, Mound, MoundId }
 import ./habitat { Habitat }
 import ./land { distance, random_around, random_between }
 import ./settling
@@ -49,8 +49,34 @@ pub fn Worker.seen_at(self) -> Vec2 { @at - vec2(0, @height) }
 // An old ant dies at home, so that nobody vanishes from a road.
 pub fn Worker.is_dying(self) -> Bool { @seconds_to_live < 0 and @task is :indoors(_) }
 
+// Whether she has reached a place, to within less than her own length.
+pub spec fn Worker.is_at(self, place: Vec2) -> Bool {
+  identical(@at, place) or distance(@at, place) < 7
+}
+
+// Whether her body agrees with this ant's entry in the books. Indoors, she's in that ant's home.
+// She sets out with empty jaws, brings no needle down a tree, and takes no food to a new home.
+pub spec fn Worker.matches(self, ant: Size, habitat: Habitat) -> Bool {
+  Ant { home, load } = habitat.colony.ants[ant]
+  match @task {
+    :indoors(_) => load == :nothing and @is_at(habitat.sites[home].at)
+    :going(_) | :climbing(_) => load == :nothing
+    :descending(_) => load != :needle
+    :settling => load != :food
+    :returning => true
+  }
+}
+
 // `ant` is her place in the colony's books.
 pub fn Worker.step(edit self, ant: Size, edit habitat: Habitat, seconds: F32) {
+  proved require ant < habitat.colony.ants.size and @matches(ant, habitat)
+  claim @matches(ant, habitat)
+
+  // A mound stays where it is for as long as anything is left of it.
+  claim every id, mound in old habitat.colony.mounds {
+    mound == Mound {} or identical(habitat.sites[id].at, (old habitat).sites[id].at)
+  }
+
   // Whatever she does, even founding a mound, no ant comes or goes and no other ant is affected.
   claim habitat.colony.ants.size == old habitat.colony.ants.size
   claim every other, entry in old habitat.colony.ants {

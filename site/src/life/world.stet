@@ -22,6 +22,8 @@ pub type World {
 }
   // Every ant in the books has a body, and there's no body that isn't in them.
   claim @workers.size == @habitat.colony.ants.size
+  // Each body agrees with its own entry, whoever has hatched or died.
+  claim every ant, worker in @workers { worker.matches(ant, @habitat) }
 
 pub fn World.new(seed: Int) -> World {
   var habitat = Habitat.new(seed, first_mound, first_headcount)
@@ -75,15 +77,41 @@ fn World.pass_a_second(edit self) {
 }
 
 fn World.hatch_brood(edit self, id: MoundId) {
+  // The ants who were there keep their places, and each new one is indoors in this mound.
+  claim @workers.size >= old @workers.size
+  claim every ant, worker in @workers {
+    if ant < old @workers.size {
+      @has_kept(old self, ant, ant)
+    } else {
+      worker.task is :indoors(_) and @habitat.colony.ants[ant].home == id
+    }
+  }
+
   for _ in 0..household.brood_due(edit @habitat, id) {
     if @habitat.colony.hatch(id) { @workers.push(Worker.new(edit @habitat, id)) }
   }
 }
 
 fn World.bury_the_dead(edit self) {
+  // Each survivor's body and entry stay together, and only an old ant who's indoors is buried.
+  claim every now in 0..@workers.size {
+    any was in 0..old @workers.size { @has_kept(old self, was, now) }
+  }
+
+  claim every was, worker in old @workers {
+    (worker.seconds_to_live < 0 and worker.task is :indoors(_))
+      or any now in 0..@workers.size { @has_kept(old self, was, now) }
+  }
+
   for ant in reverse 0..@workers.size {
     if @workers[ant].is_dying() and @habitat.colony.bury(ant) { _ = @workers.swap_remove(ant) }
   }
+}
+
+// Whether the ant who had the place `was` has the place `now`, with the same body, home and load.
+spec fn World.has_kept(self, before: World, was: Int, now: Int) -> Bool {
+  identical(@workers[now], before.workers[was])
+    and @habitat.colony.ants[now] == before.habitat.colony.ants[was]
 }
 
 // In whole seconds.

@@ -52,11 +52,11 @@ test "a viewer who uses every tool all over the place can't break the colony" {
     _ = world.use_tool(Tool.all[rng.below(Tool.all.size)], at)
     world.run_for(1)
     expect world.workers.all(worker => worker.at.is_finite())
-  }
 
-  // Anyone who's indoors is in the mound that the books say she lives in.
-  for ant, worker in world.workers {
-    home = world.habitat.sites[world.habitat.colony.ants[ant].home]
-    if worker.task is :indoors(_) { expect land.distance(worker.at, home.at) < 7 }
+    // Anyone who's indoors is in the mound that the books say she lives in.
+    for ant, worker in world.workers {
+      home = world.habitat.sites[world.habitat.colony.ants[ant].home]
+      if worker.task is :indoors(_) { expect land.distance(worker.at, home.at) < 7 }
+    }
   }
 }
