@@ -56,7 +56,7 @@ pub fn Colony.new(headcount: Headcount) -> Colony {
 }
 
 // Whether `after` is `before` with one item replaced.
-spec fn is_replaced<T: Equal>(before: [T], after: [T], at: Int, item: T) -> Bool {
+pub spec fn is_replaced<T: Equal>(before: [T], after: [T], at: Int, item: T) -> Bool {
   after.size == before.size and every k in 0..before.size {
     after[k] == (if k == at { item } else { before[k] })
   }
@@ -207,7 +207,7 @@ fn Colony.rehouse(edit self, ant: Size, to: MoundId) {
 
 // Whether one ant has changed her home, taking a needle from the old one if it had any, while no
 // other ant, needle or drop of food has come, gone or moved.
-spec fn has_moved(before: Colony, after: Colony, ant: Int, to: MoundId) -> Bool {
+pub spec fn has_moved(before: Colony, after: Colony, ant: Int, to: MoundId) -> Bool {
   from = before.ants[ant].home
   taken = min(before.mounds[from].needles, 1)
   load: Load = if taken == 1 { :needle } else { :nothing }

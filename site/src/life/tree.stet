@@ -80,9 +80,9 @@ fn Tree.spend_sap(edit self, seconds: F32) {
 // An ant strokes the aphids, and this returns whether they had a drop for her.
 pub fn Tree.milk(edit self) -> Bool {
   @care = saturate(@care + 0.06)
-  if @honeydew < 1 { return false }
-  @honeydew -= 1
-  true
+  has_drop = @honeydew >= 1
+  if has_drop { @honeydew -= 1 }
+  has_drop
 }
 
 pub fn Tree.encourage(edit self) {

@@ -2,7 +2,8 @@
 // follows a nestmate who did better, or tries somewhere new.
 import math { tau }
 import shading { Vec2, direction, vec2 }
-import ./colony { Ant, Mound, MoundId }
+import ./colony { Ant, Colony, Mound, MoundId }
+import ./deeds
 import ./habitat { Habitat }
 import ./land { distance, random_around, random_between }
 import ./settling
@@ -90,6 +91,25 @@ pub fn Worker.step(edit self, ant: Size, edit habitat: Habitat, seconds: F32) {
       or other.food * own.residents > own.food * other.residents
   }
 
+  // Nothing gets into a mound unless one of its own ants has walked there with it.
+  claim every id, was in old habitat.colony.mounds {
+    now = habitat.colony.mounds[id]
+    (now.food <= was.food and now.needles <= was.needles)
+      or (id == old habitat.colony.ants[ant].home and @is_at(habitat.sites[id].at))
+  }
+
+  // She climbs only a tree that she has walked to, and it loses a drop just when she harvests one.
+  claim if @task is :climbing(tree) and @task != old @task { @is_at(habitat.forest.trees[tree].at) }
+  claim habitat.forest.trees.size == old habitat.forest.trees.size
+  claim every index, tree in old habitat.forest.trees {
+    has_harvested = habitat.colony.harvested > old habitat.colony.harvested
+    is_milked = has_harvested and old @task == :climbing(index)
+    left = if is_milked { tree.honeydew - 1 } else { tree.honeydew }
+    identical(habitat.forest.trees[index].honeydew, left)
+  }
+
+  claim @accounts_for(old habitat, habitat.colony, ant, old @task)
+
   before = @seen_at()
   home = habitat.colony.ants[ant].home
   match @task {
@@ -109,6 +129,39 @@ pub fn Worker.step(edit self, ant: Size, edit habitat: Habitat, seconds: F32) {
 
   @last_step = @seen_at() - before
   @seconds_to_live -= seconds
+}
+
+// Whether her step accounts for all that has changed in the books. They change only as she leaves
+// home or gets somewhere, and then in just one way.
+spec fn Worker.accounts_for(
+  self,
+  before: Habitat,
+  now: Colony,
+  ant: Size,
+  last_task: Task,
+) -> Bool {
+  was = before.colony
+  home = was.ants[ant].home
+  match (last_task, @task) {
+    (:indoors(_), :settling) => deeds.is_move(was, now, ant)
+    (:going(:neighbor(id)), :returning) => {
+      (own, other) = (was.mounds[home], was.mounds[id])
+      is_better_stocked = other.food * own.residents > own.food * other.residents
+      @is_at(before.sites[id].at)
+        and if is_better_stocked { deeds.is_taking(was, now, ant, id) } else { now == was }
+    }
+    (:going(:needles(place)), :returning) => {
+      @is_at(place) and if was.litter > 0 { deeds.is_gathering(was, now, ant) } else { now == was }
+    }
+    (:climbing(tree), :descending(_)) => {
+      has_honeydew = before.forest.trees[tree].honeydew >= 1
+      if has_honeydew { deeds.is_harvest(was, now, ant) } else { now == was }
+    }
+    (:returning | :settling, :indoors(_)) => {
+      @is_at(before.sites[home].at) and deeds.is_unloading(was, now, ant)
+    }
+    else => now == was
+  }
 }
 
 // Takes a step toward a place, and returns whether she has got there.

@@ -71,3 +71,43 @@ test "a worker finds her way there and back, wherever the needles are" (x: u8, y
   _ = run_errand(edit habitat, :needles(first_home + vec2(F32(x) - 128, F32(y) - 128) * 2))
   expect habitat.colony.mounds[0].needles == 301
 }
+
+// Mound 1 is a ruin with this much food.
+fn with_ruin(food: Int) -> Habitat {
+  var habitat = with_neighbor(food)
+  expect habitat.colony.move(99, 0)
+  habitat
+}
+
+test "a worker takes a ruin's last drop, however rich her home, and then finds nothing there" {
+  var habitat = with_ruin(1)
+  stock(edit habitat, 0, 500)
+  expect run_errand(edit habitat, :neighbor(1)).favorite == some(:neighbor(1))
+  expect habitat.colony.mounds[0].food == 501 and habitat.colony.mounds[1].food == 0
+
+  before = habitat.colony
+  expect run_errand(edit habitat, :neighbor(1)).favorite is none
+  expect habitat.colony == before
+}
+
+test "a new mound has no needle until its founder has carried one there" {
+  var habitat = bare_habitat()
+  goal = vec2(850, 650)
+  habitat.sites[0].plan = :budding(goal, 1)
+  litter = habitat.colony.litter
+  var founder = Worker { at: first_home, task: :indoors(0), quirk: 0.5 }
+  founder.step(0, edit habitat, 0.1)
+  var steps = 0
+  while founder.task == :settling and steps < 400 {
+    expect habitat.colony.ants[0] == Ant { home: 1, load: :needle }
+    expect habitat.colony.mounds[1] == Mound { residents: 1 }
+    founder.step(0, edit habitat, 0.1)
+    steps += 1
+  }
+
+  // It's 255 units away, and she goes 4.1 in a step.
+  expect steps >= 60 and distance(founder.at, goal) < 7
+  expect habitat.colony.mounds[0] == Mound { residents: 99, needles: 299 }
+  expect habitat.colony.mounds[1] == Mound { residents: 1, needles: 1 }
+  expect habitat.colony.litter == litter
+}

@@ -60,3 +60,27 @@ test "a viewer who uses every tool all over the place can't break the colony" {
     }
   }
 }
+
+test "the drops harvested are the drops that trees gave up, and nobody outruns her legs" {
+  var world = World.established(each(1, 2)), drops = 0
+  for _ in 0..600 {
+    (trees, harvested) = (copy world.habitat.forest.trees, world.habitat.colony.harvested)
+    places = world.workers.map(worker => worker.at)
+    world.step()
+
+    // Once a second the aphids make more, and ants hatch and die.
+    if world.steps % steps_a_second == 0 { continue }
+    var given_up: F32 = 0
+    for index, tree in world.habitat.forest.trees {
+      given_up += trees[index].honeydew - tree.honeydew
+    }
+
+    expect given_up == F32(world.habitat.colony.harvested - harvested)
+    drops += world.habitat.colony.harvested - harvested
+
+    // The quickest ant goes 4.8 units in a step, and can swerve 5.5 onto a trunk.
+    for ant, worker in world.workers { expect land.distance(places[ant], worker.at) < 5.6 }
+  }
+
+  expect drops > 500
+}
