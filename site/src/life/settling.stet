@@ -19,6 +19,9 @@ const seconds_of_grace: F32 = 50
 
 // A mound calls this once a second.
 pub fn make_plans(edit habitat: Habitat, id: MoundId) {
+  // Plans are only plans. Even giving a mound up leaves its food and needles where they are.
+  claim habitat.colony == old habitat.colony
+
   habitat.sites[id].settled_for += 1
   habitat.sites[id].recent_trade *= 1 - 1 / trade_memory
   if not habitat.is_lived_in(id) { return desert(edit habitat, id) }

@@ -78,3 +78,17 @@ test "a busy mound that's out of reach of the others rejoins them" {
 
   expect habitat.sites[1].plan == :leaving(0)
 }
+
+test "an abandoned mound keeps the food and needles that were left in it" {
+  var habitat = two_mounds()
+  for _ in 0..40 {
+    expect habitat.colony.harvest(179)
+    habitat.colony.unload(179)
+  }
+
+  habitat.sites[0].plan = :leaving(1)
+  expect muster(edit habitat, 0) == 120
+  plan_for(edit habitat, 0, 5)
+  expect habitat.sites[0].plan == :deserted
+  expect habitat.colony.mounds[0] == colony.Mound { food: 40, needles: 360 }
+}

@@ -63,17 +63,47 @@ pub fn World.use_tool(edit self, tool: Tool, at: Vec2) -> Target? {
 
 // Everything but walking is slow enough to be done once a second.
 fn World.pass_a_second(edit self) {
+  // Only workers fetch and carry, so nothing is harvested, and no mound gains anything.
+  claim @habitat.colony.harvested == old @habitat.colony.harvested
+  claim every id, was in old @habitat.colony.mounds {
+    now = @habitat.colony.mounds[id]
+    now.food <= was.food and 0 <= was.needles - now.needles <= household.most_needles_lost(was)
+  }
+
+  // A ruin stays a ruin, and its food spoils slowly enough for the neighbors to fetch it.
+  claim every id, was in old @habitat.colony.mounds {
+    now = @habitat.colony.mounds[id]
+    was.residents > 0
+      or (now.residents == 0 and was.food - now.food <= household.most_food_lost(was))
+  }
+
   @habitat.forest.step(1)
   @habitat.roads.weather(1)
+  @keep_house()
+  @bury_the_dead()
+}
+
+fn World.keep_house(edit self) {
+  claim every id, was in old @habitat.colony.mounds {
+    household.is_a_second_later(was, @habitat.colony.mounds[id])
+  }
+
+  // Nobody moves house, or gains or loses a load.
+  claim @workers.size >= old @workers.size
+  claim every ant in 0..old @workers.size { @has_kept(old self, ant, ant) }
+
   for id in 0..most_mounds {
+    invariant every other, was in old @habitat.colony.mounds {
+      now = @habitat.colony.mounds[other]
+      if other < id { household.is_a_second_later(was, now) } else { now == was }
+    }
+
     household.use_stores(edit @habitat, id)
     settling.make_plans(edit @habitat, id)
     if not @habitat.is_lived_in(id) { continue }
     @habitat.survey(id)
     @hatch_brood(id)
   }
-
-  @bury_the_dead()
 }
 
 fn World.hatch_brood(edit self, id: MoundId) {
@@ -85,6 +115,15 @@ fn World.hatch_brood(edit self, id: MoundId) {
     } else {
       worker.task is :indoors(_) and @habitat.colony.ants[ant].home == id
     }
+  }
+
+  // This mound pays for them, and no other is touched.
+  claim every other, was in old @habitat.colony.mounds {
+    now = @habitat.colony.mounds[other]
+    hatched = if other == id { @workers.size - old @workers.size } else { 0 }
+    now.residents == was.residents + hatched
+      and now.food == was.food - hatched * colony.brood_cost
+      and now.needles == was.needles
   }
 
   for _ in 0..household.brood_due(edit @habitat, id) {
@@ -101,6 +140,12 @@ fn World.bury_the_dead(edit self) {
   claim every was, worker in old @workers {
     (worker.seconds_to_live < 0 and worker.task is :indoors(_))
       or any now in 0..@workers.size { @has_kept(old self, was, now) }
+  }
+
+  // The dead take nothing with them.
+  claim every id, was in old @habitat.colony.mounds {
+    @habitat.colony.mounds[id].food == was.food
+      and @habitat.colony.mounds[id].needles == was.needles
   }
 
   for ant in reverse 0..@workers.size {
