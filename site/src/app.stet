@@ -1,12 +1,32 @@
 // The page: a canvas that fills the window, with a few controls over it.
 import widgets/toasts { ToastList }
 import widgets/tooltips { Tooltips }
+import ./life/colony { Colony }
+import ./life/tree { Tree }
+import ./life/worker { Worker }
+import ./life/world { World }
 import ./page/commands
 import ./page/guide { Guide }
 import ./page/panels { Masthead, MoundCard, Signs }
 import ./page/session
 import ./page/stage { Stage }
 import ./page/toolbar { Toolbar }
+
+// Whatever the viewer does, the books change only in three functions, whose claims say how. Each of
+// Colony's methods that makes or changes one needs a line here.
+claim never uses Colony.new except [World.new]
+claim never uses Colony.harvest except [Worker.step]
+claim never uses Colony.take_food except [Worker.step]
+claim never uses Colony.gather_needle except [Worker.step]
+claim never uses Colony.unload except [Worker.step]
+claim never uses Colony.found except [Worker.step]
+claim never uses Colony.move except [Worker.step]
+claim never uses Colony.use_up except [World.keep_house]
+claim never uses Colony.hatch except [World.keep_house]
+claim never uses Colony.bury except [World.bury_the_dead]
+
+// Only a worker takes honeydew from a tree.
+claim never uses Tree.milk except [Worker.step]
 
 view Page() {
   <main class="dark" on.keydown={commands.hear_key(event)}>
