@@ -67,13 +67,24 @@ pub fn Habitat.place_of(self, errand: Errand) -> Vec2 {
 
 // Brings a mound's knowledge of its surroundings up to date.
 pub fn Habitat.survey(edit self, id: MoundId) {
+  claim @knows_surroundings(id)
+
   at = @sites[id].at
   var nearby = List<Errand>()
   for index, tree in @forest.trees {
     if tree.is_standing() and distance(at, tree.at) < site.tree_reach { nearby.push(:tree(index)) }
   }
 
+  spec trees = nearby
   for other, mound in @colony.mounds {
+    invariant every index in 0..@forest.trees.size {
+      nearby.has(:tree(index)) == trees.has(:tree(index))
+    }
+
+    invariant every k in 0..most_mounds {
+      nearby.has(:neighbor(k)) == (k < other and @is_worth_a_visit(k, id))
+    }
+
     is_there = other != id and (mound.residents > 0 or mound.food > 0)
     if is_there and distance(at, @sites[other].at) < site.neighbor_reach {
       nearby.push(:neighbor(other))
@@ -82,4 +93,22 @@ pub fn Habitat.survey(edit self, id: MoundId) {
 
   @sites[id].nearby = nearby
   @sites[id].sunlight = @forest.sunlight(at)
+}
+
+// Whether a mound's list has just the standing trees and the other mounds that are within reach.
+pub spec fn Habitat.knows_surroundings(self, id: MoundId) -> Bool {
+  Site { at, nearby, .. } = @sites[id]
+  knows_trees = every index, tree in @forest.trees {
+    nearby.has(:tree(index)) == (tree.is_standing() and distance(at, tree.at) < site.tree_reach)
+  }
+
+  knows_trees and every other in 0..most_mounds {
+    nearby.has(:neighbor(other)) == @is_worth_a_visit(other, id)
+  }
+}
+
+// A ruin is, for as long as there's any food to fetch.
+spec fn Habitat.is_worth_a_visit(self, id: MoundId, from: MoundId) -> Bool {
+  is_bare_ruin = @colony.mounds[id].residents == 0 and @colony.mounds[id].food == 0
+  id != from and not is_bare_ruin and distance(@sites[from].at, @sites[id].at) < site.neighbor_reach
 }

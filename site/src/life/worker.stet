@@ -108,6 +108,11 @@ pub fn Worker.step(edit self, ant: Size, edit habitat: Habitat, seconds: F32) {
     identical(habitat.forest.trees[index].honeydew, left)
   }
 
+  // She sets out only for needles, or for a tree or a mound that's on her home's list.
+  claim if old @task is :indoors(_) and @task is :going(errand) {
+    errand is :needles(_) or habitat.sites[habitat.colony.ants[ant].home].nearby.has(errand)
+  }
+
   claim @accounts_for(old habitat, habitat.colony, ant, old @task)
 
   before = @seen_at()

@@ -90,6 +90,17 @@ test "a worker takes a ruin's last drop, however rich her home, and then finds n
   expect habitat.colony == before
 }
 
+test "a worker sets out for a ruin by herself, until she has stripped it" {
+  var habitat = with_ruin(3)
+  habitat.survey(0)
+  var worker = Worker { at: first_home, task: :indoors(0), quirk: 0.5 }
+  for _ in 0..1500 { worker.step(0, edit habitat, 0.1) }
+  expect habitat.colony.mounds[0].food == 3 and habitat.colony.mounds[1].food == 0
+
+  habitat.survey(0)
+  expect habitat.sites[0].nearby.is_empty()
+}
+
 test "a new mound has no needle until its founder has carried one there" {
   var habitat = bare_habitat()
   goal = vec2(850, 650)

@@ -84,3 +84,15 @@ test "the drops harvested are the drops that trees gave up, and nobody outruns h
 
   expect drops > 500
 }
+
+test "within a second, every mound knows of a tree that has been felled" {
+  var world = World.established(1)
+  for id in 0..most_mounds {
+    if not world.habitat.is_lived_in(id) { continue }
+    nearby = copy world.habitat.sites[id].nearby
+    some(:tree(index)) = nearby.first() else continue
+    world.habitat.forest.trees[index].fell()
+    world.run_for(1)
+    expect not world.habitat.sites[id].nearby.has(:tree(index))
+  }
+}
