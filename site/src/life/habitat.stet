@@ -35,6 +35,10 @@ pub fn Habitat.new(seed: Int, first_mound: Vec2, headcount: Headcount) -> Habita
 
 pub fn Habitat.is_lived_in(self, id: MoundId) -> Bool { @colony.mounds[id].residents > 0 }
 
+pub fn Habitat.is_in_reach(self, id: MoundId, from: MoundId) -> Bool {
+  distance(@sites[from].at, @sites[id].at) < site.neighbor_reach
+}
+
 pub fn Habitat.mounds_near(self, at: Vec2, reach: F32) -> Size {
   var count = 0
   for id, place in @sites {
@@ -86,9 +90,7 @@ pub fn Habitat.survey(edit self, id: MoundId) {
     }
 
     is_there = other != id and (mound.residents > 0 or mound.food > 0)
-    if is_there and distance(at, @sites[other].at) < site.neighbor_reach {
-      nearby.push(:neighbor(other))
-    }
+    if is_there and @is_in_reach(other, id) { nearby.push(:neighbor(other)) }
   }
 
   @sites[id].nearby = nearby

@@ -91,6 +91,14 @@ pub fn Worker.step(edit self, ant: Size, edit habitat: Habitat, seconds: F32) {
       or other.food * own.residents > own.food * other.residents
   }
 
+  // Nor unless she's standing at it, and it's a neighbor of her own.
+  spec home_site = (old habitat).sites[old habitat.colony.ants[ant].home].at
+  claim every id, other in old habitat.colony.mounds {
+    at = habitat.sites[id].at
+    habitat.colony.mounds[id].food >= other.food
+      or (@is_at(at) and distance(home_site, at) < site.neighbor_reach)
+  }
+
   // Nothing gets into a mound unless one of its own ants has walked there with it.
   claim every id, was in old habitat.colony.mounds {
     now = habitat.colony.mounds[id]
@@ -120,6 +128,10 @@ pub fn Worker.step(edit self, ant: Size, edit habitat: Habitat, seconds: F32) {
   match @task {
     :indoors(left) if left > seconds => @task = :indoors(left - seconds)
     :indoors(_) => @set_out(ant, edit habitat)
+    // The ruin that she set out for has vanished, and its id has gone to a new mound elsewhere.
+    :going(:neighbor(id)) if not habitat.is_in_reach(id, home) => {
+      (@task, @favorite) = (:returning, none)
+    }
     :going(errand) => {
       if @walk(habitat.place_of(errand), edit habitat, seconds) {
         @arrive(ant, errand, edit habitat)
@@ -152,6 +164,10 @@ spec fn Worker.accounts_for(
     (:going(:neighbor(id)), :returning) => {
       (own, other) = (was.mounds[home], was.mounds[id])
       is_better_stocked = other.food * own.residents > own.food * other.residents
+      if not (distance(before.sites[home].at, before.sites[id].at) < site.neighbor_reach) {
+        return now == was
+      }
+
       @is_at(before.sites[id].at)
         and if is_better_stocked { deeds.is_taking(was, now, ant, id) } else { now == was }
     }

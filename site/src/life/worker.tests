@@ -101,6 +101,31 @@ test "a worker sets out for a ruin by herself, until she has stripped it" {
   expect habitat.sites[0].nearby.is_empty()
 }
 
+test "a worker turns back if her ruin vanishes, and its id goes to a mound that's far away" {
+  var habitat = with_ruin(1)
+  var worker = Worker {
+    at: first_home,
+    task: :going(:neighbor(1)),
+    favorite: :neighbor(1),
+    quirk: 0.5,
+  }
+
+  for _ in 0..30 { worker.step(0, edit habitat, 0.1) }
+
+  expect habitat.colony.take_food(1, 1)
+  habitat.sites[0].plan = :budding(vec2(1800, 1200), 1)
+  expect settling.enlist(edit habitat, 2) and habitat.colony.ants[2].home == 1
+  stock(edit habitat, 2, 5)
+
+  for _ in 0..1000 {
+    worker.step(0, edit habitat, 0.1)
+    if worker.task is :indoors(_) { break }
+  }
+
+  expect habitat.colony.mounds[1].food == 5
+  expect worker.task is :indoors(_) and worker.favorite is none
+}
+
 test "a new mound has no needle until its founder has carried one there" {
   var habitat = bare_habitat()
   goal = vec2(850, 650)
