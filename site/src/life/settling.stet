@@ -165,6 +165,9 @@ pub fn enlist(edit habitat: Habitat, ant: Size) -> Bool {
 fn found(edit habitat: Habitat, ant: Size, at: Vec2) -> MoundId? {
   parent = habitat.colony.ants[ant].home
   id = try habitat.colony.found(ant)
+
+  // The id's last mound may have been left bare so lately that nobody has noticed.
+  desert(edit habitat, id)
   habitat.founded += 1
   habitat.sites[id] = Site { at, name: site.name_for(habitat.founded) }
   habitat.survey(id)

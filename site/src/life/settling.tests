@@ -92,3 +92,16 @@ test "an abandoned mound keeps the food and needles that were left in it" {
   expect habitat.sites[0].plan == :deserted
   expect habitat.colony.mounds[0] == colony.Mound { food: 40, needles: 360 }
 }
+
+test "a mound that's left bare counts as abandoned, even if its id is reused at once" {
+  var habitat = two_mounds()
+  habitat.sites[1].plan = :leaving(0)
+  expect muster(edit habitat, 1) == 60 and habitat.colony.mounds[1] == colony.Mound {}
+
+  habitat.sites[0].plan = :budding(vec2(950, 750), 1)
+  expect enlist(edit habitat, 179) and habitat.is_lived_in(1)
+  plan_for(edit habitat, 1, 1)
+  expect (habitat.founded, habitat.abandoned) == (2, 1)
+  expect habitat.latest_events[1..]
+    == [:abandoned("Bilberry End"), :founded("Resin Green", "Needle Hill")]
+}
