@@ -187,6 +187,10 @@ spec fn Worker.accounts_for(
 
 // Takes a step toward a place, and returns whether she has got there.
 fn Worker.walk(edit self, goal: Vec2, edit habitat: Habitat, seconds: F32) -> Bool {
+  claim if result { @is_at(goal) }
+  claim identical(self, Worker { ..old self, at: @at, heading: @heading })
+  claim identical(habitat, Habitat { ..old habitat, roads: habitat.roads, rng: habitat.rng })
+
   wobble = @heading.perpendicular() * random_between(edit habitat.rng, -0.45, 0.45)
   wanted = habitat.roads.steer(@at, @heading, goal) + wobble
   @heading = (@heading + wanted * 0.7).normalize() else wanted.normalize_or_zero()
