@@ -11,7 +11,10 @@ roads behind.
     stet test     # runs the tests, which takes a few minutes and needs Chromium
 
 ## What you can do
-- **Encourage aphids** on a tree, or **open a clearing**, and settlers will soon trek there.
+- **Encourage aphids** on a tree, or **open a clearing**, and settlers will trek there, usually
+  within half a minute. That takes a mound of at least 146 ants, so a dwindled colony won't answer.
+  Aphids tempt them for 105 seconds, and a clearing for 120. There also has to be food nearby, room
+  for a mound with none there already, and fewer than 32 mounds and ruins in the forest.
 - **Fell** a mound's trees and watch it lean on its neighbors, or **plant** new ones.
 - **Tap a mound** to see its figures, and to pick out its own workers from the crowd.
 - Drag, scroll or pinch to look around, pause, or run at up to 12 times the speed. The field guide

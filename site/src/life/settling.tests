@@ -1,4 +1,5 @@
 import shading { vec2 }
+import ./tree { Tree }
 
 fn mound_of(residents: colony.Headcount) -> Habitat { Habitat.new(1, vec2(1200, 750), residents) }
 
@@ -104,4 +105,79 @@ test "a mound that's left bare counts as abandoned, even if its id is reused at 
   expect (habitat.founded, habitat.abandoned) == (2, 1)
   expect habitat.latest_events[1..]
     == [:abandoned("Bilberry End"), :founded("Resin Green", "Needle Hill")]
+}
+
+// ## How far a temptation works
+
+type Lure = aphids | clearing
+
+const far_place: Vec2 = vec2(700, 750)
+
+// One mound, and 500 units away an encouraged tree, or a clearing with two trees at its edge.
+fn tempted_mound(residents: colony.Headcount, lure: Lure) -> Habitat {
+  var habitat = mound_of(residents)
+  places: List<Vec2> = match lure {
+    :aphids => [far_place]
+    :clearing => [far_place + vec2(-170, -60), far_place + vec2(-170, 60)]
+  }
+
+  habitat.forest.trees = places.map(at => Tree { at, species: :birch, growth: 1 })
+  habitat.survey(0)
+  match lure {
+    :aphids => habitat.forest.trees[0].encourage()
+    :clearing => habitat.forest.clear(far_place)
+  }
+
+  habitat
+}
+
+// Keeps mound 0 busy for a while, and returns how many settlers it then sends to the lure.
+fn settlers_after(edit habitat: Habitat, seconds: Int) -> Int {
+  for _ in 0..seconds {
+    habitat.forest.step(1)
+    habitat.sites[0].recent_trade += 5
+    make_plans(edit habitat, 0)
+  }
+
+  settlers = muster(edit habitat, 0)
+  expect habitat.mounds_near(far_place, 170) == min(settlers, 1)
+  settlers
+}
+
+test "it takes a mound of 146 ants to answer a lure, and half of them go" {
+  lure = each(Lure.aphids, Lure.clearing)
+  var large = tempted_mound(146, lure), small = tempted_mound(each(85, 145), lure)
+  expect settlers_after(edit large, 15) == 73
+  expect settlers_after(edit small, 240) == 0
+}
+
+test "a mound that's only just been founded, or has just budded, waits for ten seconds" {
+  var habitat = tempted_mound(146, each(Lure.aphids, Lure.clearing))
+  expect settlers_after(edit habitat, 10) == 0 and settlers_after(edit habitat, 1) == 73
+}
+
+test "aphids tempt for 105 seconds, and a clearing for 120" {
+  (lure, seconds) = each((Lure.aphids, 105), (Lure.clearing, 120))
+  var habitat = tempted_mound(146, lure)
+  habitat.sites[0].settled_for = 20
+  for _ in 0..seconds - 2 { habitat.forest.step(1) }
+  var late = copy habitat
+  expect settlers_after(edit habitat, 1) == 73
+
+  for _ in 0..2 { late.forest.step(1) }
+  expect settlers_after(edit late, 60) == 0
+}
+
+test "nobody goes to a clearing that has no food near it" {
+  var habitat = tempted_mound(146, :clearing)
+  habitat.forest.trees = []
+  expect settlers_after(edit habitat, 120) == 0
+}
+
+test "nobody goes while there are 32 mounds and ruins" {
+  var habitat = tempted_mound(200, :aphids)
+  for ant in 0..30 { expect habitat.colony.found(ant) is not none }
+  var full = copy habitat
+  expect settlers_after(edit habitat, 15) == 85
+  expect full.colony.found(30) is not none and settlers_after(edit full, 15) == 0
 }
