@@ -17,17 +17,39 @@ test "a colony with no trees dwindles, but doesn't die out" {
   expect world.habitat.colony.ants.size == colony.fewest_ants
 }
 
-test "left alone, the settlement thrives, trades and creeps through the forest" {
+// In forty forests, that took from six to eight minutes.
+test "a colony that's down to its last sixty ants recovers once its trees grow back" {
   set_time_limit(2m)
-  var world = World.new(each(1, 2, 3)), farthest: F32 = 0
-  for _ in 0..20 {
-    world.run_for(60)
-    farthest = max(farthest, land.distance(world.center(), first_mound))
-    expect world.workers.size == world.habitat.colony.ants.size > 400
+  var world = World.new(each(1, 2, 3))
+  for _ in 0..240 {
+    for edit tree in world.habitat.forest.trees { tree.fell() }
+    world.run_for(1)
   }
 
-  expect farthest > 400 and world.habitat.founded > 20 and world.habitat.abandoned > 10
-  expect world.workers.count(worker => worker.favorite is some(:neighbor(_))) > 50
+  expect world.workers.size == colony.fewest_ants
+  world.run_for(600)
+  expect world.workers.size > first_headcount
+}
+
+// A healthy colony has lean spells: five of forty forests dipped under 400 ants. So this goes by
+// the average, which in those forty was 1,100, and never under 670.
+test "left alone, the settlement thrives, trades and creeps through the forest" {
+  set_time_limit(2m)
+  averages = [1, 2, 3].map(seed => {
+    var world = World.new(seed), farthest: F32 = 0, headcounts = List<Int>()
+    for _ in 0..20 {
+      world.run_for(60)
+      farthest = max(farthest, land.distance(world.center(), first_mound))
+      expect world.workers.size == world.habitat.colony.ants.size
+      headcounts.push(world.workers.size)
+    }
+
+    expect farthest > 400 and world.habitat.founded > 20 and world.habitat.abandoned > 10
+    expect world.workers.count(worker => worker.favorite is some(:neighbor(_))) > 50
+    headcounts.sum() / 20
+  })
+
+  expect averages.all(average => average > 600) and 850 < averages.sum() / 3 < 1400
 }
 
 test "settlers soon trek to an encouraged tree or a clearing, and otherwise wouldn't" {
