@@ -58,3 +58,30 @@ test "only a far search finds food beyond the next few trees" {
 
   expect found_close == 0 and found_far >= 10
 }
+
+// With one grove of trees, searches that aren't kept apart would all choose much the same place.
+const grove: [Vec2; 2] = [vec2(1560, 700), vec2(1560, 820)]
+
+test "a new mound keeps clear of a ruin, and of where other settlers are bound" {
+  var habitat = habitat_with_trees(grove)
+  best = sites_found(edit habitat)[0]
+  var bound_there = copy habitat
+  bound_there.sites[0].plan = :budding(best, 10)
+  for _ in 0..20 { expect find_site(edit bound_there, best, :tempted) is none }
+
+  expect habitat.colony.found(0) == 1
+  habitat.colony.unload(0)
+  expect habitat.colony.harvest(0)
+  habitat.colony.unload(0)
+  expect habitat.colony.move(0, 0)
+  habitat.sites[1].at = best
+  expect sites_found(edit habitat).all(at => distance(at, best) >= 80)
+}
+
+test "a new mound stands inland, even if its food is at the very edge" {
+  corner = vec2(75, 175)
+  var habitat = habitat_with_trees([corner])
+  for _ in 0..20 {
+    expect find_site(edit habitat, corner, :tempted) is some(at) and at.x >= 70 and at.y >= 170
+  }
+}

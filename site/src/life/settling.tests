@@ -80,6 +80,31 @@ test "a busy mound that's out of reach of the others rejoins them" {
   expect habitat.sites[1].plan == :leaving(0)
 }
 
+// Keeps both mounds trading briskly for a minute, and returns what mound 1 then plans.
+fn plan_when_busy(edit habitat: Habitat) -> site.Plan {
+  habitat.survey(1)
+  for _ in 0..60 {
+    for id in 0..2 { habitat.sites[id].recent_trade += 5 }
+    make_plans(edit habitat, 1)
+  }
+
+  habitat.sites[1].plan
+}
+
+test "a busy mound stays while it has 45 ants, and joins another when it has fewer" {
+  var habitat = two_mounds()
+  for ant in 0..15 { expect habitat.colony.move(ant, 0) }
+  expect plan_when_busy(edit habitat) == :staying
+  expect habitat.colony.move(15, 0) and plan_when_busy(edit habitat) == :leaving(0)
+}
+
+test "an outpost by an encouraged tree is content to be alone" {
+  var habitat = two_mounds()
+  habitat.sites[1].at = vec2(2000, 750)
+  habitat.forest.trees.push(Tree { at: vec2(2100, 750), species: :pine, bloom: 1 })
+  expect plan_when_busy(edit habitat) == :staying
+}
+
 test "an abandoned mound keeps the food and needles that were left in it" {
   var habitat = two_mounds()
   for _ in 0..40 {

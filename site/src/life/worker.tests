@@ -57,6 +57,9 @@ test "a worker forages at a better-stocked neighbor" {
   expect habitat.sites[0].nearby == [:neighbor(1)]
   expect run_errand(edit habitat, :neighbor(1)).favorite == some(:neighbor(1))
   expect habitat.colony.mounds[0].food == 1 and habitat.colony.mounds[1].food == 4
+
+  // That counts as trade for the mound that gave, so one that only takes is still idle.
+  expect habitat.sites[0].recent_trade == 0 and habitat.sites[1].recent_trade == 1
 }
 
 test "a worker comes back from a poorer neighbor with nothing, and gives up on it" {
