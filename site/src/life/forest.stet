@@ -45,7 +45,15 @@ fn species_in(soil: F32) -> Species {
   if soil < 0.42 { :spruce } else if soil < 0.6 { :pine } else { :birch }
 }
 
+// Workers and mounds know a tree by its place in the list, so none may leave it or move.
+pub spec fn Forest.has_trees_of(self, before: Forest) -> Bool {
+  @trees.size >= before.trees.size
+    and every index, tree in before.trees { identical(@trees[index].at, tree.at) }
+}
+
 pub fn Forest.step(edit self, seconds: F32) {
+  claim @has_trees_of(old self)
+
   for edit clearing in @clearings { clearing.age += seconds }
   @clearings.retain(clearing => clearing.age < clearing_seconds)
 

@@ -57,6 +57,8 @@ pub fn World.run_for(edit self, seconds: Size) {
 
 pub fn World.use_tool(edit self, tool: Tool, at: Vec2) -> Target? {
   claim @habitat.colony == old @habitat.colony
+  claim identical(@habitat.sites, old @habitat.sites) and identical(@workers, old @workers)
+  claim @habitat.forest.has_trees_of(old @habitat.forest)
 
   tools.apply(edit @habitat, tool, at)
 }

@@ -31,8 +31,21 @@ pub data Report {
 }
 
 pub fn report_on(world: World) -> Report {
+  // It lists the mounds that are lived in, with the ants and needles that the books give them.
+  spec mounds = world.habitat.colony.mounds
+  claim result.ants == world.workers.size
+  claim result.suburbs.size == mounds.count(mound => mound.residents > 0)
+  claim every suburb in result.suburbs {
+    suburb.residents == mounds[suburb.id].residents > 0
+      and suburb.needles == mounds[suburb.id].needles
+  }
+
+  claim result.suburbs.sum(suburb => suburb.residents) == result.ants
+
   var suburbs = List<Suburb>()
   for id in 0..colony.most_mounds {
+    invariant suburbs.sum(suburb => suburb.residents) == mounds[..id].sum(mound => mound.residents)
+
     if world.habitat.is_lived_in(id) { suburbs.push(suburb_of(world, id)) }
   }
 
