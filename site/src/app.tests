@@ -23,6 +23,7 @@ test "the opening picture shows each kind of thing where it is" {
   sights.expect_settlers_with_needles(page)
   sights.expect_three_kinds_of_tree(page)
   sights.expect_red_toadstools(page)
+  sights.expect_ferns_bilberries_and_stones(page)
   sights.expect_ants_up_the_trunks(page)
   sights.expect_shadows(page)
 }
@@ -124,13 +125,16 @@ test "a clearing is outlined under the pointer, and then lights up the ground" {
   page.tab.click("Clearing")
   page.point_at(center)
   page.redraw()
-  shaded = page.average_brightness(inside)
+  (shaded, haze) = (page.average_brightness(inside), sights.haze_beyond(page, center, 12))
   expect rim.size >= 4 and rim.all(at => brightness(page.color_at(at)) > 150)
 
   page.use_tool("Clearing", center)
   page.watch_for(12s)
   page.redraw()
   expect page.average_brightness(inside) > shaded + 30
+  expect sights.haze_beyond(page, center, 12) > haze + 8
+  sights.expect_logs(page, center, 12)
+  sights.expect_grass(page, center)
 
   flowers = plants.sow().filter(plant => plant.kind == :flower and distance(plant.at, center) < 100)
   expect flowers.count(plant => page.color_at(plant.at + vec2(0.2, -0.4) * plant.radius).b > 170)

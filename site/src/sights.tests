@@ -2,12 +2,14 @@
 import shading { Vec2, direction, vec2 }
 import test_tabs { TestColor }
 import ./life/colony
+import ./life/forest
 import ./life/land { distance }
 import ./life/tree { Species, Tree }
 import ./look/ants { Figure }
 import ./look/mounds
-import ./look/plants
+import ./look/plants { Plant }
 import ./look/sky { Sky }
+import ./look/tree_shapes
 import ./viewing { Viewing, brightness }
 
 pub fn expect_pale_roads(page: Viewing) {
@@ -146,4 +148,69 @@ fn brightness_by_trees(page: Viewing, shadow: Vec2) -> Int {
         and habitat.mounds_near(at, 65) == 0
     )
   page.average_brightness(places)
+}
+
+// The full-grown plants of a kind that are in plain view, and clear of the roads and the mounds.
+fn plants_in_view(page: Viewing, kind: plants.Kind) -> List<Plant> {
+  habitat = page.world.habitat
+  plants.sow().filter(plant => {
+    plant.kind == kind
+      and page.is_in_plain_view(plant.at)
+      and kind.least_sun <= habitat.forest.sunlight(plant.at) <= kind.most_sun
+      and habitat.roads.patch_at(plant.at).wear < 0.1
+      and habitat.mounds_near(plant.at, 65) == 0
+  })
+}
+
+// Whether most of the plants of a kind have this color at `least` of 49 points over their middles.
+fn are_colored(page: Viewing, kind: plants.Kind, least: Int, is_right: fn(TestColor) -> Bool) -> Bool {
+  found = plants_in_view(page, kind)
+  expect found.size >= 3
+  colored = found.count(plant => {
+    colors = List.filled_by(49, k => {
+      page.color_at(plant.at + vec2(F32(k % 7) - 3, F32(k / 7) - 3) * (plant.radius * 0.15))
+    })
+
+    colors.count(is_right) >= least
+  })
+
+  colored * 2 > found.size
+}
+
+pub fn expect_ferns_bilberries_and_stones(page: Viewing) {
+  expect are_colored(page, :fern, 3, color => color.g > 130 and color.g > color.r * 5 / 4)
+  expect are_colored(page, :bilberry, 1, color => color.b > color.r + 20)
+  expect are_colored(page, :stone, 10, color => color.b > color.g * 3 / 4)
+}
+
+// Grass is as green as the meadow, but its blades make stripes.
+pub fn expect_grass(page: Viewing, clearing: Vec2) {
+  tufts = plants.sow().filter(plant => plant.kind == :grass and distance(plant.at, clearing) < 100)
+  striped = tufts.count(tuft => {
+    row = List.filled_by(13, k => page.color_at(tuft.at + vec2(F32(k) - 6, 0) * 1.25).g)
+    List.filled_by(12, k => (row[k + 1] - row[k]).abs()).sum() > 12 * 7
+  })
+
+  expect striped * 2 > tufts.size
+}
+
+// Each tree that stood in a clearing now lies across it, brown or white on the green.
+pub fn expect_logs(page: Viewing, clearing: Vec2, seconds: F32) {
+  places = page.world.habitat.forest.trees
+    .filter(tree => distance(tree.at, clearing) < forest.clearing_radius)
+    .flat_map(tree => {
+      log = tree_shapes.pieces_of(Tree { ..tree, felled_for: seconds }, 0, 0)[0].quad
+      List.filled_by(8, k => tree.at + log.center + log.down * (F32(k) * 0.1))
+    })
+    .filter(at => page.is_in_window(at))
+  colors = places.map(at => page.color_at(at))
+  expect colors.size >= 16
+  expect colors.count(color => color.r >= color.g or color.b > 150) * 3 > colors.size * 2
+}
+
+// How hazy it is where a clearing's sunbeams pass over the trees beyond its rim. This goes by blue,
+// of which the forest has little.
+pub fn haze_beyond(page: Viewing, clearing: Vec2, time: F32) -> Int {
+  middle = clearing - vec2(Sky.new(time, 1).shadow.x * 170, 250) * 0.9
+  List.filled_by(21, k => page.color_at(middle + vec2(F32(k - 10) * 10, 0)).b).sum() / 21
 }
