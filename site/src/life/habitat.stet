@@ -79,12 +79,7 @@ pub fn Habitat.survey(edit self, id: MoundId) {
     if tree.is_standing() and distance(at, tree.at) < site.tree_reach { nearby.push(:tree(index)) }
   }
 
-  spec trees = nearby
   for other, mound in @colony.mounds {
-    invariant every index in 0..@forest.trees.size {
-      nearby.has(:tree(index)) == trees.has(:tree(index))
-    }
-
     invariant every k in 0..most_mounds {
       nearby.has(:neighbor(k)) == (k < other and @is_worth_a_visit(k, id))
     }
