@@ -40,23 +40,45 @@ The colony's books are whole numbers, which only site/src/life/colony.stet can c
   drop that's been harvested is in a mound, being carried, or counted as eaten or spoiled.
 - There are always from 60 to 2,400 ants, and hatching one costs its mound two drops.
 
-It's also proved that the world has as many workers as the books have ants, that a worker's step
-changes no other ant's home or load, and that using a tool doesn't change the books.
+These are **proved** of the world that keeps the books:
+- Every ant has one body, which agrees with her own entry: if she's indoors, it's in her home.
+  Hatching and burial keep each body with its entry, and only an old ant who's indoors is buried.
+- A worker's step changes the books only as she leaves home or gets somewhere, and never changes
+  another ant's home or load. She takes food only from a mound that she's standing at, and that's
+  within reach of her home.
+- Nothing gets into a mound until one of its own ants is there with it. So a new mound has no needle
+  until a settler arrives.
+- A drop is harvested just when a tree gives one up, to a worker who has climbed it.
+- A worker sets out only for needles, or for something on her mound's list. When that list is drawn
+  up, it has just the standing trees and the other mounds within reach, including ruins with food.
+- The once-a-second work moves nobody, harvests nothing, and adds no food or needles to any mound.
+  Apart from paying for its brood, a mound loses at most a drop for every hundred residents, a
+  fiftieth of its food and needles, and two of each for rounding. Abandoning it costs nothing more.
+- Using a tool changes no ant, no mound and nothing in the books.
+- The figures that are handed to the page have the books' numbers of ants, mounds and needles.
 
-The rest is **only tested**: that ants walk to the tree or mound that they take from, and find their
-way home; when and where mounds bud or are abandoned; aphids, sunlight, roads and the tools; and
-that three forests each thrive and creep for twenty minutes. A colony that's cornered by drained
-trees can dwindle to its last few dozen before it recovers.
+The compiler checks that nothing else on the page calls the methods that change the books. They're
+listed by name in site/src/app.stet, so a new one needs a line there.
+
+**Where the proofs stop.** They say what may happen, and not that it ever does, and they don't rule
+out a panic. They say where an ant is standing, by a measure of distance that's only tested, and not
+how she got there.
+
+The rest is **only tested**: that ants go on foot, get where they're going and find their way home;
+that lists are drawn up each second, and ruins do get stripped; when and where mounds bud or are
+abandoned, and the count of each; the limits on tempting settlers; how fast ants eat and hatch;
+aphids, sunlight, roads, the tools and the pace; and that three forests each thrive and creep for
+twenty minutes. A colony has lean spells, and one that's cornered by drained trees can dwindle to
+its last few dozen. In three forests, a colony that's starved down to 60 is tested to grow back.
 
 The page's tests look in the picture for roads old and new, mounds, ruins, ants and their loads,
-trees, shadows, clearings, flowers, toadstools, butterflies and fireflies, and read the page's
-figures. Sunbeams, logs and the other plants are drawn in those tests, but aren't looked for. It has
-only been run on Chromium's software GPU.
+trees, logs, shadows, clearings, sunbeams, stones, every kind of plant, butterflies and fireflies,
+and read the page's figures. It has only been run on Chromium's software GPU.
 
 ## The code
 | In site/src | |
 |-|-|
-| life/ | The world, with nothing about drawing. Start with world.stet, and then worker.stet. |
+| life/ | The world, with nothing about drawing. Start with world.stet, and then worker.stet. deeds.stet is only for claims. |
 | look/ | The shaders. scene.stet draws each layer in turn. There are no images or meshes. |
 | page/ | The frame loop in session.stet, the camera, the controls and the panels. |
 
