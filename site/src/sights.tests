@@ -163,7 +163,12 @@ fn plants_in_view(page: Viewing, kind: plants.Kind) -> List<Plant> {
 }
 
 // Whether most of the plants of a kind have this color at `least` of 49 points over their middles.
-fn are_colored(page: Viewing, kind: plants.Kind, least: Int, is_right: fn(TestColor) -> Bool) -> Bool {
+fn are_colored(
+  page: Viewing,
+  kind: plants.Kind,
+  least: Int,
+  is_right: fn(TestColor) -> Bool,
+) -> Bool {
   found = plants_in_view(page, kind)
   expect found.size >= 3
   colored = found.count(plant => {
