@@ -286,6 +286,18 @@ test "the same world is drawn again after the GPU has been lost" {
   sights.expect_dark_and_amber_gasters(page)
 }
 
+test "the same world is drawn again if the GPU was lost and found while the tab was hidden" {
+  set_time_limit(16m)
+  page = viewing.open()
+  page.tab.hide()
+  page.tab.lose_gpu(missing_for: 3s)
+  wait(10s)
+  page.tab.show()
+  wait(300ms)
+  page.redraw()
+  sights.expect_pale_roads(page)
+}
+
 test "a browser with no GPU is told so" {
   tab = open_tab("/")
   expect tab.is_visible("This page needs WebGPU.")
