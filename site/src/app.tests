@@ -298,6 +298,27 @@ test "the same world is drawn again if the GPU was lost and found while the tab 
   sights.expect_pale_roads(page)
 }
 
+test "the ants carry on after a lost GPU, however much of that the tab was there to see" {
+  set_time_limit(16m)
+  page = viewing.open()
+  tab = page.tab
+
+  // The loss, the time without a GPU and its return are each either seen or missed.
+  for hidden_stages in 0..8 {
+    tab.set_frame_rate(4)
+    for stage in 0..3 {
+      if (hidden_stages >> stage) & 1 == 1 { tab.hide() } else { tab.show() }
+      if stage == 0 { tab.lose_gpu(missing_for: 5s) }
+      wait(if stage == 2 { 4s } else { 2s })
+    }
+
+    tab.show()
+    before = tab.bounding_boxes(css(".gauge")).map(gauge => gauge.width)
+    page.watch_for(1s, speed: "Fast")
+    expect tab.bounding_boxes(css(".gauge")).map(gauge => gauge.width) != before
+  }
+}
+
 test "a browser with no GPU is told so" {
   tab = open_tab("/")
   expect tab.is_visible("This page needs WebGPU.")
