@@ -21,6 +21,9 @@ var screen: HTMLCanvasElement? = none
 // Everyone starts in the same forest.
 var seed = 1
 
+// A hidden tab may lose a GPU and get another between two frames, and then only this count shows it.
+var gpus_lost = 0
+
 pub var has_gpu: Bool? = none
 pub var report = Report {}
 pub live chosen_suburb = @report.suburbs.first_where(suburb => suburb.id == hand.chosen)
@@ -36,6 +39,7 @@ task find_gpu {
     if @has_gpu == true {
       await gpu.lost()
       @has_gpu = none
+      @gpus_lost += 1
     }
 
     await sleep(2s)
@@ -57,12 +61,13 @@ task play {
   }
 }
 
-// Plays for as long as there's a GPU.
+// Plays until the GPU that holds its scene is lost.
 fn show(edit game: Game, canvas: HTMLCanvasElement) {
+  lost_before = @gpus_lost
   var scene = Scene.new(game.world), last_frame: F64? = none
   loop {
     now = await Window.next_frame()
-    if @has_gpu != true { return }
+    if @gpus_lost != lost_before { return }
     advance(edit game, min(F32((now - (last_frame else now)) / 1000), longest_frame))
     last_frame = now
 
