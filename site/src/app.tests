@@ -250,6 +250,23 @@ test "the keys pick up tools, set the pace and move the camera" {
   expect tab.bounding_box("Needle Hill").x.is_near(before - 96, 1)
 }
 
+test "the arrow keys still look around after a tool has been picked up" {
+  set_time_limit(16m)
+  tab = viewing.open().tab
+  tab.click("Fell")
+  before = tab.bounding_box("Needle Hill").x
+  tab.press("right")
+  expect tab.bounding_box("Needle Hill").x.is_near(before - 96, 1)
+}
+
+test "the wheel zooms while the pointer is over a mound's sign" {
+  set_time_limit(16m)
+  tab = viewing.open().tab
+  before = tab.bounding_box("Amber Row").x
+  tab.scroll_by("Needle Hill", 0, -100)
+  expect tab.bounding_box("Amber Row").x < before - 50
+}
+
 test "the field guide can start a new forest" {
   set_time_limit(16m)
   tab = viewing.open().tab
