@@ -1,5 +1,5 @@
 import shading { Vec2, direction, vec2 }
-import test_tabs { css, open_tab, wait }
+import test_tabs { BrowserTab, css, open_tab, wait }
 import ./life/forest
 import ./life/land { distance }
 import ./life/site
@@ -265,6 +265,36 @@ test "the wheel zooms while the pointer is over a mound's sign" {
   before = tab.bounding_box("Amber Row").x
   tab.scroll_by("Needle Hill", 0, -100)
   expect tab.bounding_box("Amber Row").x < before - 50
+}
+
+test "the keys pan and zoom whichever control has the focus, and the wheel zooms over every sign" {
+  set_time_limit(16m)
+  tab = viewing.open().tab
+  tab.click("Needle Hill")
+  tab.focus("Needle Hill")
+  for _ in 0..tab.count(css("button")) {
+    for (there, back) in [("right", "left"), ("+", "-")] {
+      before = tab.bounding_box("Amber Row").x
+      tab.press(there)
+      expect tab.bounding_box("Amber Row").x < before - 20
+      tab.press(back)
+    }
+
+    tab.press("tab")
+  }
+
+  for name in tab.texts(css(".sign")) {
+    // The toolbar is in front of that one.
+    if name == "Fern Rise" { continue }
+    before = gap_between_signs(tab)
+    tab.scroll_by(name, 0, -100)
+    expect gap_between_signs(tab) > before + 20
+    tab.scroll_by(name, 0, 100)
+  }
+}
+
+fn gap_between_signs(tab: BrowserTab) -> F64 {
+  tab.bounding_box("Lichen Park").x - tab.bounding_box("Amber Row").x
 }
 
 test "the field guide can start a new forest" {
