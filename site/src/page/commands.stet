@@ -28,9 +28,12 @@ pub fn show_guide(is_shown: Bool) { @shows_guide = is_shown }
 
 pub fn hear_key(key: KeyEvent) {
   (width, height) = Window.size()
+
+  // `gestures.key` would leave the keys to a button that has the focus, but none here uses them.
+  for_camera = KeyEvent { ..key, target_is_self: true }
   if @listener.press(key, commands) is some(order) {
     obey(order)
-  } else if gestures.key(key, F64(width), F64(height)) is some(motion) {
+  } else if gestures.key(for_camera, F64(width), F64(height)) is some(motion) {
     viewpoint.move(motion)
   }
 }

@@ -31,7 +31,7 @@ view Figure(label: Str, value: Str) {
 
 // A name under each mound, with a gauge of its food for each resident.
 pub view Signs() {
-  <div class="signs">
+  <div class="signs" on.wheel.prevent={viewpoint.hear_wheel(event)}>
     for suburb in session.report.suburbs {
       (x, y) = viewpoint.camera.to_window(suburb.foot)
       <button

@@ -24,6 +24,6 @@ pub view Stage() {
     }
     on.pointerleave={hand.hover(none)}
     on.pointercancel={@pointers.cancel(event)}
-    on.wheel.prevent={viewpoint.move(gestures.wheel(event, always_zooms: true))}
+    on.wheel.prevent={viewpoint.hear_wheel(event)}
   ></canvas>
 }
