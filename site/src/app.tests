@@ -297,6 +297,21 @@ fn gap_between_signs(tab: BrowserTab) -> F64 {
   tab.bounding_box("Lichen Park").x - tab.bounding_box("Amber Row").x
 }
 
+test "a viewer with only a keyboard can fell a tree" {
+  set_time_limit(16m)
+  page = viewing.open()
+  spruce = sights.tree_in_view(page, :spruce)
+  page.aim_by_keys(spruce.at - vec2(0, spruce.height() * 0.2))
+  page.tab.press("f")
+  page.tab.press("u")
+  wait(50ms)
+  expect not page.tab.is_visible("There's no tree there to fell.")
+
+  page.tab.press("u")
+  wait(50ms)
+  expect page.tab.is_visible("There's no tree there to fell.")
+}
+
 test "the field guide can start a new forest" {
   set_time_limit(16m)
   tab = viewing.open().tab

@@ -48,6 +48,15 @@ pub fn Viewing.point_at(self, at: Vec2) {
   @tab.point_at(css("canvas"), x, y)
 }
 
+// Moves the sight from the middle of the window, in its steps of 20 pixels.
+pub fn Viewing.aim_by_keys(self, at: Vec2) {
+  (x, y) = @camera.to_window(at)
+  across = ((x - F64(width) / 2) / 20).round().to_int_clamped()
+  down = ((y - F64(height) / 2) / 20).round().to_int_clamped()
+  for _ in 0..across.abs() { @tab.press(if across < 0 { "shift+left" } else { "shift+right" }) }
+  for _ in 0..down.abs() { @tab.press(if down < 0 { "shift+up" } else { "shift+down" }) }
+}
+
 pub fn Viewing.use_tool(self, label: Str, at: Vec2) {
   @tab.click(label)
   @point_at(at)
