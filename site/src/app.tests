@@ -301,7 +301,7 @@ test "a viewer with only a keyboard can fell a tree" {
   set_time_limit(16m)
   page = viewing.open()
   spruce = sights.tree_in_view(page, :spruce)
-  page.aim_by_keys(spruce.at - vec2(0, spruce.height() * 0.2))
+  page.aim_by_keys(spruce.at - vec2(0, spruce.height() * 0.7))
   page.tab.press("f")
   page.tab.press("u")
   wait(50ms)
@@ -310,6 +310,28 @@ test "a viewer with only a keyboard can fell a tree" {
   page.tab.press("u")
   wait(50ms)
   expect page.tab.is_visible("There's no tree there to fell.")
+}
+
+test "the keys can aim anywhere in the window, and tap there with any tool" {
+  set_time_limit(16m)
+  page = viewing.open()
+  tab = page.tab
+  page.aim_by_keys(page.world.habitat.sites[1].at)
+  for key in ["a", "f", "c", "t"] {
+    tab.press(key)
+    tab.press("u")
+    wait(50ms)
+    expect tab.texts(css(".mound-card h2")) == ["Bilberry End"]
+    tab.press_in("Close", "enter")
+  }
+
+  // A smaller window takes fewer steps to cross, and the sight mustn't be left outside it.
+  tab.resize(200, 100)
+  for (key, x, y) in [("down", 200, 100), ("left", 0, 100), ("up", 0, 0), ("right", 200, 0)] {
+    for _ in 0..11 { tab.press("shift+{key}") }
+    sight = tab.bounding_box(css(".sight"))
+    expect (sight.x + sight.width / 2, sight.y + sight.height / 2) == (F64(x), F64(y))
+  }
 }
 
 test "the field guide can start a new forest" {
