@@ -18,7 +18,7 @@ roads behind.
 - **Fell** a mound's trees and watch it lean on its neighbors, or **plant** new ones.
 - **Tap a mound** to see its figures, and to pick out its own workers from the crowd.
 - Drag, scroll or pinch to look around, pause, or run at up to 12 times the speed. The field guide
-  lists the keys, and can start a new forest.
+  lists the keys, which can aim and use the tools too, and can start a new forest.
 
 The page opens paused if your device asks for reduced motion. Nothing is saved. Day and night are
 only for the viewer, and make no difference to the ants.

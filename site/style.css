@@ -66,6 +66,19 @@ dt { font-weight: 400; color: #c4c8b0; }
 .sign[aria-pressed="true"] { background: #145a86; }
 .gauge { position: absolute; inset: auto 0 0; height: 3px; background: #ffb62e; transform-origin: left; }
 
+.sight {
+  position: fixed;
+  top: -8px;
+  left: -8px;
+  box-sizing: border-box;
+  width: 16px;
+  height: 16px;
+  border: 2px solid #fff;
+  border-radius: 50%;
+  box-shadow: 0 0 0 2px #141c12;
+  pointer-events: none;
+}
+
 .mound-card { position: fixed; top: 14px; right: 14px; width: 250px; padding: 10px 16px 12px; font-size: 13px; }
 .mound-card header { display: flex; justify-content: space-between; align-items: center; }
 .mound-card p { margin: 0 0 6px; color: #8fd4ff; }
@@ -76,7 +89,7 @@ dt { font-weight: 400; color: #c4c8b0; }
 .guide ul { margin: 0 0 12px; padding-left: 1.2em; }
 .guide li { margin: 2px 0; }
 .guide b { color: #ffe2a6; }
-.guide dl.shortcuts { columns: 2; column-gap: 2rem; }
+.guide dl.shortcuts { columns: 3; column-gap: 1.5rem; }
 
 @media (width < 820px) {
   .masthead { top: 8px; left: 8px; width: min(300px, 100% - 16px); padding: 8px 12px; }

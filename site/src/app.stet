@@ -7,7 +7,7 @@ import ./life/worker { Worker }
 import ./life/world { World }
 import ./page/commands
 import ./page/guide { Guide }
-import ./page/panels { Masthead, MoundCard, Signs }
+import ./page/panels { Masthead, MoundCard, Sight, Signs }
 import ./page/session
 import ./page/stage { Stage }
 import ./page/toolbar { Toolbar }
@@ -38,6 +38,7 @@ view Page() {
       <Masthead/>
       if session.chosen_suburb is some(suburb) { <MoundCard suburb={suburb}/> }
       <Toolbar/>
+      <Sight/>
     }
     if commands.shows_guide { <Guide/> }
     <Tooltips/>

@@ -53,8 +53,13 @@ pub fn Viewing.aim_by_keys(self, at: Vec2) {
   (x, y) = @camera.to_window(at)
   across = ((x - F64(width) / 2) / 20).round().to_int_clamped()
   down = ((y - F64(height) / 2) / 20).round().to_int_clamped()
-  for _ in 0..across.abs() { @tab.press(if across < 0 { "shift+left" } else { "shift+right" }) }
-  for _ in 0..down.abs() { @tab.press(if down < 0 { "shift+up" } else { "shift+down" }) }
+  for _ in 0..across.abs() {
+    @tab.press(if across < 0 { "shift+left" } else { "shift+right" })
+  }
+
+  for _ in 0..down.abs() {
+    @tab.press(if down < 0 { "shift+up" } else { "shift+down" })
+  }
 }
 
 pub fn Viewing.use_tool(self, label: Str, at: Vec2) {

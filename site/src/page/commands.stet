@@ -6,13 +6,28 @@ import ./hand
 import ./pace { Speed }
 import ./viewpoint
 
-pub type Order = pick_up(Tool) | set_speed(Speed) | pause | follow | show_guide
+// The pixels that one press moves the sight, which is less than the width of a tree.
+const aiming_step: F64 = 20
+
+pub type Order =
+  | pick_up(Tool)
+  | aim(across: Int, down: Int)
+  | use_tool
+  | set_speed(Speed)
+  | pause
+  | follow
+  | show_guide
 
 pub const commands: List<Command<Order>> = [
   Command { id: :pick_up(:aphids), label: "Encourage aphids", keys: "a" },
   Command { id: :pick_up(:axe), label: "Fell trees", keys: "f" },
   Command { id: :pick_up(:clearing), label: "Open clearings", keys: "c" },
   Command { id: :pick_up(:seedling), label: "Plant trees", keys: "t" },
+  Command { id: :use_tool, label: "Use the tool", keys: "u" },
+  Command { id: :aim(-1, 0), label: "Aim left", keys: "shift+left" },
+  Command { id: :aim(1, 0), label: "Aim right", keys: "shift+right" },
+  Command { id: :aim(0, -1), label: "Aim up", keys: "shift+up" },
+  Command { id: :aim(0, 1), label: "Aim down", keys: "shift+down" },
   Command { id: :pause, label: "Pause or play", keys: "p" },
   Command { id: :set_speed(:normal), label: "Normal speed", keys: "1" },
   Command { id: :set_speed(:fast), label: "Fast", keys: "2" },
@@ -41,6 +56,11 @@ pub fn hear_key(key: KeyEvent) {
 fn obey(order: Order) {
   match order {
     :pick_up(tool) => hand.pick_up(tool)
+    :aim(across, down) => _ = hand.aim(F64(across) * aiming_step, F64(down) * aiming_step)
+    :use_tool => {
+      (x, y) = hand.aim(0, 0)
+      hand.tap(viewpoint.camera.to_land(x, y))
+    }
     :set_speed(speed) => pace.set_speed(speed)
     :pause => pace.toggle_pause()
     :follow => viewpoint.toggle_following()

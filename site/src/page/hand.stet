@@ -5,8 +5,11 @@ import ../life/tools { Tool }
 
 pub var tool = Tool.aphids
 
-// Where a mouse is over the canvas, in the window's pixels.
+// Where a mouse or the keys have put the tool, in the window's pixels.
 pub var pointer: (F64, F64)? = none
+
+// The keys have no cursor, so the page draws a sight for them.
+pub var is_aimed_by_keys = false
 
 // The mound that the viewer is looking into.
 pub var chosen: MoundId? = none
@@ -18,7 +21,16 @@ pub fn pick_up(next: Tool) { @tool = next }
 
 pub fn choose(mound: MoundId?) { @chosen = mound }
 
-pub fn hover(at: (F64, F64)?) { @pointer = at }
+pub fn hover(at: (F64, F64)?) { (@pointer, @is_aimed_by_keys) = (at, false) }
+
+// Moves the tool within the window, starting from its middle, and returns where that leaves it.
+pub fn aim(dx: F64, dy: F64) -> (F64, F64) {
+  (width, height) = Window.size()
+  (x, y) = @pointer else (F64(width) / 2, F64(height) / 2)
+  at = ((x + dx).clamp(0, F64(width)), (y + dy).clamp(0, F64(height)))
+  (@pointer, @is_aimed_by_keys) = (at, true)
+  at
+}
 
 pub fn tap(at: Vec2) { @taps.push((@tool, at)) }
 

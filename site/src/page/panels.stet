@@ -50,6 +50,13 @@ pub view Signs() {
   </div>
 }
 
+// Shows where the keys have aimed the tool.
+pub view Sight() {
+  if hand.is_aimed_by_keys and hand.pointer is some((x, y)) {
+    <div class="sight" style.translate="{x.round()}px {y.round()}px"></div>
+  }
+}
+
 pub view MoundCard(suburb: Suburb) {
   <aside class="glass mound-card" aria-label="The chosen mound">
     <header>
