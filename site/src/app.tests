@@ -207,6 +207,14 @@ test "tapping a mound shows its figures, and marks just its own ants" {
   expect page.tab.count(css(".mound-card")) == 0
 }
 
+test "a tap on a mound's summit looks into it, and doesn't use the tool" {
+  set_time_limit(16m)
+  page = viewing.open()
+  radius = site.radius_of(page.world.habitat.colony.mounds[0])
+  page.use_tool("Clearing", page.world.habitat.sites[0].at - vec2(0, radius * 1.07))
+  expect page.tab.texts(css(".mound-card h2")) == ["Needle Hill"]
+}
+
 fn has_blue_halo(page: Viewing, ant: Figure) -> Bool {
   color = page.color_at(ant.at + ant.heading.perpendicular() * (2.4 * ant.size))
   color.b > color.r + 20
