@@ -48,9 +48,11 @@ pub fn Habitat.mounds_near(self, at: Vec2, reach: F32) -> Size {
   count
 }
 
+// The mound that's drawn at a place. Its dome stands out beyond its radius, and has a ragged edge.
 pub fn Habitat.mound_under(self, at: Vec2) -> MoundId? {
   for id, mound in @colony.mounds {
-    if mound.residents > 0 and distance(@sites[id].at, at) < site.radius_of(mound) { return id }
+    reach = site.radius_of(mound) * 1.15 + 2
+    if mound.residents > 0 and distance(@sites[id].at, at) < reach { return id }
   }
 
   none

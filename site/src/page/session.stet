@@ -21,8 +21,7 @@ var screen: HTMLCanvasElement? = none
 // Everyone starts in the same forest.
 var seed = 1
 
-// A hidden tab may lose a GPU and get another between two frames, and then only this count shows
-// it.
+// A hidden tab may lose a GPU and get another between two frames, so losses are counted.
 var gpus_lost = 0
 
 pub var has_gpu: Bool? = none
