@@ -1,3 +1,5 @@
+import ../life/world { World }
+
 test "the opening view is centered, undistorted, and maps back to the same pixels" {
   camera = Camera.new(vec2(1200, 700), 900, 400)
   expect land.distance(camera.to_land(450, 200), vec2(1200, 700)) < 0.1
@@ -23,4 +25,38 @@ test "the camera draws back from a settlement that has outgrown the window" {
   expect camera.in_view().top_left.y > 370
   camera.drift_toward(vec2(900, 370), vec2(1500, 1130), 1)
   expect camera.in_view().top_left.y.is_near(220, 1)
+}
+
+// Follows the world for a while, and returns the number of seconds in which no mound was in view.
+fn seconds_lost(edit world: World, width: Int, height: Int, seconds: Int) -> Int {
+  var camera = Camera.new(world.center(), width, height), lost = 0
+  for _ in 0..seconds {
+    world.run_for(1)
+    (top_left, bottom_right) = world.bounds()
+    camera.drift_toward(top_left, bottom_right, 0.14)
+
+    var is_any_in_view = false
+    for id, place in world.habitat.sites {
+      (x, y) = camera.to_window(place.at)
+      is_in_view = 0 < x < F64(width) and 0 < y < F64(height)
+      if is_in_view and world.habitat.is_lived_in(id) { is_any_in_view = true }
+    }
+
+    if not is_any_in_view { lost += 1 }
+  }
+
+  lost
+}
+
+// Encourages the tree that's nearest to a place.
+fn lure_to(edit world: World, goal: Vec2) {
+  trees = world.habitat.forest.trees
+  at = trees.min_by(tree => land.distance(tree.at, goal))?.at else panic("no trees")
+  expect world.use_tool(:aphids, at) is not none
+}
+
+test "on a phone, the camera stays with the colony when settlers leave for a distant tree" {
+  var world = World.established(1)
+  lure_to(edit world, vec2(2200, 800))
+  expect seconds_lost(edit world, 390, 800, 60) == 0
 }
