@@ -60,3 +60,11 @@ test "on a phone, the camera stays with the colony when settlers leave for a dis
   lure_to(edit world, vec2(2200, 800))
   expect seconds_lost(edit world, 390, 800, 60) == 0
 }
+
+test "the camera keeps a mound in view in a window of any shape, wherever settlers go" {
+  set_time_limit(2m)
+  var world = World.established(each(1, 2))
+  lure_to(edit world, each(vec2(2300, 200), vec2(2300, 1400), vec2(100, 200)))
+  (width, height) = each((320, 900), (390, 800), (844, 390), (1920, 500), (1440, 900))
+  expect seconds_lost(edit world, width, height, 90) == 0
+}
