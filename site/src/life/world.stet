@@ -176,13 +176,19 @@ pub fn World.center(self) -> Vec2 {
   sum / F32(@workers.size)
 }
 
-// The top left and bottom right of the rectangle that holds every mound that's lived in.
-pub fn World.bounds(self) -> (Vec2, Vec2) {
-  var top_left = land.extent, bottom_right = Vec2.zero()
+// The rectangle that holds every mound that's lived in. Its middle may be empty forest, so `heart`
+// is the mound that's nearest to the middle of the ants.
+pub data Spread { top_left: Vec2, bottom_right: Vec2, heart: Vec2 }
+
+pub fn World.spread(self) -> Spread {
+  var places = List<Vec2>(), top_left = land.extent, bottom_right = Vec2.zero()
   for id, place in @habitat.sites {
     if not @habitat.is_lived_in(id) { continue }
+    places.push(place.at)
     (top_left, bottom_right) = (top_left.min(place.at), bottom_right.max(place.at))
   }
 
-  (top_left, bottom_right)
+  center = @center()
+  heart = places.min_by(at => land.distance(at, center)) else panic("every ant has a home")
+  Spread { top_left, bottom_right, heart }
 }

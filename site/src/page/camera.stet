@@ -3,6 +3,7 @@ import shading { Camera2d, Vec2, vec2 }
 import extra/gestures { Motion }
 import extra/zoomable/zoom { Extent, Zoom }
 import ../life/land
+import ../life/world { Spread }
 
 const opening_scale = 2.0
 const closest_scale = 9.0
@@ -29,11 +30,15 @@ pub fn Camera.move(edit self, motion: Motion) {
   @zoom.follow(motion, across, down, closest_scale)
 }
 
-// Goes this share of the way toward showing a rectangle of the land, with some room around it.
-pub fn Camera.drift_toward(edit self, top_left: Vec2, bottom_right: Vec2, share: F32) {
-  middle = (top_left.mix(bottom_right, 0.5) / land.extent).to_f64()
+// Goes this share of the way toward showing the settlement, with some room around it. If it doesn't
+// all fit, the view stays as near to its middle as it can while showing its heart.
+pub fn Camera.drift_toward(edit self, spread: Spread, share: F32) {
+  Spread { top_left, bottom_right, heart } = spread
   fit = @in_view().size / (bottom_right - top_left + framing_margin)
   scale = (@zoom.scale * F64(min(fit.x, fit.y))).clamp(widest_framing, opening_scale)
+  slack = ((@in_view().size * F32(@zoom.scale / scale) - framing_margin) / 2).max(Vec2.zero())
+  goal = top_left.mix(bottom_right, 0.5).max(heart - slack).min(heart + slack)
+  middle = (goal / land.extent).to_f64()
   @zoom = Zoom.new(
     eased(@zoom.scale, scale, share),
     eased(@zoom.x, middle.x, share),

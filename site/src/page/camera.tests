@@ -14,16 +14,21 @@ test "the view stops at the edge of the land" {
   expect camera.in_view().top_left.length() < 0.01
 }
 
+// Two mounds, of which the first has most of the ants.
+fn between(top_left: Vec2, bottom_right: Vec2) -> Spread {
+  Spread { top_left, bottom_right, heart: top_left }
+}
+
 test "drifting closes a share of the gap" {
   var camera = Camera.new(vec2(1000, 700), 900, 400)
-  camera.drift_toward(vec2(1390, 890), vec2(1410, 910), 0.25)
+  camera.drift_toward(between(vec2(1390, 890), vec2(1410, 910)), 0.25)
   expect land.distance(camera.to_land(450, 200), vec2(1100, 750)) < 0.1
 }
 
 test "the camera draws back from a settlement that has outgrown the window" {
   var camera = Camera.new(vec2(1200, 750), 960, 600)
   expect camera.in_view().top_left.y > 370
-  camera.drift_toward(vec2(900, 370), vec2(1500, 1130), 1)
+  camera.drift_toward(between(vec2(900, 370), vec2(1500, 1130)), 1)
   expect camera.in_view().top_left.y.is_near(220, 1)
 }
 
@@ -32,8 +37,7 @@ fn seconds_lost(edit world: World, width: Int, height: Int, seconds: Int) -> Int
   var camera = Camera.new(world.center(), width, height), lost = 0
   for _ in 0..seconds {
     world.run_for(1)
-    (top_left, bottom_right) = world.bounds()
-    camera.drift_toward(top_left, bottom_right, 0.14)
+    camera.drift_toward(world.spread(), 0.14)
 
     var is_any_in_view = false
     for id, place in world.habitat.sites {

@@ -89,7 +89,7 @@ fn advance(edit game: Game, seconds: F32) {
   game.advance(seconds, speed)
   if game.world.age() != age { @report = report_on(game.world) }
   if @chosen_suburb is none { hand.choose(none) }
-  viewpoint.update(game.world.bounds(), seconds * F32(speed))
+  viewpoint.update(game.world.spread(), seconds * F32(speed))
 }
 
 // A tap on a mound looks into it, whichever tool is in hand.

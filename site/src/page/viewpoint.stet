@@ -1,6 +1,7 @@
 // The viewer's camera. It follows the settlement until they move it themselves.
 import shading { Vec2 }
 import extra/gestures { Motion }
+import ../life/world { Spread }
 import ./camera { Camera }
 
 pub var camera = Camera.new(Vec2.zero(), 1, 1)
@@ -12,11 +13,11 @@ pub fn start_at(center: Vec2) {
 }
 
 // The page calls this on each frame. `seconds` is the world's time, so the camera keeps up with it.
-pub fn update(bounds: (Vec2, Vec2), seconds: F32) {
+pub fn update(spread: Spread, seconds: F32) {
   (width, height) = Window.size()
   @camera.resize(width, height)
   if @is_following {
-    @camera.drift_toward(bounds.0, bounds.1, min(seconds * 0.15, 1))
+    @camera.drift_toward(spread, min(seconds * 0.15, 1))
   }
 }
 
