@@ -1,4 +1,5 @@
 import random
+import ../page/report { report_on }
 import ./land
 
 test "the first mound finds its trees, and wears roads to them" {
@@ -117,4 +118,20 @@ test "within a second, every mound knows of a tree that has been felled" {
     world.run_for(1)
     expect not world.habitat.sites[id].nearby.has(:tree(index))
   }
+}
+
+test "a distant new mound doesn't inherit the visitors of the ruin whose id it takes" {
+  var world = World.new(1)
+
+  // She's on her way home from mound 1, of which nothing is left.
+  world.workers[0] = Worker {
+    at: first_mound + vec2(300, 0),
+    task: :returning,
+    favorite: :neighbor(1),
+    quirk: 0.5,
+  }
+
+  world.habitat.sites[0].plan = :budding(vec2(1800, 1200), 1)
+  world.run_for(1)
+  expect report_on(world).suburbs.map(suburb => suburb.visitors) == [0, 0]
 }
