@@ -59,6 +59,11 @@ pub fn report_on(world: World) -> Report {
 }
 
 fn suburb_of(world: World, id: MoundId) -> Suburb {
+  // A mound with no neighbor has no visitors.
+  claim result.visitors == 0 or any ant in world.habitat.colony.ants {
+    ant.home != id and world.habitat.is_in_reach(id, ant.home)
+  }
+
   (mound, place) = (world.habitat.colony.mounds[id], world.habitat.sites[id])
   var suburb = Suburb {
     id,

@@ -16,9 +16,7 @@ pub fn start_at(center: Vec2) {
 pub fn update(spread: Spread, seconds: F32) {
   (width, height) = Window.size()
   @camera.resize(width, height)
-  if @is_following {
-    @camera.drift_toward(spread, min(seconds * 0.15, 1))
-  }
+  if @is_following { @camera.drift_toward(spread, min(seconds * 0.15, 1)) }
 }
 
 pub fn toggle_following() { @is_following = not @is_following }
