@@ -77,11 +77,15 @@ fn suburb_of(world: World, id: MoundId) -> Suburb {
   }
 
   for ant, worker in world.workers {
-    is_resident = world.habitat.colony.ants[ant].home == id
+    home = world.habitat.colony.ants[ant].home
+    is_resident = home == id
     match worker.favorite {
       some(:tree(_)) if is_resident => suburb.at_trees += 1
       some(:neighbor(_)) if is_resident => suburb.at_neighbors += 1
-      some(:neighbor(other)) if other == id => suburb.visitors += 1
+      // From farther off, she's remembering a ruin that had this id.
+      some(:neighbor(other)) if other == id and world.habitat.is_in_reach(id, home) => {
+        suburb.visitors += 1
+      }
       else => continue
     }
   }
