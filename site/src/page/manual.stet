@@ -11,7 +11,7 @@ pub fn manual_for(tool: Tool) -> Manual {
       label: "Aphids",
       icon: icons.droplets,
       color: srgb(0xffc040),
-      hint: "Tap a tree to encourage its aphids. Settlers will head for the honeydew.",
+      hint: "Tap a tree to encourage its aphids. A big mound may send settlers there.",
       refusal: "Aphids need a standing tree.",
     }
     :axe => Manual {
