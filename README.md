@@ -10,6 +10,15 @@ roads behind.
     stet prove    # proves the claims
     stet test     # runs the tests, which takes a few minutes and needs Chromium
 
+## Questions for the owner
+- **Should a distant outpost get longer to prove itself?** A new mound is judged after 50 seconds,
+  which include the trek. So settlers leave about two in three distant clearings soon after they get
+  there, and one in ten encouraged trees. The time could run from their arrival instead, and a
+  clearing could excuse a mound from having neighbors, as aphids do.
+- **Should "Start a new forest" ask first?** It doesn't, and the old forest can't be got back.
+- **Is a rare collapse or standstill acceptable?** Of 100 forests left alone for forty minutes, four
+  fell below 146 ants and grew back, and one never crept 400 units from where it began.
+
 ## What you can do
 - **Encourage aphids** on a tree, or **open a clearing**, and settlers will trek there, usually
   within half a minute. That takes a mound of at least 146 ants, so a dwindled colony won't answer.
@@ -21,7 +30,8 @@ roads behind.
   lists the keys, which can aim and use the tools too, and can start a new forest.
 
 The page opens paused if your device asks for reduced motion. Nothing is saved. Day and night are
-only for the viewer, and make no difference to the ants.
+only for the viewer, and make no difference to the ants. The camera follows the colony until you
+move it, and if the colony doesn't fit in the window, it stays with most of the ants.
 
 ## The rules that it keeps
 The colony's books are whole numbers, which only site/src/life/colony.stet can change. These are
@@ -42,7 +52,8 @@ The colony's books are whole numbers, which only site/src/life/colony.stet can c
 
 These are **proved** of the world that keeps the books:
 - Every ant has one body, which agrees with her own entry: if she's indoors, it's in her home.
-  Hatching and burial keep each body with its entry, and only an old ant who's indoors is buried.
+  Hatching and burial keep each body with its entry. An ant is buried only indoors, and only once
+  age or hunger has used up her time.
 - A worker's step changes the books only as she leaves home or gets somewhere, and never changes
   another ant's home or load. She takes food only from a mound that she's standing at, and that's
   within reach of her home.
@@ -53,12 +64,13 @@ These are **proved** of the world that keeps the books:
   up, it has just the standing trees and the other mounds within reach, including ruins with food.
 - The once-a-second work moves nobody, harvests nothing, and adds no food or needles to any mound.
   Apart from paying for its brood, a mound loses at most a drop for every hundred residents, a
-  fiftieth of its food and needles, and two of each for rounding. Abandoning it costs nothing more.
+  fiftieth of its food and needles, and two of each for rounding. That holds for a ruin too.
 - Using a tool changes no ant, no mound and nothing in the books.
-- The figures that are handed to the page have the books' numbers of ants, mounds and needles.
+- The figures that are handed to the page have the books' numbers of ants, mounds and needles, and
+  give no visitors to a mound that has no neighbor.
 
 The compiler checks that nothing else on the page calls the methods that change the books. They're
-listed by name in site/src/app.stet, so a new one needs a line there.
+listed by name in site/src/app.stet, so a new one isn't checked until it has a line there.
 
 **Where the proofs stop.** They say what may happen, and not that it ever does, and they don't rule
 out a panic. They say where an ant is standing, by a measure of distance that's only tested, and not
@@ -73,7 +85,8 @@ its last few dozen. In three forests, a colony that's starved down to 60 is test
 
 The page's tests look in the picture for roads old and new, mounds, ruins, ants and their loads,
 trees, logs, shadows, clearings, sunbeams, stones, every kind of plant, butterflies and fireflies,
-and read the page's figures. It has only been run on Chromium's software GPU.
+and read the page's figures. They also work it by keyboard, and take its GPU away while it's in view
+and while it's hidden. It has only been run on Chromium's software GPU.
 
 ## The code
 | In site/src | |
