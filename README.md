@@ -10,15 +10,6 @@ roads behind.
     stet prove    # proves the claims
     stet test     # runs the tests, which takes a few minutes and needs Chromium
 
-## Questions for the owner
-- **Should a distant outpost get longer to prove itself?** A new mound is judged after 50 seconds,
-  which include the trek. So settlers leave about two in three distant clearings soon after they get
-  there, and one in ten encouraged trees. The time could run from their arrival instead, and a
-  clearing could excuse a mound from having neighbors, as aphids do.
-- **Should "Start a new forest" ask first?** It doesn't, and the old forest can't be got back.
-- **Is a rare collapse or standstill acceptable?** Of 100 forests left alone for forty minutes, four
-  fell below 146 ants and grew back, and one never crept 400 units from where it began.
-
 ## What you can do
 - **Encourage aphids** on a tree, or **open a clearing**, and settlers will trek there, usually
   within half a minute. That takes a mound of at least 146 ants, so a dwindled colony won't answer.
@@ -34,6 +25,19 @@ only for the viewer, and make no difference to the ants. The camera follows the 
 move it, and if the colony doesn't fit in the window, it stays with most of the ants.
 
 ## The rules that it keeps
+- **A new mound has 50 seconds of grace,** from when its first settler gets there, however short the
+  walk. Until they're up, it isn't given up as idle, lonely or too small. A mound that buds has 50
+  seconds from then too. Its waits before it buds or answers a lure run from its founding, or from
+  when it last budded.
+- **A mound in a clearing is content to have no neighbor,** if it's within the 170 units that were
+  cleared, for the six minutes that the clearing lasts. It's still given up if it's idle, or has
+  fewer than 45 ants.
+- **"Start a new forest" asks first,** and says that this forest will be lost. The choice that keeps
+  it has the focus, and Escape keeps it too.
+- **A rare collapse or standstill is acceptable.** Nothing steps in to prevent one.
+- **Food and needles pass between mounds only when an ant carries them.**
+
+## What's proved, and what's tested
 The colony's books are whole numbers, which only site/src/life/colony.stet can change. These are
 **proved** of the books:
 - A worker takes food from another mound only if it has more for each resident than her own. If it
