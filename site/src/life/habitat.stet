@@ -27,7 +27,7 @@ pub fn Habitat.new(seed: Int, first_mound: Vec2, headcount: Headcount) -> Habita
   var rng = random.new(seed)
   forest = Forest.new(edit rng, first_mound)
   var sites = List.filled(most_mounds, Site { at: first_mound, name: "", plan: :deserted })
-  sites[0] = Site { at: first_mound, name: site.name_for(0) }
+  sites[0] = Site { at: first_mound, name: site.name_for(0), occupied_for: 0 }
   var habitat = Habitat { colony: Colony.new(headcount), sites, forest, roads: Roads(), rng }
   habitat.survey(0)
   habitat

@@ -15,7 +15,7 @@ const seconds_between_buds: F32 = 25
 // isn't.
 const least_trade: F32 = 0.34
 const trade_memory: F32 = 25
-const seconds_of_grace: F32 = 50
+const seconds_of_grace = 50
 
 // A mound calls this once a second.
 pub fn make_plans(edit habitat: Habitat, id: MoundId) {
@@ -23,6 +23,7 @@ pub fn make_plans(edit habitat: Habitat, id: MoundId) {
   claim habitat.colony == old habitat.colony
 
   habitat.sites[id].settled_for += 1
+  if edit habitat.sites[id].occupied_for is some(seconds) { seconds += 1 }
   habitat.sites[id].recent_trade *= 1 - 1 / trade_memory
   if not habitat.is_lived_in(id) { return desert(edit habitat, id) }
   if habitat.sites[id].plan != :staying { return }
@@ -34,7 +35,7 @@ pub fn make_plans(edit habitat: Habitat, id: MoundId) {
     return
   }
 
-  if settled_for <= seconds_of_grace { return }
+  if has_grace(habitat.sites[id]) { return }
   if is_idle(habitat, id) {
     give_up(edit habitat, id)
   } else if is_lonely(habitat, id) {
@@ -57,6 +58,12 @@ fn can_spare_settlers(habitat: Habitat, id: MoundId) -> Bool {
   habitat.colony.mounds[id].residents >= crowd * 2 / 3
     and place.plan == :staying
     and place.settled_for > 10
+}
+
+// A mound isn't judged until it has been occupied for a while, nor soon after it has budded.
+fn has_grace(place: Site) -> Bool {
+  occupied_for = place.occupied_for else return true
+  occupied_for <= seconds_of_grace or place.settled_for <= seconds_of_grace
 }
 
 fn is_idle(habitat: Habitat, id: MoundId) -> Bool {

@@ -1,5 +1,6 @@
 import shading { vec2 }
 import ./tree { Tree }
+import ./worker { Worker }
 
 fn mound_of(residents: colony.Headcount) -> Habitat { Habitat.new(1, vec2(1200, 750), residents) }
 
@@ -38,6 +39,7 @@ fn two_mounds() -> Habitat {
   habitat.sites[0].plan = :budding(vec2(1450, 750), 60)
   expect muster(edit habitat, 0) == 60
   for ant in 0..60 { habitat.colony.unload(ant) }
+  habitat.sites[1].welcome()
   habitat
 }
 
@@ -130,6 +132,81 @@ test "a mound that's left bare counts as abandoned, even if its id is reused at 
   expect (habitat.founded, habitat.abandoned) == (2, 1)
   expect habitat.latest_events[1..]
     == [:abandoned("Bilberry End"), :founded("Resin Green", "Needle Hill")]
+}
+
+// ## A new mound's grace
+
+// Mound 0 has 120 ants, and has just founded mound 1 with the rest, who are all still on their way.
+fn just_founded(settlers: Size, at: Vec2) -> Habitat {
+  var habitat = mound_of(120 + settlers)
+  habitat.sites[0].plan = :budding(at, settlers)
+  expect muster(edit habitat, 0) == settlers
+  habitat
+}
+
+fn arrive(edit habitat: Habitat, ant: Size) {
+  var settler = Worker { at: habitat.sites[1].at, task: :settling, quirk: 0.5 }
+  settler.step(ant, edit habitat, 0.1)
+  expect settler.task is :indoors(_)
+}
+
+// Keeps mound 0 busy, gives mound 1 this much trade each second, and returns what that then plans.
+fn plan_after(edit habitat: Habitat, seconds: Int, trade: F32) -> site.Plan {
+  for _ in 0..seconds {
+    habitat.sites[0].recent_trade += 5
+    habitat.sites[1].recent_trade += trade
+    make_plans(edit habitat, 1)
+  }
+
+  habitat.sites[1].plan
+}
+
+test "an idle new mound whose first settler takes 38 seconds stays for 85, and is leaving by 92" {
+  var habitat = just_founded(100, vec2(1450, 750))
+  expect plan_after(edit habitat, 38, 0) == :staying
+  arrive(edit habitat, 0)
+  expect plan_after(edit habitat, 85 - 38, 0) == :staying
+  expect plan_after(edit habitat, 92 - 85, 0) == :leaving(0)
+}
+
+test "an idle, lonely or small mound has just 50 seconds from its first settler, whatever the walk" {
+  (settlers, x, trade): (Size, F32, F32) = each((100, 1450, 0), (100, 2000, 5), (44, 1450, 5))
+  var habitat = just_founded(settlers, vec2(x, 750))
+  expect plan_after(edit habitat, each(0, 1, 5, 38, 200), trade) == :staying
+
+  // She needn't be the founder, and those who come later don't start the time again.
+  arrive(edit habitat, 7)
+  expect plan_after(edit habitat, 30, trade) == :staying
+  arrive(edit habitat, 0)
+  expect plan_after(edit habitat, 20, trade) == :staying
+  expect plan_after(edit habitat, 1, trade) == :leaving(0)
+}
+
+test "a crowded new mound buds 25 seconds after its founding, and then has 50 seconds of grace" {
+  var habitat = just_founded(crowd, vec2(1450, 750))
+  expect plan_after(edit habitat, 20, 0) == :staying
+  arrive(edit habitat, 0)
+  expect plan_after(edit habitat, 5, 0) == :staying
+  expect plan_after(edit habitat, 1, 0) is :budding(_, _)
+
+  habitat.sites[1].plan = :staying
+  for ant in 0..100 {
+    habitat.colony.unload(ant)
+    expect habitat.colony.move(ant, 0)
+  }
+
+  habitat.sites[0].recent_trade = 100
+  expect plan_after(edit habitat, 50, 0) == :staying
+  expect plan_after(edit habitat, 1, 0) == :leaving(0)
+}
+
+test "a new mound answers a lure ten seconds after its founding, however late its first settler" {
+  var habitat = just_founded(146, vec2(1450, 750))
+  habitat.forest.trees = [Tree { at: vec2(2000, 750), species: :birch, growth: 1, bloom: 1 }]
+  expect plan_after(edit habitat, 8, 0) == :staying
+  arrive(edit habitat, 0)
+  expect plan_after(edit habitat, 2, 0) == :staying
+  expect plan_after(edit habitat, 1, 0) is :budding(_, 73)
 }
 
 // ## How far a temptation works

@@ -22,11 +22,17 @@ pub data Site {
   at: Vec2,
   name: Text,
   plan: Plan = :staying,
-  settled_for: F32 = 0,  // The seconds since it was founded, budded or deserted.
+  settled_for: F32 = 0,        // The seconds since it was founded, budded or deserted.
+  occupied_for: Size? = none,  // The seconds since its first settler got there, if one has.
   sunlight: F32 = 0,
   recent_trade: F32 = 0,  // The drops that it has lately fetched from trees or passed to neighbors.
   nearby: List<Errand> = [],  // The trees and mounds that are within reach.
   news: Errand? = none,  // Where the last worker who brought food home had found it.
+}
+
+// One of its own ants has come in. The first to do so starts its time of grace.
+pub fn Site.welcome(edit self) {
+  if @occupied_for is none { @occupied_for = 0 }
 }
 
 // The size of a heap of needles on the ground.

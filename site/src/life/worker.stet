@@ -283,6 +283,7 @@ fn Worker.come_home(edit self, ant: Size, edit habitat: Habitat) {
   entry = habitat.colony.ants[ant]
   if entry.load == :food { habitat.sites[entry.home].news = @favorite }
   habitat.colony.unload(ant)
+  habitat.sites[entry.home].welcome()
   if habitat.colony.mounds[entry.home].food == 0 { @seconds_to_live -= cost_of_hunger }
   @task = :indoors(random_between(edit habitat.rng, 0.5, 4))
 }

@@ -84,6 +84,41 @@ test "a viewer who uses every tool all over the place can't break the colony" {
   }
 }
 
+// The step at which each mound, by its name, first had one of its own ants indoors. An old one may
+// be buried as soon as she's in, and leave only her needle to show for it.
+fn note_arrivals(edit arrivals: Map<Text, Int>, world: World) {
+  for ant, worker in world.workers {
+    home = world.habitat.colony.ants[ant].home
+    name = world.habitat.sites[home].name
+    is_reached = worker.task is :indoors(_) or world.habitat.colony.mounds[home].needles > 0
+    if is_reached and not arrivals.has(name) { arrivals[name] = world.steps }
+  }
+}
+
+test "whatever the viewer does, no new mound is given up until 50 seconds after it was reached" {
+  set_time_limit(2m)
+  seed = each(1, 2, 3)
+  var world = World.new(seed), rng = random.new(seed)
+  var arrivals = Map<Text, Int>(), shortest_stay = Int.max_value()
+  for _ in 0..6000 {
+    if rng.chance(0.02) {
+      at = land.random_around(edit rng, world.center(), 0, 1200)
+      _ = world.use_tool(Tool.all[rng.below(Tool.all.size)], at)
+    }
+
+    world.step()
+    note_arrivals(edit arrivals, world)
+    for place in world.habitat.sites {
+      if place.name == "" or place.plan is not (:leaving(_) | :deserted) { continue }
+      arrival = arrivals.get(place.name) else panic("{place.name} was given up before anyone came")
+      shortest_stay = min(shortest_stay, world.steps - arrival)
+    }
+  }
+
+  // Some mound is given up at the first chance, and they get one each second.
+  expect 500 <= shortest_stay < 510
+}
+
 test "the drops harvested are the drops that trees gave up, and nobody outruns her legs" {
   var world = World.established(each(1, 2)), drops = 0
   for _ in 0..600 {
