@@ -78,6 +78,11 @@ pub fn Forest.sunlight(self, at: Vec2) -> F32 {
   sunlight
 }
 
+// Whether a place is in a clearing that hasn't closed yet.
+pub fn Forest.is_cleared(self, at: Vec2) -> Bool {
+  @clearings.any(open => distance(open.at, at) < clearing_radius)
+}
+
 // Whether every tree and stump is at least this far away.
 pub fn Forest.has_room(self, at: Vec2, gap: F32) -> Bool {
   @trees.all(tree => distance(tree.at, at) >= gap)

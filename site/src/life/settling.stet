@@ -71,7 +71,7 @@ fn is_idle(habitat: Habitat, id: MoundId) -> Bool {
 }
 
 // Whether it's too small to keep going, or has been left behind with no neighbor in reach. An
-// outpost by an encouraged tree is content to be alone.
+// outpost in a clearing, or by an encouraged tree, is content to be alone.
 fn is_lonely(habitat: Habitat, id: MoundId) -> Bool {
   residents = habitat.colony.mounds[id].residents
   has_ties = habitat.sites[id].nearby.any(errand => match errand {
@@ -80,7 +80,8 @@ fn is_lonely(habitat: Habitat, id: MoundId) -> Bool {
     :needles(_) => false
   })
 
-  residents < fewest_residents or (residents < crowd and not has_ties)
+  is_content = has_ties or habitat.forest.is_cleared(habitat.sites[id].at)
+  residents < fewest_residents or (residents < crowd and not is_content)
 }
 
 // If there's no busy mound to join, most of an idle one's ants look for a better place of their

@@ -209,6 +209,36 @@ test "a new mound answers a lure ten seconds after its founding, however late it
   expect plan_after(edit habitat, 1, 0) is :budding(_, 73)
 }
 
+// ## Outposts in clearings
+
+// Mound 1 has used up its grace, far from mound 0, and this far from a fresh clearing's middle.
+fn outpost(residents: Size, from_middle: F32) -> Habitat {
+  var habitat = just_founded(residents, vec2(2000, 750))
+  arrive(edit habitat, 0)
+  expect plan_after(edit habitat, 50, 0) == :staying
+  habitat.forest.clear(vec2(2000 - from_middle, 750))
+  habitat.survey(1)
+  habitat
+}
+
+test "a busy mound in a clearing is content to be alone, until the clearing closes" {
+  var habitat = outpost(each(45, 100), each(F32(0), 100, 169))
+  habitat.sites[1].recent_trade = 100
+  for _ in 0..360 {
+    expect plan_after(edit habitat, 1, 5) == :staying
+    habitat.forest.step(1)
+  }
+
+  expect habitat.forest.clearings.is_empty() and plan_after(edit habitat, 1, 5) == :leaving(0)
+}
+
+test "a clearing doesn't keep a mound that's outside it, too small or idle" {
+  (residents, from_middle, trade): (Size, F32, F32) =
+    each((100, 200, 100), (100, 171, 100), (44, 100, 100), (100, 100, 0))
+  var habitat = outpost(residents, from_middle)
+  expect plan_after(edit habitat, 1, trade) == :leaving(0)
+}
+
 // ## How far a temptation works
 
 type Lure = aphids | clearing

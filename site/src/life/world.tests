@@ -119,6 +119,45 @@ test "whatever the viewer does, no new mound is given up until 50 seconds after 
   expect 500 <= shortest_stay < 510
 }
 
+// Opens a clearing, and returns whether the mound that's founded there is lived in, and not
+// leaving, two minutes after its first settler arrived. This is none if nobody comes.
+fn does_outpost_last(take world: World, clearing: Vec2) -> Bool? {
+  expect world.use_tool(:clearing, clearing) is not none
+  var arrivals = Map<Text, Int>()
+  for _ in 0..2000 {
+    world.step()
+    id = world.habitat.sites.find_where(place => land.distance(place.at, clearing) < 171)
+      else continue
+    name = copy world.habitat.sites[id].name
+    note_arrivals(edit arrivals, world)
+    if not arrivals.has(name) { continue }
+
+    world.run_for(120)
+    place = world.habitat.sites[id]
+    return place.name == name and place.plan is not (:leaving(_) | :deserted)
+  }
+
+  none
+}
+
+test "nine in ten outposts in distant clearings are still there after two minutes" {
+  set_time_limit(5m)
+  var outcomes = List<Bool>()
+  for seed in 1..=3 {
+    world = World.established(seed)
+    far_trees =
+      world.habitat.forest.trees.filter(tree => world.habitat.mounds_near(tree.at, 600) == 0)
+    expect far_trees.size >= 12
+    for k in 0..12 {
+      if does_outpost_last(world, far_trees[k * far_trees.size / 12].at) is some(has_lasted) {
+        outcomes.push(has_lasted)
+      }
+    }
+  }
+
+  expect outcomes.size >= 36 and outcomes.count(has_lasted => has_lasted) * 10 >= outcomes.size * 9
+}
+
 test "the drops harvested are the drops that trees gave up, and nobody outruns her legs" {
   var world = World.established(each(1, 2)), drops = 0
   for _ in 0..600 {
