@@ -29,6 +29,14 @@ test "a seedling can't be planted on a mound" {
     and habitat.forest.trees.size == 3
 }
 
+test "a seedling can't be planted where settlers are about to found a mound" {
+  var habitat = two_trees()
+  habitat.sites[0].plan = :budding(vec2(600, 900), 40)
+  expect apply(edit habitat, :seedling, vec2(600, 900)) is none
+  expect apply(edit habitat, :seedling, vec2(660, 900)) is none and habitat.forest.trees.size == 2
+  expect apply(edit habitat, :seedling, vec2(680, 900)) is not none
+}
+
 test "no tool touches the colony's books" (tool: Tool, x: u8, y: u8) {
   var habitat = two_trees()
   before = habitat.colony
