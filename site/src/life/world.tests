@@ -158,6 +158,26 @@ test "nine in ten outposts in distant clearings are still there after two minute
   expect outcomes.size >= 36 and outcomes.count(has_lasted => has_lasted) * 10 >= outcomes.size * 9
 }
 
+test "no tree stands in a mound, however the viewer plants around the settlers" {
+  set_time_limit(2m)
+  seed = each(1, 2, 3)
+  var world = World.new(seed), rng = random.new(seed)
+  first_trees = world.habitat.forest.trees.size
+  for _ in 0..300 {
+    world.run_for(1)
+    for id in 0..most_mounds {
+      if not world.habitat.is_lived_in(id) { continue }
+      at = world.habitat.sites[id].at
+      expect world.habitat.forest.trees.all(tree => land.distance(tree.at, at) > 65)
+
+      aim = if world.habitat.sites[id].plan is :budding(goal, _) { goal } else { at }
+      _ = world.use_tool(:seedling, land.random_around(edit rng, aim, 0, 75))
+    }
+  }
+
+  expect world.habitat.founded > 5 and world.habitat.forest.trees.size > first_trees + 10
+}
+
 test "the drops harvested are the drops that trees gave up, and nobody outruns her legs" {
   var world = World.established(each(1, 2)), drops = 0
   for _ in 0..600 {
