@@ -15,7 +15,8 @@ roads behind.
   within half a minute. That takes a mound of at least 146 ants, so a dwindled colony won't answer.
   Aphids tempt them for 105 seconds, and a clearing for 120. There also has to be food nearby, room
   for a mound with none there already, and fewer than 32 mounds and ruins in the forest.
-- **Fell** a mound's trees and watch it lean on its neighbors, or **plant** new ones.
+- **Fell** a mound's trees and watch it lean on its neighbors, or **plant** new ones. A seedling
+  is refused within 70 units of a mound, or of a place where settlers are about to found one.
 - **Tap a mound** to see its figures, and to pick out its own workers from the crowd.
 - Drag, scroll or pinch to look around, pause, or run at up to 12 times the speed. The field guide
   lists the keys, which can aim and use the tools too, and can start a new forest.

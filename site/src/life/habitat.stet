@@ -48,6 +48,11 @@ pub fn Habitat.mounds_near(self, at: Vec2, reach: F32) -> Size {
   count
 }
 
+// Whether settlers are about to found a mound this near to a place.
+pub fn Habitat.is_claimed(self, at: Vec2, reach: F32) -> Bool {
+  @sites.any(place => place.plan is :budding(goal, _) and distance(goal, at) < reach)
+}
+
 // The mound that's drawn at a place. Its dome stands out beyond its radius, and has a ragged edge.
 pub fn Habitat.mound_under(self, at: Vec2) -> MoundId? {
   for id, mound in @colony.mounds {

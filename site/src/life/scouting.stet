@@ -42,19 +42,13 @@ pub fn temptations(habitat: Habitat) -> List<Vec2> {
     .filter(open => 0.9 < open.openness() and open.age < 120)
     .map(open => open.at)
   (trees + clearings).filter(
-    at => habitat.mounds_near(at, Search.tempted.farthest) == 0 and not is_claimed(habitat, at)
-  )
-}
-
-// Whether settlers are about to set out for somewhere near here.
-fn is_claimed(habitat: Habitat, at: Vec2) -> Bool {
-  habitat.sites.any(
-    place => place.plan is :budding(goal, _) and distance(goal, at) < gap_from_neighbors
+    at => habitat.mounds_near(at, Search.tempted.farthest) == 0
+      and not habitat.is_claimed(at, gap_from_neighbors)
   )
 }
 
 fn is_vacant(habitat: Habitat, at: Vec2) -> Bool {
-  if is_claimed(habitat, at) { return false }
+  if habitat.is_claimed(at, gap_from_neighbors) { return false }
   for id, place in habitat.sites {
     if habitat.colony.mounds[id] == colony.Mound {} { continue }
     gap = if habitat.is_lived_in(id) { gap_from_neighbors } else { gap_from_ruins }

@@ -21,7 +21,9 @@ pub fn target_of(habitat: Habitat, tool: Tool, at: Vec2) -> Target? {
     }
     :clearing => Target { at, radius: clearing_radius }
     :seedling => {
-      is_free = habitat.forest.can_plant(at) and habitat.mounds_near(at, gap_from_mounds) == 0
+      is_free = habitat.forest.can_plant(at)
+        and habitat.mounds_near(at, gap_from_mounds) == 0
+        and not habitat.is_claimed(at, gap_from_mounds)
       if is_free { Target { at, radius: 18 } } else { none }
     }
   }
