@@ -1,12 +1,13 @@
 import shading { Vec2, direction, vec2 }
-import test_tabs { BrowserTab, css, open_tab, wait }
+import test_tabs { BrowserTab, TestColor, css, open_tab, wait }
 import ./life/forest
 import ./life/land { distance }
 import ./life/site
-import ./life/tools
+import ./life/tools { Tool }
 import ./look/air
 import ./look/ants { Figure }
 import ./look/plants
+import ./page/manual { manual_for }
 import ./sights
 import ./viewing { Viewing, brightness }
 
@@ -339,6 +340,54 @@ test "the keys can aim anywhere in the window, and tap there with any tool" {
     for _ in 0..11 { tab.press("shift+{key}") }
     sight = tab.bounding_box(css(".sight"))
     expect (sight.x + sight.width / 2, sight.y + sight.height / 2) == (F64(x), F64(y))
+  }
+}
+
+// The picture's colors wherever a tool's ring would be if it were held at a pixel. A tool that has
+// been used leaves a ripple there.
+fn ring_colors(page: Viewing, x: F64, y: F64) -> List<TestColor> {
+  Tool.all
+    .filter_map(tool => tools.target_of(page.world.habitat, tool, page.camera.to_land(x, y)))
+    .flat_map(ring => List.filled_by(12, k => ring.at + direction(F32(k) * 0.52) * ring.radius))
+    .filter(at => page.is_in_window(at))
+    .map(at => page.color_at(at))
+}
+
+fn middle_of(page: Viewing, panel: Str) -> (F64, F64) {
+  box = page.tab.bounding_box(css(panel))
+  (box.x + box.width / 2, box.y + box.height / 2)
+}
+
+fn is_refusing(tab: BrowserTab) -> Bool {
+  Tool.all.any(tool => tool != :clearing and tab.is_visible(manual_for(tool).refusal))
+}
+
+test "a tap on the title panel or the hint uses no tool, but one just beside them does" {
+  set_time_limit(16m)
+  page = viewing.open(width: each(1280, 390), height: 800)
+  title = if page.width == 1280 { (200.0, 110.0) } else { middle_of(page, ".masthead") }
+  page.redraw()
+  for panel in [".masthead", ".hint"] {
+    (x, y) = if panel == ".hint" { middle_of(page, panel) } else { title }
+    before = ring_colors(page, x, y)
+    for tool in ["Clearing", "Fell", "Plant", "Aphids"] {
+      page.tab.click(tool)
+      page.click_at(x, y)
+    }
+
+    page.redraw()
+    expect ring_colors(page, x, y) == before and not is_refusing(page.tab)
+  }
+
+  page.tab.click("Clearing")
+  for panel in [".masthead", ".hint"] {
+    box = page.tab.bounding_box(css(panel))
+    (x, y) = (box.x + 40, box.y - 3)
+    before = ring_colors(page, x, y)
+    page.click_at(x, y)
+    page.tab.hover("Clearing")
+    page.redraw()
+    expect ring_colors(page, x, y) != before
   }
 }
 

@@ -4,14 +4,11 @@ import test_tabs { BrowserTab, TestColor, css, open_blank_tab, wait }
 import ./life/world { World }
 import ./page/camera { Camera }
 
-const width = 960
-const height = 600
-
 // An open page, beside a world and a camera that are the same as the ones it began with.
-pub data Viewing { tab: BrowserTab, world: World, camera: Camera }
+pub data Viewing { tab: BrowserTab, world: World, camera: Camera, width: Int, height: Int }
 
 // With reduced motion the page opens paused, so it shows just what `World.established(1)` holds.
-pub fn open() -> Viewing {
+pub fn open(width: Int = 960, height: Int = 600) -> Viewing {
   tab = open_blank_tab()
   tab.add_gpu()
   tab.set_reduced_motion(true)
@@ -20,7 +17,7 @@ pub fn open() -> Viewing {
   tab.visit("/")
   wait(50ms)
   world = World.established(1)
-  Viewing { tab, camera: Camera.new(world.center(), width, height), world }
+  Viewing { tab, camera: Camera.new(world.center(), width, height), world, width, height }
 }
 
 // A test's GPU is slow, so it only draws when there's something to look at.
@@ -51,8 +48,8 @@ pub fn Viewing.point_at(self, at: Vec2) {
 // Moves the sight from the middle of the window, in its steps of 20 pixels.
 pub fn Viewing.aim_by_keys(self, at: Vec2) {
   (x, y) = @camera.to_window(at)
-  across = ((x - F64(width) / 2) / 20).round().to_int_clamped()
-  down = ((y - F64(height) / 2) / 20).round().to_int_clamped()
+  across = ((x - F64(@width) / 2) / 20).round().to_int_clamped()
+  down = ((y - F64(@height) / 2) / 20).round().to_int_clamped()
   for _ in 0..across.abs() {
     @tab.press(if across < 0 { "shift+left" } else { "shift+right" })
   }
@@ -70,6 +67,13 @@ pub fn Viewing.use_tool(self, label: Str, at: Vec2) {
   wait(50ms)
 }
 
+// Clicks a pixel of the window, whatever is there.
+pub fn Viewing.click_at(self, x: F64, y: F64) {
+  @tab.point_at(css("html"), x, y)
+  @tab.pointer_down()
+  @tab.pointer_up()
+}
+
 pub fn Viewing.color_at(self, at: Vec2) -> TestColor {
   (x, y) = @camera.to_window(at)
   @tab.color_at(css("canvas"), x, y)
@@ -85,7 +89,7 @@ pub fn Viewing.average_brightness(self, places: [Vec2]) -> Int {
 
 pub fn Viewing.is_in_window(self, at: Vec2) -> Bool {
   (x, y) = @camera.to_window(at)
-  20 < x < F64(width - 20) and 20 < y < F64(height - 20)
+  20 < x < F64(@width - 20) and 20 < y < F64(@height - 20)
 }
 
 // Whether a place is in the window, and isn't behind a trunk or a crown.
