@@ -391,6 +391,118 @@ test "a tap on the title panel or the hint uses no tool, but one just beside the
   }
 }
 
+// The middle of each side of each panel, just inside it, where there's no button.
+fn edges_of(tab: BrowserTab, panels: Str) -> List<(F64, F64)> {
+  tab.bounding_boxes(css(panels)).flat_map(box => [
+    (box.x + 2, box.y + box.height / 2),
+    (box.x + box.width - 2, box.y + box.height / 2),
+    (box.x + box.width / 2, box.y + 2),
+    (box.x + box.width / 2, box.y + box.height - 2),
+  ])
+}
+
+test "no panel lets a mouse or a finger through to the forest, or shows the tool's ring" {
+  set_time_limit(16m)
+  page = viewing.open()
+  tab = page.tab
+  tab.click("Needle Hill")
+  tab.click("Clearing")
+  page.redraw()
+  edges = edges_of(tab, ".glass")
+  before = edges.map(((x, y)) => ring_colors(page, x, y))
+  expect edges.size >= 6 * 4
+  for (x, y) in edges { page.click_at(x, y) }
+
+  // The browser would take a finger that's so near to a button to be on it.
+  for (x, y) in edges_of(tab, ".glass:not(:has(button))") {
+    tab.finger_down(css("body"), x, y)
+    tab.finger_up()
+  }
+
+  // Nor does a tap reach the sign that's partly behind the hint.
+  (sign, hint) = (tab.bounding_box("Fern Rise"), tab.bounding_box(css(".hint")))
+  expect sign.overlaps(hint)
+  page.click_at(sign.x + sign.width / 2, sign.y + 1)
+  expect tab.texts(css(".mound-card h2")) == ["Needle Hill"]
+
+  for k, (x, y) in edges {
+    if k % 4 == 0 {
+      tab.point_at(css("body"), x, y)
+      page.redraw()
+    }
+
+    expect ring_colors(page, x, y) == before[k]
+  }
+}
+
+test "a press that slips onto a panel, or off one, uses no tool and shows no ring there" {
+  set_time_limit(16m)
+  page = viewing.open()
+  tab = page.tab
+  tab.click("Clearing")
+  page.redraw()
+  top = tab.bounding_box(css(".masthead")).y
+  (on, off) = (top + 1, top - 1)
+  before = ring_colors(page, 100, on)
+  for (from, to) in [(on, off), (off, on)] {
+    tab.point_at(css("body"), 100, from)
+    tab.pointer_down()
+    tab.point_at(css("body"), 100, to)
+    if to == on {
+      page.redraw()
+      expect ring_colors(page, 100, on) == before
+    }
+
+    tab.pointer_up()
+  }
+
+  page.redraw()
+  expect ring_colors(page, 100, on) == before
+}
+
+test "the title panel and the hint can be dragged and pinched, as the forest can" {
+  set_time_limit(16m)
+  page = viewing.open()
+  tab = page.tab
+  (x, y) = middle_of(page, each(".masthead", ".hint"))
+  sign = tab.bounding_box("Needle Hill")
+  tab.point_at(css("body"), x, y)
+  tab.pointer_down()
+  tab.point_at(css("body"), x - 30, y - 20)
+  tab.point_at(css("body"), x - 120, y - 40)
+  tab.pointer_up()
+  expect tab.bounding_box("Needle Hill").x.is_near(sign.x - 120, 1)
+  expect tab.bounding_box("Needle Hill").y.is_near(sign.y - 40, 1)
+
+  // One finger is on the panel, and the other on the ground.
+  gap = gap_between_signs(tab)
+  tab.finger_down(css("body"), x, y)
+  tab.finger_down(css("body"), x + 300, y, finger: 2)
+  tab.finger_move(css("body"), x - 100, y)
+  tab.finger_up()
+  tab.finger_up(finger: 2)
+  expect (gap_between_signs(tab) / gap).is_near(4.0 / 3, 0.02)
+}
+
+test "the keys aim from where the mouse is, even behind a panel, and use the tool there" {
+  set_time_limit(16m)
+  page = viewing.open()
+  page.tab.click("Clearing")
+  page.redraw()
+  before = ring_colors(page, 220, 110)
+  page.tab.point_at(css("body"), 200, 110)
+  page.tab.press("shift+right")
+  sight = page.tab.bounding_box(css(".sight"))
+  expect (sight.x + sight.width / 2, sight.y + sight.height / 2) == (220, 110)
+  page.redraw()
+  expect ring_colors(page, 220, 110) != before
+
+  page.tab.press("u")
+  page.tab.hover("Clearing")
+  page.redraw()
+  expect ring_colors(page, 220, 110) != before
+}
+
 test "the field guide can start a new forest" {
   set_time_limit(16m)
   tab = viewing.open().tab

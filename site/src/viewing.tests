@@ -69,7 +69,7 @@ pub fn Viewing.use_tool(self, label: Str, at: Vec2) {
 
 // Clicks a pixel of the window, whatever is there.
 pub fn Viewing.click_at(self, x: F64, y: F64) {
-  @tab.point_at(css("html"), x, y)
+  @tab.point_at(css("body"), x, y)
   @tab.pointer_down()
   @tab.pointer_up()
 }
