@@ -20,6 +20,8 @@ roads behind.
 - **Tap a mound** to see its figures, and to pick out its own workers from the crowd.
 - Drag, scroll or pinch to look around, pause, or run at up to 12 times the speed. The field guide
   lists the keys, which can aim and use the tools too, and can start a new forest.
+- A tap on a panel uses no tool, and the tool's ring doesn't show there. You can drag and zoom from
+  the title panel and the hint, and the keys can aim behind any panel.
 
 The page opens paused if your device asks for reduced motion. Nothing is saved. Day and night are
 only for the viewer, and make no difference to the ants. The camera follows the colony until you

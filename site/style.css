@@ -2,7 +2,9 @@
 @palette { color: #e8a93a; gray: warm }
 
 html, body { margin: 0; height: 100%; overflow: hidden; background: #141c12; }
-canvas { position: fixed; inset: 0; width: 100%; height: 100%; touch-action: none; cursor: crosshair; }
+.surface { touch-action: none; -webkit-user-select: none; user-select: none; pointer-events: auto; }
+.stage { cursor: crosshair; }
+canvas { position: fixed; inset: 0; width: 100%; height: 100%; }
 .no-gpu { position: fixed; inset: 45% 0 auto; text-align: center; }
 
 .glass {
@@ -25,13 +27,13 @@ canvas { position: fixed; inset: 0; width: 100%; height: 100%; touch-action: non
 .toolbar [role="group"] { display: flex; gap: 2px; padding: 4px; pointer-events: auto; }
 .toolbar button { color: inherit; border-radius: 10px; }
 .toolbar button[aria-pressed="true"] { color: #241a06; background: #f0b64a; }
-.hint { grid-area: hint; justify-self: center; margin: 0; padding: 4px 12px; font-size: 13px; text-align: center; }
+.hint { grid-area: hint; justify-self: center; padding: 4px 12px; font-size: 13px; text-align: center; }
 .tools { grid-area: tools; }
 .toasts { --toasts-inset: auto 14px 70px auto; }
 .pace { grid-area: pace; justify-self: start; }
 .views { grid-area: views; justify-self: end; }
 
-.masthead { position: fixed; top: 14px; left: 14px; width: 300px; padding: 12px 16px; pointer-events: none; }
+.masthead { position: fixed; top: 14px; left: 14px; width: 300px; padding: 12px 16px; }
 .masthead h1, .mound-card h2 { margin: 0; font: 600 20px/1.25 Georgia, "Times New Roman", serif; color: #ffe2a6; }
 dl, dd { margin: 0; }
 dd { font-variant-numeric: tabular-nums; }

@@ -484,6 +484,21 @@ test "the title panel and the hint can be dragged and pinched, as the forest can
   expect (gap_between_signs(tab) / gap).is_near(4.0 / 3, 0.02)
 }
 
+test "the wheel zooms about the pointer while that's over the title panel or the hint" {
+  set_time_limit(16m)
+  page = viewing.open()
+  panel = each(".masthead", ".hint")
+  (sign, gap) = (page.tab.bounding_box("Amber Row"), gap_between_signs(page.tab))
+  (x, _) = middle_of(page, panel)
+  page.tab.scroll_by(css(panel), 0, -100)
+  growth = gap_between_signs(page.tab) / gap
+  expect growth > 1.1
+  expect (page.tab.bounding_box("Amber Row").x + sign.width / 2 - x).is_near(
+    (sign.x + sign.width / 2 - x) * growth,
+    3,
+  )
+}
+
 test "the keys aim from where the mouse is, even behind a panel, and use the tool there" {
   set_time_limit(16m)
   page = viewing.open()

@@ -11,6 +11,9 @@ pub var pointer: (F64, F64)? = none
 // The keys have no cursor, so the page draws a sight for them.
 pub var is_aimed_by_keys = false
 
+// Whether the mouse is over a panel, where the tool would do nothing.
+pub var is_covered = false
+
 // The mound that the viewer is looking into.
 pub var chosen: MoundId? = none
 
@@ -21,14 +24,16 @@ pub fn pick_up(next: Tool) { @tool = next }
 
 pub fn choose(mound: MoundId?) { @chosen = mound }
 
-pub fn hover(at: (F64, F64)?) { (@pointer, @is_aimed_by_keys) = (at, false) }
+pub fn hover(at: (F64, F64)?, is_covered: Bool = false) {
+  (@pointer, @is_aimed_by_keys, @is_covered) = (at, false, is_covered)
+}
 
 // Moves the tool within the window, starting from its middle, and returns where that leaves it.
 pub fn aim(dx: F64, dy: F64) -> (F64, F64) {
   (width, height) = Window.size()
   (x, y) = @pointer else (F64(width) / 2, F64(height) / 2)
   at = ((x + dx).clamp(0, F64(width)), (y + dy).clamp(0, F64(height)))
-  (@pointer, @is_aimed_by_keys) = (at, true)
+  (@pointer, @is_aimed_by_keys, @is_covered) = (at, true, false)
   at
 }
 

@@ -3,6 +3,7 @@ import icons { Icon }
 import ./hand
 import ./report { Suburb }
 import ./session
+import ./stage { Surface }
 import ./viewpoint
 
 // The stock that fills a sign's gauge.
@@ -11,17 +12,19 @@ const full_stock: F32 = 2
 pub view Masthead() {
   report = session.report
 
-  <header class="glass masthead">
-    <h1>"The Wood Ants’ Suburbs"</h1>
-    <dl class="tally">
-      <Figure label="Ants" value={report.ants.with_commas()}/>
-      <Figure label="Mounds" value="{report.suburbs.size}"/>
-      <Figure label="Founded" value="{report.founded}"/>
-      <Figure label="Abandoned" value="{report.abandoned}"/>
-    </dl>
-    <ol class="news" aria-label="Latest news">
-      for index, line in report.news key index { <li>{line}</li> }
-    </ol>
+  <header>
+    <Surface class="glass masthead">
+      <h1>"The Wood Ants’ Suburbs"</h1>
+      <dl class="tally">
+        <Figure label="Ants" value={report.ants.with_commas()}/>
+        <Figure label="Mounds" value="{report.suburbs.size}"/>
+        <Figure label="Founded" value="{report.founded}"/>
+        <Figure label="Abandoned" value="{report.abandoned}"/>
+      </dl>
+      <ol class="news" aria-label="Latest news">
+        for index, line in report.news key index { <li>{line}</li> }
+      </ol>
+    </Surface>
   </header>
 }
 

@@ -72,7 +72,8 @@ fn show(edit game: Game, canvas: HTMLCanvasElement) {
     last_frame = now
 
     graphics.resize_to_display(canvas)
-    pointer = hand.pointer.map(((x, y)) => viewpoint.camera.to_land(x, y))
+    held_at = if hand.is_covered { none } else { hand.pointer }
+    pointer = held_at.map(((x, y)) => viewpoint.camera.to_land(x, y))
     scene.draw(
       canvas,
       game.world,

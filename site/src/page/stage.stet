@@ -1,29 +1,66 @@
-// The canvas, and what a pointer does on it.
+// The canvas, and what a pointer does on it and on the panels that lie over it.
 import browser
 import extra/gestures
 import ./hand
 import ./session
 import ./viewpoint
 
-pub view Stage() {
-  var pointers = gestures.Pointers.new()
+// Every surface shares these, since a pinch may have a finger on each of two.
+var pointers = gestures.Pointers.new()
+var has_pressed_forest = false
 
-  <canvas
-    role="img"
-    aria-label="A forest floor, where wood ants stream along roads between their mounds and the trees."
-    on.mount={session.show_on(element)}
-    on.pointerdown={@pointers.press(event)}
-    on.pointermove={
-      if not event.touch { hand.hover((event.x, event.y)) }
-      if @pointers.move(event) is some(motion) { viewpoint.move(motion) }
-    }
-    on.pointerup={
-      if @pointers.lift(event) and event.button == 0 {
-        hand.tap(viewpoint.camera.to_land(event.x, event.y))
-      }
-    }
+pub view Stage() {
+  <Surface class="stage">
+    <canvas
+      role="img"
+      aria-label="A forest floor, where wood ants stream along roads between their mounds and the trees."
+      on.mount={session.show_on(element)}
+    ></canvas>
+  </Surface>
+}
+
+// Something that the viewer can drag, pinch or scroll to look around. The tool works only where the
+// forest isn't covered.
+pub view Surface(children: view(), ...div) {
+  <div
+    class="surface"
+    on.pointerdown={press(in_window(event))}
+    on.pointermove={move(in_window(event))}
+    on.pointerup={lift(in_window(event))}
     on.pointerleave={hand.hover(none)}
     on.pointercancel={@pointers.cancel(event)}
-    on.wheel.prevent={viewpoint.hear_wheel(event)}
-  ></canvas>
+    on.wheel.prevent={viewpoint.hear_wheel(in_window(event))}
+    ...
+  >
+    children()
+  </div>
+}
+
+fn press(event: PointerEvent) {
+  @pointers.press(event)
+  @has_pressed_forest = is_on_forest(event)
+}
+
+fn move(event: PointerEvent) {
+  if not event.touch {
+    hand.hover((event.x, event.y), is_covered: not is_on_forest(event))
+  }
+
+  if @pointers.move(event) is some(motion) { viewpoint.move(motion) }
+}
+
+fn lift(event: PointerEvent) {
+  if @pointers.lift(event) and event.button == 0 and @has_pressed_forest and is_on_forest(event) {
+    hand.tap(viewpoint.camera.to_land(event.x, event.y))
+  }
+}
+
+// The camera measures from the window's corner, and not the surface's.
+fn in_window(event: PointerEvent) -> PointerEvent {
+  PointerEvent { ..event, x: event.client_x, y: event.client_y }
+}
+
+// A pointer that's down keeps reporting to the surface that it pressed, wherever it has gone since.
+fn is_on_forest(event: PointerEvent) -> Bool {
+  document.element_from_point(event.x, event.y)?.as<HTMLCanvasElement>() is not none
 }

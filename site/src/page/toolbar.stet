@@ -5,11 +5,12 @@ import ./commands
 import ./hand
 import ./manual { manual_for }
 import ./pace { Speed }
+import ./stage { Surface }
 import ./viewpoint
 
 pub view Toolbar() {
   <footer class="toolbar">
-    <p class="glass hint">{manual_for(hand.tool).hint}</p>
+    <Surface class="glass hint">{manual_for(hand.tool).hint}</Surface>
     <PaceButtons/>
     <ToolButtons/>
     <ViewButtons/>
