@@ -1,5 +1,5 @@
 import shading { Vec2, direction, vec2 }
-import test_tabs { BrowserTab, TestColor, css, open_tab, wait }
+import test_tabs { BoundingBox, BrowserTab, TestColor, css, open_tab, wait }
 import ./life/forest
 import ./life/land { distance }
 import ./life/site
@@ -516,6 +516,28 @@ test "the keys aim from where the mouse is, even behind a panel, and use the too
   page.tab.hover("Clearing")
   page.redraw()
   expect ring_colors(page, 220, 110) != before
+}
+
+fn signs_in_view(page: Viewing) -> Int {
+  window = BoundingBox { x: 0, y: 0, width: F64(page.width), height: F64(page.height) }
+  page.tab.bounding_boxes(css(".sign")).count(sign => sign.overlaps(window))
+}
+
+test "following the colony shows it while the world is paused" {
+  set_time_limit(16m)
+  page = viewing.open()
+  tab = page.tab
+  tab.set_frame_rate(4)
+  (signs, figures) = (tab.bounding_boxes(css(".sign")), tab.texts(css(".tally dd")))
+  wait(5s)
+  expect tab.bounding_boxes(css(".sign")) == signs
+
+  for _ in 0..12 { tab.press("right") }
+  expect signs_in_view(page) == 0
+  if each(true, false) { tab.click("Follow the colony") } else { tab.press("h") }
+  wait(2s)
+  expect signs_in_view(page) == signs.size
+  expect tab.is_visible("Play") and tab.texts(css(".tally dd")) == figures
 }
 
 test "the field guide can start a new forest" {
