@@ -540,6 +540,45 @@ test "following the colony shows it while the world is paused" {
   expect tab.is_visible("Play") and tab.texts(css(".tally dd")) == figures
 }
 
+test "a paused camera moves only when it's asked to, and finds the colony from anywhere" {
+  set_time_limit(16m)
+  (width, height) = each((390, 800), (844, 390), (1920, 1080))
+  page = viewing.open(width: width, height: height)
+  tab = page.tab
+  tab.set_frame_rate(4)
+  for (across, down, zoom) in [("right", "up", 0), ("right", "down", 6), ("left", "up", 6)] {
+    for _ in 0..zoom { tab.press("+") }
+    for _ in 0..25 {
+      tab.press(across)
+      tab.press(down)
+    }
+
+    expect_at_rest(tab)
+    tab.press("h")
+    wait(2s)
+    expect signs_in_view(page) >= 4 and tab.is_visible("Play")
+
+    // It's still following, and has more of the settlement's growth to catch up with.
+    page.watch_for(1s, speed: "Fastest")
+    tab.set_frame_rate(4)
+    expect tab.attribute("Follow the colony", "aria-pressed") == "true"
+    expect_at_rest(tab)
+  }
+
+  // Pausing stops it even when it has only just set off.
+  for _ in 0..12 { tab.press("right") }
+  signs = tab.bounding_boxes(css(".sign"))
+  for key in ["p", "h", "p"] { tab.press(key) }
+  wait(2s)
+  expect tab.bounding_boxes(css(".sign")) == signs
+}
+
+fn expect_at_rest(tab: BrowserTab) {
+  signs = tab.bounding_boxes(css(".sign"))
+  wait(2s)
+  expect tab.bounding_boxes(css(".sign")) == signs
+}
+
 test "the field guide can start a new forest" {
   set_time_limit(16m)
   tab = viewing.open().tab
