@@ -25,7 +25,8 @@ roads behind.
 
 The page opens paused if your device asks for reduced motion. Nothing is saved. Day and night are
 only for the viewer, and make no difference to the ants. The camera follows the colony until you
-move it, and if the colony doesn't fit in the window, it stays with most of the ants.
+move it, and if the colony doesn't fit in the window, it stays with most of the ants. It rests
+during a pause, unless you turn "Follow the colony" on, when it jumps straight there.
 
 ## The rules that it keeps
 - **A new mound has 50 seconds of grace,** from when its first settler gets there, however short the

@@ -3,9 +3,13 @@ import shading { Vec2 }
 import extra/gestures { Motion }
 import ../life/world { Spread }
 import ./camera { Camera }
+import ./pace
 
 pub var camera = Camera.new(Vec2.zero(), 1, 1)
 pub var is_following = true
+
+// A paused world gives the camera no time to drift in, so if it's asked to follow then, it jumps.
+var is_jump_due = false
 
 pub fn start_at(center: Vec2) {
   (width, height) = Window.size()
@@ -16,10 +20,13 @@ pub fn start_at(center: Vec2) {
 pub fn update(spread: Spread, seconds: F32) {
   (width, height) = Window.size()
   @camera.resize(width, height)
-  if @is_following { @camera.drift_toward(spread, min(seconds * 0.15, 1)) }
+  share = if replace(edit @is_jump_due, false) { 1 } else { min(seconds * 0.15, 1) }
+  if @is_following { @camera.drift_toward(spread, share) }
 }
 
-pub fn toggle_following() { @is_following = not @is_following }
+pub fn toggle_following() {
+  (@is_following, @is_jump_due) = (not @is_following, pace.is_paused)
+}
 
 pub fn move(motion: Motion) {
   @is_following = false
