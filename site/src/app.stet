@@ -1,4 +1,5 @@
 // The page: a canvas that fills the window, with a few controls over it.
+import widgets/dialog { ConfirmDialog }
 import widgets/toasts { ToastList }
 import widgets/tooltips { Tooltips }
 import ./life/colony { Colony }
@@ -28,6 +29,9 @@ claim never uses Colony.bury except [World.bury_the_dead]
 // Only a worker takes honeydew from a tree.
 claim never uses Tree.milk except [Worker.step]
 
+// No forest is lost until the viewer has agreed.
+claim before session.start_new_forest() { dialog.confirm returned true }
+
 view Page() {
   <main class="dark" on.keydown={commands.hear_key(event)}>
     <Stage/>
@@ -41,6 +45,7 @@ view Page() {
       <Sight/>
     }
     if commands.shows_guide { <Guide/> }
+    <ConfirmDialog/>
     <Tooltips/>
     <ToastList/>
   </main>

@@ -579,15 +579,29 @@ fn expect_at_rest(tab: BrowserTab) {
   expect tab.bounding_boxes(css(".sign")) == signs
 }
 
-test "the field guide can start a new forest" {
+test "the field guide can start a new forest, but only once the viewer has agreed" {
   set_time_limit(16m)
   tab = viewing.open().tab
-  before = tab.texts(css(".tally dd"))
+  (signs, figures) = (tab.bounding_boxes(css(".sign")), tab.texts(css(".tally dd")))
   tab.click("Field guide")
   expect tab.has_text(css("dialog"), "Amber ants")
+  for key in ["enter", "escape"] {
+    tab.click("Start a new forest")
+    wait(50ms)
+    expect tab.is_visible("This forest will be lost, and can’t be got back.")
+    expect tab.is_focused("Keep this forest")
+    expect tab.bounding_boxes(css(".sign")) == signs and tab.texts(css(".tally dd")) == figures
+
+    tab.press(key)
+    wait(50ms)
+    expect tab.count(css("dialog")) == 1 and tab.is_focused("Start a new forest")
+    expect tab.bounding_boxes(css(".sign")) == signs and tab.texts(css(".tally dd")) == figures
+  }
+
   tab.click("Start a new forest")
+  tab.click("Start again")
   wait(50ms)
-  expect tab.count(css("dialog")) == 0 and tab.texts(css(".tally dd")) != before
+  expect tab.count(css("dialog")) == 0 and tab.texts(css(".tally dd")) != figures
 }
 
 test "the controls fit on a phone, without overlapping" {

@@ -18,7 +18,8 @@ pub type Order =
   | follow
   | show_guide
 
-pub const commands: List<Command<Order>> = [
+// As a const, this would owe the page's claims a proof that each of its keys is well formed.
+pub live commands: List<Command<Order>> = [
   Command { id: :pick_up(:aphids), label: "Encourage aphids", keys: "a" },
   Command { id: :pick_up(:axe), label: "Fell trees", keys: "f" },
   Command { id: :pick_up(:clearing), label: "Open clearings", keys: "c" },
@@ -46,7 +47,7 @@ pub fn hear_key(key: KeyEvent) {
 
   // `gestures.key` would leave the keys to a button that has the focus, but none here uses them.
   for_camera = KeyEvent { ..key, target_is_self: true }
-  if @listener.press(key, commands) is some(order) {
+  if @listener.press(key, @commands) is some(order) {
     obey(order)
   } else if gestures.key(for_camera, F64(width), F64(height)) is some(motion) {
     viewpoint.move(motion)

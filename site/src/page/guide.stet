@@ -4,6 +4,22 @@ import widgets/shortcuts
 import ./commands
 import ./session
 
+action ask_to_start_again() {
+  skip if running
+
+  is_agreed = await dialog.confirm(
+    "Start a new forest?",
+    detail: "This forest will be lost, and can’t be got back.",
+    accept: "Start again",
+    decline: "Keep this forest",
+    is_destructive: true,
+  )
+  if is_agreed {
+    session.start_new_forest()
+    commands.show_guide(false)
+  }
+}
+
 pub view Guide() {
   <Dialog class="guide" aria-label="Field guide" on.close={commands.show_guide(false)}>
     <h2>"Field guide"</h2>
@@ -30,14 +46,7 @@ pub view Guide() {
     </p>
     <shortcuts.Sheet class="wide-only" commands={commands.commands}/>
     <footer class="row">
-      <button
-        on.click={
-          session.start_new_forest()
-          commands.show_guide(false)
-        }
-      >
-        "Start a new forest"
-      </button>
+      <button on.click={ask_to_start_again()}>"Start a new forest"</button>
       <button class="primary end" autofocus on.click={commands.show_guide(false)}>
         "Back to the ants"
       </button>
