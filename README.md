@@ -56,6 +56,8 @@ The colony's books are whole numbers, which only site/src/life/colony.stet can c
   does before she has walked there.
 - There are always 16,000 needles, between the forest floor, the mounds and the ants' jaws. Every
   drop that's been harvested is in a mound, being carried, or counted as eaten or spoiled.
+- No public method of `Colony`, including one that's added later, lets a mound gain food or needles
+  except as the load that one of its own ants puts down.
 - There are always from 60 to 2,400 ants, and hatching one costs its mound two drops.
 
 These are **proved** of the world that keeps the books:
@@ -73,12 +75,25 @@ These are **proved** of the world that keeps the books:
 - The once-a-second work moves nobody, harvests nothing, and adds no food or needles to any mound.
   Apart from paying for its brood, a mound loses at most a drop for every hundred residents, a
   fiftieth of its food and needles, and two of each for rounding. That holds for a ruin too.
-- Using a tool changes no ant, no mound and nothing in the books.
+- **Food and needles pass between mounds only when an ant carries them.** All that a whole step does
+  to the books is to give each worker one turn, in which she may pick up one thing, put one down or
+  move house, and then perhaps to do the once-a-second work, in which no mound gains anything and no
+  ant is handed a load. So anything else that moves a drop or a needle during a step fails a proof,
+  whatever it's called.
+- Using a tool changes no ant, no mound and nothing in the books. Nor can any other public method of
+  `World` change the books, apart from `step` and `run_for`.
 - The figures that are handed to the page have the books' numbers of ants, mounds and needles, and
   give no visitors to a mound that has no neighbor.
 
-The compiler checks that nothing else on the page calls the methods that change the books. They're
-listed by name in site/src/app.stet, so a new one isn't checked until it has a line there.
+It's also proved that the page starts a new forest only after the viewer has said yes to a question.
+What that question says, and which choice has the focus, are only tested.
+
+**Left to a reader.** Between steps, the books could still be changed by `World.run_for`, or by a
+function in world.stet that isn't a method on a world, such as `World.established`. Today those only
+build a world and step it. The compiler keeps them from the methods of `Colony` that are listed in
+site/src/app.stet, but not from a new one that loads an ant, nor from a plain function in
+colony.stet. A reader also has to agree that deeds.stet and `Worker.accounts_for` describe a fair
+turn, since the claims about a step rest on them.
 
 **Where the proofs stop.** They say what may happen, and not that it ever does, and they don't rule
 out a panic. They say where an ant is standing, by a measure of distance that's only tested, and not

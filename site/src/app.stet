@@ -13,8 +13,8 @@ import ./page/session
 import ./page/stage { Stage }
 import ./page/toolbar { Toolbar }
 
-// Whatever the viewer does, the books change only in three functions, whose claims say how. Each of
-// Colony's methods that makes or changes one needs a line here.
+// Whatever the viewer does, these methods of Colony are called only in the functions whose claims
+// say how. One that isn't listed here is still held to the claims of Colony and of World.step.
 claim never uses Colony.new except [World.new]
 claim never uses Colony.harvest except [Worker.step]
 claim never uses Colony.take_food except [Worker.step]

@@ -1,5 +1,6 @@
 // The colony's books: where each ant lives, what she carries, and what each mound holds. Other
 // modules can change a Colony only through these methods, so its rules hold whatever they decide.
+import ./deeds
 
 pub const most_mounds = 32
 pub const fewest_ants = 60
@@ -41,6 +42,13 @@ pub type Colony {
   // Every drop of food came from a tree.
   claim @harvested
     == @spent + @mounds.sum(mound => mound.food) + @ants.count(ant => ant.load == :food)
+  // Whatever a method is called, a mound gains nothing from it but the load of one of its own ants.
+  claim every pub method {
+    every id, was in old @mounds {
+      (@mounds[id].food <= was.food and @mounds[id].needles <= was.needles)
+        or any ant in 0..min(@ants.size, old @ants.size) { deeds.is_unloading(old self, self, ant) }
+    }
+  }
 
 // A colony begins as one mound, whose id is 0, with three needles for each ant.
 pub fn Colony.new(headcount: Headcount) -> Colony {

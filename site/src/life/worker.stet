@@ -150,7 +150,7 @@ pub fn Worker.step(edit self, ant: Size, edit habitat: Habitat, seconds: F32) {
 
 // Whether her step accounts for all that has changed in the books. They change only as she leaves
 // home or gets somewhere, and then in just one way.
-spec fn Worker.accounts_for(
+pub spec fn Worker.accounts_for(
   self,
   before: Habitat,
   now: Colony,
@@ -158,6 +158,7 @@ spec fn Worker.accounts_for(
   last_task: Task,
 ) -> Bool {
   was = before.colony
+  if not (ant < was.ants.size == now.ants.size) { return false }
   home = was.ants[ant].home
   match (last_task, @task) {
     (:indoors(_), :settling) => deeds.is_move(was, now, ant)
@@ -175,6 +176,7 @@ spec fn Worker.accounts_for(
       @is_at(place) and if was.litter > 0 { deeds.is_gathering(was, now, ant) } else { now == was }
     }
     (:climbing(tree), :descending(_)) => {
+      if tree >= before.forest.trees.size { return false }
       has_honeydew = before.forest.trees[tree].honeydew >= 1
       if has_honeydew { deeds.is_harvest(was, now, ant) } else { now == was }
     }

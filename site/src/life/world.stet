@@ -24,6 +24,8 @@ pub type World {
   claim @workers.size == @habitat.colony.ants.size
   // Each body agrees with its own entry, whoever has hatched or died.
   claim every ant, worker in @workers { worker.matches(ant, @habitat) }
+  // Only the passing of time changes the books.
+  claim every pub method except [step, run_for] { @habitat.colony == old @habitat.colony }
 
 pub fn World.new(seed: Int) -> World {
   var habitat = Habitat.new(seed, first_mound, first_headcount)
@@ -46,9 +48,52 @@ pub fn World.established(seed: Int) -> World {
 }
 
 pub fn World.step(edit self) {
-  for ant, edit worker in @workers { worker.step(ant, edit @habitat, step_seconds) }
+  // All that happens to the books is that each worker has her turn, and then a second may pass.
+  claim any walked: World {
+    walked.follows_by_turns(old self)
+      and if @steps % steps_a_second == 0 {
+        @has_carried_nothing_since(walked)
+      } else {
+        @habitat.colony == walked.habitat.colony and identical(@workers, walked.workers)
+      }
+  }
+
+  @take_turns()
+  spec walked = self
   @steps += 1
   if @steps % steps_a_second == 0 { @pass_a_second() }
+  prove walked.follows_by_turns(old self)
+  prove if @steps % steps_a_second == 0 { @has_carried_nothing_since(walked) }
+}
+
+fn World.take_turns(edit self) {
+  claim @follows_by_turns(old self)
+
+  spec var history: List<Habitat> = [@habitat]
+  for ant, edit worker in @workers {
+    invariant history.size == ant + 1
+    invariant identical(history[0], old @habitat) and identical(history[ant], @habitat)
+    invariant every done in 0..ant {
+      last_task = (old @workers)[done].task
+      @workers[done].accounts_for(history[done], history[done + 1].colony, done, last_task)
+    }
+
+    worker.step(ant, edit @habitat, step_seconds)
+    spec history += [@habitat]
+  }
+}
+
+// Whether each worker in turn has had one step, and nothing else has touched the books. `history`
+// has the habitat before each turn, and after the last.
+spec fn World.follows_by_turns(self, before: World) -> Bool {
+  any history: List<Habitat> {
+    history.size == @workers.size + 1 == before.workers.size + 1
+      and identical(history[0], before.habitat)
+      and identical(history[@workers.size], @habitat)
+      and every ant, worker in @workers {
+        worker.accounts_for(history[ant], history[ant + 1].colony, ant, before.workers[ant].task)
+      }
+  }
 }
 
 pub fn World.run_for(edit self, seconds: Size) {
@@ -56,7 +101,6 @@ pub fn World.run_for(edit self, seconds: Size) {
 }
 
 pub fn World.use_tool(edit self, tool: Tool, at: Vec2) -> Target? {
-  claim @habitat.colony == old @habitat.colony
   claim identical(@habitat.sites, old @habitat.sites) and identical(@workers, old @workers)
   claim @habitat.forest.has_trees_of(old @habitat.forest)
 
@@ -65,12 +109,7 @@ pub fn World.use_tool(edit self, tool: Tool, at: Vec2) -> Target? {
 
 // Everything but walking is slow enough to be done once a second.
 fn World.pass_a_second(edit self) {
-  // Only workers fetch and carry, so nothing is harvested, and no mound gains anything.
-  claim @habitat.colony.harvested == old @habitat.colony.harvested
-  claim every id, was in old @habitat.colony.mounds {
-    now = @habitat.colony.mounds[id]
-    now.food <= was.food and 0 <= was.needles - now.needles <= household.most_needles_lost(was)
-  }
+  claim @has_carried_nothing_since(old self)
 
   // A ruin stays a ruin, and its food spoils slowly enough for the neighbors to fetch it.
   claim every id, was in old @habitat.colony.mounds {
@@ -83,6 +122,21 @@ fn World.pass_a_second(edit self) {
   @habitat.roads.weather(1)
   @keep_house()
   @bury_the_dead()
+}
+
+// Only workers fetch and carry. So between their turns nothing is harvested, no mound gains
+// anything, and any ant who has a load had it already.
+spec fn World.has_carried_nothing_since(self, before: World) -> Bool {
+  has_no_gains = every id, was in before.habitat.colony.mounds {
+    now = @habitat.colony.mounds[id]
+    now.food <= was.food and 0 <= was.needles - now.needles <= household.most_needles_lost(was)
+  }
+
+  has_no_new_loads = every now, ant in @habitat.colony.ants {
+    ant.load == :nothing or any was in 0..before.workers.size { @has_kept(before, was, now) }
+  }
+
+  has_no_gains and has_no_new_loads and @habitat.colony.harvested == before.habitat.colony.harvested
 }
 
 fn World.keep_house(edit self) {
