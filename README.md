@@ -35,7 +35,8 @@ during a pause, unless you turn "Follow the colony" on, when it jumps straight t
   when it last budded.
 - **A mound in a clearing is content to have no neighbor,** if it's within the 170 units that were
   cleared, for the six minutes that the clearing lasts. It's still given up if it's idle, or has
-  fewer than 45 ants.
+  fewer than 45 ants. Clearing again within 57 units of a clearing's middle renews that one where it
+  is.
 - **"Start a new forest" asks first,** and says that this forest will be lost. The choice that keeps
   it has the focus, and Escape keeps it too.
 - **A rare collapse or standstill is acceptable.** Nothing steps in to prevent one.
@@ -78,10 +79,13 @@ These are **proved** of the world that keeps the books:
 - **Food and needles pass between mounds only when an ant carries them.** All that a whole step does
   to the books is to give each worker one turn, in which she may pick up one thing, put one down or
   move house, and then perhaps to do the once-a-second work, in which no mound gains anything and no
-  ant is handed a load. So anything else that moves a drop or a needle during a step fails a proof,
-  whatever it's called.
+  ant is handed a load. So any other way of moving a drop or a needle between mounds during a step
+  fails a proof, whatever it's called.
 - Using a tool changes no ant, no mound and nothing in the books. Nor can any other public method of
   `World` change the books, apart from `step` and `run_for`.
+- A new mound's time of grace starts just when the first of its own ants comes in, and no ant starts
+  it again. The mound doesn't decide to give up before then, or the next 50 times that it makes its
+  plans. That it makes them once a second is only tested, over ten minutes in each of three forests.
 - The figures that are handed to the page have the books' numbers of ants, mounds and needles, and
   give no visitors to a mound that has no neighbor.
 
@@ -101,15 +105,17 @@ how she got there.
 
 The rest is **only tested**: that ants go on foot, get where they're going and find their way home;
 that lists are drawn up each second, and ruins do get stripped; when and where mounds bud or are
-abandoned, and the count of each; the limits on tempting settlers; how fast ants eat and hatch;
+abandoned, and the count of each; that nine in ten outposts in distant clearings last two minutes;
+the limits on tempting settlers; that no tree stands in a mound; how fast ants eat and hatch;
 aphids, sunlight, roads, the tools and the pace; and that three forests each thrive and creep for
 twenty minutes. A colony has lean spells, and one that's cornered by drained trees can dwindle to
 its last few dozen. In three forests, a colony that's starved down to 60 is tested to grow back.
 
 The page's tests look in the picture for roads old and new, mounds, ruins, ants and their loads,
 trees, logs, shadows, clearings, sunbeams, stones, every kind of plant, butterflies and fireflies,
-and read the page's figures. They also work it by keyboard, and take its GPU away while it's in view
-and while it's hidden. It has only been run on Chromium's software GPU.
+and read the page's figures. They also work it by keyboard, tap and drag its panels, send the paused
+camera after the colony, and take its GPU away while it's in view and while it's hidden. It has only
+been run on Chromium's software GPU.
 
 ## The code
 | In site/src | |

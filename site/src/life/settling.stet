@@ -22,6 +22,14 @@ pub fn make_plans(edit habitat: Habitat, id: MoundId) {
   // Plans are only plans. Even giving a mound up leaves its food and needles where they are.
   claim habitat.colony == old habitat.colony
 
+  // It counts one more second since the first settler came, and gives nothing up in the first 50.
+  claim habitat.sites[id].occupied_for
+    == (old habitat.sites[id].occupied_for).map(seconds => seconds + 1)
+  claim if (old habitat.sites[id].occupied_for else 0) < 50 {
+    give_up never called
+      and (habitat.sites[id].plan is not :leaving(_) or old habitat.sites[id].plan is :leaving(_))
+  }
+
   habitat.sites[id].settled_for += 1
   if edit habitat.sites[id].occupied_for is some(seconds) { seconds += 1 }
   habitat.sites[id].recent_trade *= 1 - 1 / trade_memory

@@ -106,6 +106,22 @@ pub fn Worker.step(edit self, ant: Size, edit habitat: Habitat, seconds: F32) {
       or (id == old habitat.colony.ants[ant].home and @is_at(habitat.sites[id].at))
   }
 
+  // A mound that she founds has had no settler yet.
+  claim if (old habitat).colony.mounds[habitat.colony.ants[ant].home] == Mound {} {
+    habitat.sites[habitat.colony.ants[ant].home].occupied_for is none
+  }
+
+  // A mound's grace starts as the first of its own ants comes in, and doesn't start again.
+  claim every id, was in old habitat.sites {
+    now = habitat.sites[id].occupied_for
+    is_coming_in = @task is :indoors(_) and old @task is not :indoors(_)
+    if is_coming_in and id == habitat.colony.ants[ant].home {
+      now == some(was.occupied_for else 0)
+    } else {
+      now == was.occupied_for or old habitat.colony.mounds[id] == Mound {}
+    }
+  }
+
   // She climbs only a tree that she has walked to, and it loses a drop just when she harvests one.
   claim if @task is :climbing(tree) and @task != old @task { @is_at(habitat.forest.trees[tree].at) }
   claim habitat.forest.trees.size == old habitat.forest.trees.size
