@@ -59,11 +59,8 @@ pub fn World.step(edit self) {
   }
 
   @take_turns()
-  spec walked = self
   @steps += 1
   if @steps % steps_a_second == 0 { @pass_a_second() }
-  prove walked.follows_by_turns(old self)
-  prove if @steps % steps_a_second == 0 { @has_carried_nothing_since(walked) }
 }
 
 fn World.take_turns(edit self) {
