@@ -3,8 +3,8 @@
 
 html, body { margin: 0; height: 100%; overflow: hidden; background: #141c12; }
 .surface { touch-action: none; -webkit-user-select: none; user-select: none; pointer-events: auto; }
-.stage { cursor: crosshair; }
-canvas { position: fixed; inset: 0; width: 100%; height: 100%; }
+.stage { position: fixed; inset: 0; cursor: crosshair; }
+canvas { display: block; width: 100%; height: 100%; }
 .no-gpu { position: fixed; inset: 45% 0 auto; text-align: center; }
 
 .glass {
