@@ -17,7 +17,10 @@ roads behind.
   for a mound with none there already, and fewer than 32 mounds and ruins in the forest.
 - **Fell** a mound's trees and watch it lean on its neighbors, or **plant** new ones. A seedling
   is refused within 70 units of a mound, or of a place where settlers are about to found one.
-- **Tap a mound** to see its figures, and to pick out its own workers from the crowd.
+- **Tap a mound** to see its figures, and to pick out its own workers from the crowd. Its card says
+  who feeds it and whom it feeds, and a neighbor's name there opens that one's card.
+- **Press "Supplies", or S,** for a map of who feeds whom. While it's on, aim Aphids or Fell at a
+  tree, by mouse or keys, to see who depends on that tree.
 - Drag, scroll or pinch to look around, pause, or run at up to 12 times the speed. The field guide
   lists the keys, which can aim and use the tools too, and can start a new forest.
 - A tap on a panel uses no tool, and the tool's ring doesn't show there. You can drag and zoom from
@@ -41,6 +44,20 @@ during a pause, unless you turn "Follow the colony" on, when it jumps straight t
   it has the focus, and Escape keeps it too.
 - **A rare collapse or standstill is acceptable.** Nothing steps in to prevent one.
 - **Food and needles pass between mounds only when an ant carries them.**
+- **Every drop that's brought home is counted once,** as it's put down, for the mound that got it and
+  the tree or mound where it was picked up, whatever has become of that since. Every supply figure
+  is the exact count for the forest's last 60 whole seconds.
+- **The cards and the map agree.** A card lists every neighbor in each direction, with the largest
+  first and ties in alphabetical order. The map has an arrow where one way beats the other by 5
+  drops or more, and a line where a tree gave 5 or more. With a card open, it has only that mound's.
+  No label covers a sign, and taps go through the map.
+- **Looking changes nothing in the forest.** The map starts off, and then stays as you set it, even
+  in a new forest.
+- **A ruin has a sign and a card** until its last drop and needle are gone. Only its sign says
+  "(ruin)". It isn't one of the "Mounds", the camera doesn't follow it, and a tap on its hump uses
+  the tool. Once it has gone, cards and trees' notes list it as "(gone)" until its deliveries are a
+  minute old, and it has no arrow or line. A later mound inherits nothing, even if it has the same
+  name.
 
 ## What's proved, and what's tested
 The colony's books are whole numbers, which only site/src/life/colony.stet can change. These are
