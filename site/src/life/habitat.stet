@@ -4,6 +4,7 @@ import shading { Vec2 }
 import ./colony { Colony, Headcount, MoundId, most_mounds }
 import ./forest { Forest }
 import ./land { distance }
+import ./ledger { Ledger, Serial }
 import ./roads { Roads }
 import ./site { Errand, Site }
 
@@ -16,6 +17,7 @@ pub data Habitat {
   forest: Forest,
   roads: Roads,
   rng: Rng,
+  ledger: Ledger = Ledger(),
   founded: Size = 0,
   abandoned: Size = 0,
   latest_events: List<Event> = [],
@@ -26,8 +28,9 @@ const events_kept = 3
 pub fn Habitat.new(seed: Int, first_mound: Vec2, headcount: Headcount) -> Habitat {
   var rng = random.new(seed)
   forest = Forest.new(edit rng, first_mound)
-  var sites = List.filled(most_mounds, Site { at: first_mound, name: "", plan: :deserted })
-  sites[0] = Site { at: first_mound, name: site.name_for(0), occupied_for: 0 }
+  serial = Serial(0)
+  var sites = List.filled(most_mounds, Site { at: first_mound, serial, name: "", plan: :deserted })
+  sites[0] = Site { at: first_mound, serial, name: site.name_for(serial), occupied_for: 0 }
   var habitat = Habitat { colony: Colony.new(headcount), sites, forest, roads: Roads(), rng }
   habitat.survey(0)
   habitat

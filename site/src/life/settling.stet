@@ -3,6 +3,7 @@ import shading { Vec2 }
 import ./colony { MoundId }
 import ./habitat { Habitat }
 import ./land { distance }
+import ./ledger { Serial }
 import ./scouting
 import ./site { Site }
 
@@ -185,7 +186,8 @@ fn found(edit habitat: Habitat, ant: Size, at: Vec2) -> MoundId? {
   // The id's last mound may have been left bare so lately that nobody has noticed.
   desert(edit habitat, id)
   habitat.founded += 1
-  habitat.sites[id] = Site { at, name: site.name_for(habitat.founded) }
+  serial = Serial(habitat.founded)
+  habitat.sites[id] = Site { at, serial, name: site.name_for(serial) }
   habitat.survey(id)
   habitat.record(:founded(habitat.sites[id].name, habitat.sites[parent].name))
   id

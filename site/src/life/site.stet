@@ -1,6 +1,7 @@
 // What there is to a mound besides its books: where it stands, and what its ants have been doing.
 import shading { Vec2, sqrt }
 import ./colony { Mound, MoundId }
+import ./ledger { Serial }
 
 // Workers go no farther from home than this for a tree, or for a neighboring mound.
 pub const tree_reach: F32 = 220
@@ -20,6 +21,7 @@ pub type Plan =
 
 pub data Site {
   at: Vec2,
+  serial: Serial,
   name: Text,
   plan: Plan = :staying,
   settled_for: F32 = 0,        // The seconds since it was founded, budded or deserted.
@@ -53,6 +55,7 @@ const last_words: [Str; _] = [
 ]
 
 // The two lists' sizes have no common factor, so every pair is used before any comes round again.
-pub fn name_for(number: Size) -> Text {
+pub fn name_for(serial: Serial) -> Text {
+  number = Int(serial)
   "{first_words[number % first_words.size]} {last_words[number % last_words.size]}"
 }

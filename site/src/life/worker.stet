@@ -6,6 +6,7 @@ import ./colony { Ant, Colony, Mound, MoundId }
 import ./deeds
 import ./habitat { Habitat }
 import ./land { distance, random_around, random_between }
+import ./ledger { Source }
 import ./settling
 import ./site { Errand }
 
@@ -23,7 +24,8 @@ pub type Task =
   | settling
 
 // `height` is how far up a trunk she is. `quirk` is a random number from 0.0 to 1.0 that sets her
-// apart from her sisters. `last_step` lets her be drawn between two steps.
+// apart from her sisters. `last_step` lets her be drawn between two steps. `source` is where she
+// picked up the drop that she's carrying.
 pub data Worker {
   at: Vec2,
   heading: Vec2 = vec2(1, 0),
@@ -31,6 +33,7 @@ pub data Worker {
   last_step: Vec2 = Vec2.zero(),
   task: Task,
   favorite: Errand? = none,
+  source: Source? = none,
   quirk: F32,
   seconds_to_live: F32 = 200,
 }
@@ -259,6 +262,7 @@ fn Worker.arrive(edit self, ant: Size, errand: Errand, edit habitat: Habitat) {
     :neighbor(id) => {
       if habitat.colony.take_food(ant, id) {
         habitat.sites[id].recent_trade += 1
+        @source = :mound(habitat.sites[id].serial)
       } else {
         @favorite = none
       }
@@ -277,6 +281,7 @@ fn Worker.climb(edit self, ant: Size, index: Size, edit habitat: Habitat, second
 
   if tree.milk() and habitat.colony.harvest(ant) {
     habitat.sites[habitat.colony.ants[ant].home].recent_trade += 1
+    @source = :tree(index)
   } else {
     @favorite = none
   }
@@ -301,6 +306,10 @@ fn Worker.come_home(edit self, ant: Size, edit habitat: Habitat) {
   entry = habitat.colony.ants[ant]
   if entry.load == :food { habitat.sites[entry.home].news = @favorite }
   habitat.colony.unload(ant)
+  if @source.take() is some(from) {
+    habitat.ledger.record(from, habitat.sites[entry.home].serial)
+  }
+
   habitat.sites[entry.home].welcome()
   if habitat.colony.mounds[entry.home].food == 0 { @seconds_to_live -= cost_of_hunger }
   @task = :indoors(random_between(edit habitat.rng, 0.5, 4))

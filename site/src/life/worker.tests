@@ -150,3 +150,57 @@ test "a new mound has no needle until its founder has carried one there" {
   expect habitat.colony.mounds[1] == Mound { residents: 1, needles: 1 }
   expect habitat.colony.litter == litter
 }
+
+// Has ant 0 set out on an errand, and returns her as soon as she has a drop.
+fn fetch_drop(edit habitat: Habitat, errand: Errand) -> Worker {
+  var worker = Worker { at: first_home, task: :going(errand), favorite: errand, quirk: 0.5 }
+  for _ in 0..400 {
+    worker.step(0, edit habitat, 0.1)
+    if habitat.colony.ants[0].load == :food { return worker }
+  }
+
+  panic("she found no food")
+}
+
+// Returns all that's in the ledger once she's home. Nothing may be in it before then.
+fn bring_home(take worker: Worker, edit habitat: Habitat) -> List<(Source, Text)> {
+  for _ in 0..400 {
+    if worker.task is :indoors(_) { break }
+    habitat.ledger.close_second()
+    expect habitat.ledger.last_minute.is_empty()
+    worker.step(0, edit habitat, 0.1)
+  }
+
+  habitat.ledger.close_second()
+  habitat.ledger.last_minute.map(drop => (drop.from, site.name_for(drop.to)))
+}
+
+test "a ruin's last drop counts as that ruin's, though a new mound has its id by then" {
+  var habitat = with_ruin(1)
+  (habitat.founded, habitat.sites[1].serial) = (1, ledger.Serial(1))
+  worker = fetch_drop(edit habitat, :neighbor(1))
+  habitat.sites[0].plan = :budding(vec2(850, 650), 1)
+  expect settling.enlist(edit habitat, 2) and habitat.colony.ants[2].home == 1
+  expect habitat.sites[1].serial == ledger.Serial(2)
+  expect bring_home(worker, edit habitat) == [(:mound(ledger.Serial(1)), "Needle Hill")]
+}
+
+test "a drop counts as its tree's, though that's felled while she carries it" {
+  var habitat = bare_habitat()
+  habitat.forest.trees.push(Tree { at: vec2(780, 520), species: :pine, growth: 1, honeydew: 1 })
+  worker = fetch_drop(edit habitat, :tree(0))
+  habitat.forest.trees[0].fell()
+  expect bring_home(worker, edit habitat) == [(:tree(0), "Needle Hill")]
+}
+
+test "needles and empty trips aren't deliveries, even just after one" {
+  var habitat = with_ruin(1)
+  var worker = fetch_drop(edit habitat, :neighbor(1))
+  for errand in [Errand.neighbor(1), Errand.needles(vec2(650, 650))] {
+    while worker.task is not :indoors(_) { worker.step(0, edit habitat, 0.1) }
+    worker.task = :going(errand)
+  }
+
+  while worker.task is not :indoors(_) { worker.step(0, edit habitat, 0.1) }
+  expect habitat.colony.mounds[0].food == 1 and habitat.ledger.this_second.size == 1
+}

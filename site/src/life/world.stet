@@ -119,6 +119,7 @@ fn World.pass_a_second(edit self) {
   @habitat.roads.weather(1)
   @keep_house()
   @bury_the_dead()
+  @habitat.ledger.close_second()
 }
 
 // Only workers fetch and carry. So between their turns nothing is harvested, no mound gains
