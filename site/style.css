@@ -65,7 +65,8 @@ dt { font-weight: 400; color: #c4c8b0; }
   will-change: translate;
   pointer-events: auto;
 }
-.sign[aria-pressed="true"] { background: #145a86; }
+.sign.ruin { z-index: -1; padding-block: 1px 2px; font-style: italic; font-weight: 400; color: #cfd4bc; background: rgb(20 27 17 / 0.55); }
+.sign[aria-pressed="true"] { color: #f8f2e0; background: #145a86; }
 .gauge { position: absolute; inset: auto 0 0; height: 3px; background: #ffb62e; transform-origin: left; }
 
 .sight {
@@ -83,7 +84,7 @@ dt { font-weight: 400; color: #c4c8b0; }
 
 .mound-card { position: fixed; top: 14px; right: 14px; width: 250px; padding: 10px 16px 12px; font-size: 13px; }
 .mound-card header { display: flex; justify-content: space-between; align-items: center; }
-.mound-card p { margin: 0 0 6px; color: #8fd4ff; }
+.doing { margin: 0 0 6px; color: #8fd4ff; }
 .mound-card dl { display: block; }
 .mound-card dl div { display: flex; justify-content: space-between; }
 

@@ -37,6 +37,20 @@ pub fn Viewing.watch_for(self, time: Duration, speed: Str = "Normal speed") {
   wait(300ms)
 }
 
+// Plays until the forest is half way through this second, and pauses. Each frame takes a quarter of
+// a second, so that the page keeps step with the test's world.
+pub fn Viewing.play_until(edit self, second: Int) {
+  @tab.set_frame_rate(4)
+  wait(500ms)
+  for (key, half_seconds) in [("3", 12), ("1", 1)] {
+    rounds = (second * 2 + 1 - @world.steps / 5) / half_seconds
+    @tab.press(key)
+    wait(500ms * rounds)
+    @tab.press("p")
+    for _ in 0..rounds * half_seconds * 5 { @world.step() }
+  }
+}
+
 // Stops the camera from drifting away from the test's copy of it.
 pub fn Viewing.hold_still(self) { @tab.click("Follow the colony") }
 

@@ -38,6 +38,18 @@ pub fn Habitat.new(seed: Int, first_mound: Vec2, headcount: Headcount) -> Habita
 
 pub fn Habitat.is_lived_in(self, id: MoundId) -> Bool { @colony.mounds[id].residents > 0 }
 
+// Whether there's a mound or a ruin with this id.
+pub fn Habitat.is_there(self, id: MoundId) -> Bool { @colony.mounds[id] != colony.Mound {} }
+
+// This is none once nothing is left of that mound.
+pub fn Habitat.id_of(self, serial: Serial) -> MoundId? {
+  for id, place in @sites {
+    if place.serial == serial and @is_there(id) { return id }
+  }
+
+  none
+}
+
 pub fn Habitat.is_in_reach(self, id: MoundId, from: MoundId) -> Bool {
   distance(@sites[from].at, @sites[id].at) < site.neighbor_reach
 }

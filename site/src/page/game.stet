@@ -1,6 +1,6 @@
 // The world, together with what the viewer has been doing to it.
 import shading { Camera2d, Vec2 }
-import ../life/colony { MoundId }
+import ../life/ledger { Serial }
 import ../life/tools { Tool }
 import ../life/world { World, step_seconds }
 import ../look/rings { Ring }
@@ -45,7 +45,7 @@ pub fn Game.use_tool(edit self, tool: Tool, at: Vec2) -> Bool {
 }
 
 // `pointer` is where on the land the viewer is holding the tool.
-pub fn Game.shot(self, camera: Camera2d, tool: Tool, pointer: Vec2?, chosen: MoundId?) -> Shot {
+pub fn Game.shot(self, camera: Camera2d, tool: Tool, pointer: Vec2?, chosen: Serial?) -> Shot {
   var marks = @ripples.map(((ring, age)) => ring.spread(age / ripple_seconds))
   if pointer is some(at)
       and @world.habitat.mound_under(at) is none
@@ -53,7 +53,8 @@ pub fn Game.shot(self, camera: Camera2d, tool: Tool, pointer: Vec2?, chosen: Mou
     marks.push(ring_around(target, tool))
   }
 
-  Shot { camera, time: @time, step_progress: @unspent / step_seconds, rings: marks, chosen }
+  id = if chosen is some(serial) { @world.habitat.id_of(serial) } else { none }
+  Shot { camera, time: @time, step_progress: @unspent / step_seconds, rings: marks, chosen: id }
 }
 
 fn ring_around(target: tools.Target, tool: Tool) -> Ring {

@@ -1,6 +1,6 @@
 // The tool that the viewer is holding, and where they've used it.
 import shading { Vec2 }
-import ../life/colony { MoundId }
+import ../life/ledger { Serial }
 import ../life/tools { Tool }
 
 pub var tool = Tool.aphids
@@ -14,15 +14,15 @@ pub var is_aimed_by_keys = false
 // Whether the mouse is over a panel, where the tool would do nothing.
 pub var is_covered = false
 
-// The mound that the viewer is looking into.
-pub var chosen: MoundId? = none
+// The mound or ruin that the viewer is looking into.
+pub var chosen: Serial? = none
 
 // The taps that the world hasn't heard about yet.
 var taps: List<(Tool, Vec2)> = []
 
 pub fn pick_up(next: Tool) { @tool = next }
 
-pub fn choose(mound: MoundId?) { @chosen = mound }
+pub fn choose(mound: Serial?) { @chosen = mound }
 
 pub fn hover(at: (F64, F64)?, is_covered: Bool = false) {
   (@pointer, @is_aimed_by_keys, @is_covered) = (at, false, is_covered)

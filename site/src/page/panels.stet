@@ -17,7 +17,7 @@ pub view Masthead() {
       <h1>"The Wood Ants’ Suburbs"</h1>
       <dl class="tally">
         <Figure label="Ants" value={report.ants.with_commas()}/>
-        <Figure label="Mounds" value="{report.suburbs.size}"/>
+        <Figure label="Mounds" value="{report.mounds}"/>
         <Figure label="Founded" value="{report.founded}"/>
         <Figure label="Abandoned" value="{report.abandoned}"/>
       </dl>
@@ -32,22 +32,25 @@ view Figure(label: Str, value: Str) {
   <div><dt>{label}</dt><dd>{value}</dd></div>
 }
 
-// A name under each mound, with a gauge of its food for each resident.
+// A name under each mound, with a gauge of its food for each resident. A ruin has no gauge.
 pub view Signs() {
   <div class="signs" on.wheel.prevent={viewpoint.hear_wheel(event)}>
     for suburb in session.report.suburbs {
       (x, y) = viewpoint.camera.to_window(suburb.foot)
       <button
         class="plain sign"
+        class.ruin={suburb.is_ruin()}
         style.translate="{x.round()}px {y.round()}px"
-        aria-pressed={hand.chosen == suburb.id}
-        on.click={hand.choose(if hand.chosen == suburb.id { none } else { suburb.id })}
+        aria-pressed={hand.chosen == suburb.serial}
+        on.click={hand.choose(if hand.chosen == suburb.serial { none } else { suburb.serial })}
       >
-        {suburb.name}
-        <span
-          class="gauge"
-          style.scale="{(suburb.stock / full_stock * 100).to_int_clamped(0, 100)}% 1"
-        ></span>
+        {suburb.sign()}
+        if not suburb.is_ruin() {
+          <span
+            class="gauge"
+            style.scale="{(suburb.stock / full_stock * 100).to_int_clamped(0, 100)}% 1"
+          ></span>
+        }
       </button>
     }
   </div>
@@ -68,15 +71,20 @@ pub view MoundCard(suburb: Suburb) {
         <Icon name={icons.x}/>
       </button>
     </header>
-    <p>{suburb.doing}</p>
+    <p class="doing">{suburb.doing}</p>
     <dl>
-      <Figure label="Residents, marked in blue" value={suburb.residents.with_commas()}/>
-      <Figure label="Foraging at trees" value="{suburb.at_trees}"/>
-      <Figure label="Foraging at neighbors" value="{suburb.at_neighbors}"/>
-      <Figure label="Neighbors foraging here" value="{suburb.visitors}"/>
-      <Figure label="Food per resident" value={suburb.stock.to_fixed(2)}/>
-      <Figure label="Needles" value={suburb.needles.with_commas()}/>
-      <Figure label="Sunlight" value="{(suburb.sunlight * 100).to_fixed(0)}%"/>
+      if suburb.is_ruin() {
+        <Figure label="Food left" value={suburb.food.with_commas()}/>
+        <Figure label="Needles left" value={suburb.needles.with_commas()}/>
+      } else {
+        <Figure label="Residents, marked in blue" value={suburb.residents.with_commas()}/>
+        <Figure label="Foraging at trees" value="{suburb.at_trees}"/>
+        <Figure label="Foraging at neighbors" value="{suburb.at_neighbors}"/>
+        <Figure label="Neighbors foraging here" value="{suburb.visitors}"/>
+        <Figure label="Food per resident" value={suburb.stock.to_fixed(2)}/>
+        <Figure label="Needles" value={suburb.needles.with_commas()}/>
+        <Figure label="Sunlight" value="{(suburb.sunlight * 100).to_fixed(0)}%"/>
+      }
     </dl>
   </aside>
 }

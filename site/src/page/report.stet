@@ -1,17 +1,20 @@
 // The colony in words and figures.
 import shading { Vec2, vec2 }
-import ../life/colony { MoundId }
+import ../life/colony { Mound, MoundId }
 import ../life/habitat { Event, Habitat }
+import ../life/ledger { Serial }
 import ../life/settling
 import ../life/site
 import ../life/world { World }
 
-// `foot` is the front edge of the mound, and `stock` is its drops of food for each resident.
+// A mound or a ruin. `foot` is its front edge, and `stock` is its drops of food for each resident.
 pub data Suburb {
-  key id: MoundId,
+  key serial: Serial,
+  id: MoundId,
   name: Text,
   foot: Vec2,
   residents: Size,
+  food: Size,
   stock: F32,
   needles: Size,
   sunlight: F32,
@@ -21,9 +24,16 @@ pub data Suburb {
   visitors: Size = 0,      // Other mounds' workers who forage here.
 }
 
-// The news has the latest first.
+pub fn Suburb.is_ruin(self) -> Bool { @residents == 0 }
+
+pub fn Suburb.sign(self) -> Text {
+  if @is_ruin() { "{@name} (ruin)" } else { @name }
+}
+
+// `mounds` leaves out the ruins. The news has the latest first.
 pub data Report {
   ants: Size = 0,
+  mounds: Size = 0,
   founded: Size = 0,
   abandoned: Size = 0,
   suburbs: List<Suburb> = [],
@@ -31,13 +41,16 @@ pub data Report {
 }
 
 pub fn report_on(world: World) -> Report {
-  // It lists the mounds that are lived in, with the ants and needles that the books give them.
+  // It lists every mound and ruin, with the ants, food and needles that the books give them.
   spec mounds = world.habitat.colony.mounds
   claim result.ants == world.workers.size
-  claim result.suburbs.size == mounds.count(mound => mound.residents > 0)
+  claim result.mounds == mounds.count(mound => mound.residents > 0)
+  claim result.suburbs.size == mounds.count(mound => mound != Mound {})
   claim every suburb in result.suburbs {
-    suburb.residents == mounds[suburb.id].residents > 0
-      and suburb.needles == mounds[suburb.id].needles
+    mound = mounds[suburb.id]
+    mound != Mound {}
+      and mound == Mound { residents: suburb.residents, food: suburb.food, needles: suburb.needles }
+      and suburb.serial == world.habitat.sites[suburb.id].serial
   }
 
   claim result.suburbs.sum(suburb => suburb.residents) == result.ants
@@ -46,16 +59,22 @@ pub fn report_on(world: World) -> Report {
   for id in 0..colony.most_mounds {
     invariant suburbs.sum(suburb => suburb.residents) == mounds[..id].sum(mound => mound.residents)
 
-    if world.habitat.is_lived_in(id) { suburbs.push(suburb_of(world, id)) }
+    if world.habitat.is_there(id) { suburbs.push(suburb_of(world, id)) }
   }
 
   Report {
     ants: world.habitat.colony.ants.size,
+    mounds: world.habitat.colony.mounds.count(mound => mound.residents > 0),
     founded: world.habitat.founded,
     abandoned: world.habitat.abandoned,
     suburbs,
     news: world.habitat.latest_events.reversed().map(headline),
   }
+}
+
+// This is none for a ruin that has gone.
+pub fn Report.find(self, serial: Serial) -> read Suburb? {
+  @suburbs.first_where(suburb => suburb.serial == serial)
 }
 
 fn suburb_of(world: World, id: MoundId) -> Suburb {
@@ -66,10 +85,12 @@ fn suburb_of(world: World, id: MoundId) -> Suburb {
 
   (mound, place) = (world.habitat.colony.mounds[id], world.habitat.sites[id])
   var suburb = Suburb {
+    serial: place.serial,
     id,
     name: place.name,
     foot: place.at + vec2(0, site.radius_of(mound) * 0.62),
     residents: mound.residents,
+    food: mound.food,
     stock: site.stock_of(mound),
     needles: mound.needles,
     sunlight: place.sunlight,
@@ -94,7 +115,9 @@ fn suburb_of(world: World, id: MoundId) -> Suburb {
 }
 
 fn doing(habitat: Habitat, id: MoundId) -> Text {
-  match habitat.sites[id].plan {
+  // Its plan may be up to a second behind its last ant.
+  plan = if habitat.is_lived_in(id) { habitat.sites[id].plan } else { :deserted }
+  match plan {
     :budding(_, _) => "Mustering settlers"
     :sending(to, _) => "Sending settlers to {habitat.sites[to].name}"
     :leaving(to) => "Leaving for {habitat.sites[to].name}"

@@ -26,7 +26,7 @@ var gpus_lost = 0
 
 pub var has_gpu: Bool? = none
 pub var report = Report {}
-pub live chosen_suburb = @report.suburbs.first_where(suburb => suburb.id == hand.chosen)
+pub live chosen_suburb = @report.suburbs.first_where(suburb => suburb.serial == hand.chosen)
 
 pub fn show_on(canvas: HTMLCanvasElement) { @screen = canvas }
 
@@ -96,7 +96,7 @@ fn advance(edit game: Game, seconds: F32) {
 // A tap on a mound looks into it, whichever tool is in hand.
 fn hear_tap(edit game: Game, tool: Tool, at: Vec2) {
   if game.world.habitat.mound_under(at) is some(id) {
-    hand.choose(id)
+    hand.choose(game.world.habitat.sites[id].serial)
   } else if not game.use_tool(tool, at) {
     toasts.show(manual_for(tool).refusal, duration: 2s)
   }
