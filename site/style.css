@@ -15,14 +15,22 @@ canvas { display: block; width: 100%; height: 100%; }
   box-shadow: 0 4px 18px rgb(0 0 0 / 0.3);
 }
 
-.toolbar {
+/* The card gets the height that the controls leave. */
+.card-and-controls {
   position: fixed;
-  inset: auto 14px 14px;
+  inset: 14px;
+  display: flex;
+  flex-direction: column;
+  gap: 8px;
+  pointer-events: none;
+}
+
+.toolbar {
+  margin-top: auto;
   display: grid;
   grid-template: "hint hint hint" "pace tools views" / 1fr auto 1fr;
   align-items: end;
   gap: 8px;
-  pointer-events: none;
 }
 .toolbar [role="group"] { display: flex; gap: 2px; padding: 4px; pointer-events: auto; }
 .toolbar button { color: inherit; border-radius: 10px; }
@@ -82,11 +90,40 @@ dt { font-weight: 400; color: #c4c8b0; }
   pointer-events: none;
 }
 
-.mound-card { position: fixed; top: 14px; right: 14px; width: 250px; padding: 10px 16px 12px; font-size: 13px; }
-.mound-card header { display: flex; justify-content: space-between; align-items: center; }
+.mound-card {
+  align-self: end;
+  display: flex;
+  flex-direction: column;
+  width: 250px;
+  min-height: 0;
+  overflow: hidden;
+  font-size: 13px;
+  pointer-events: auto;
+}
+.mound-card header { display: flex; justify-content: space-between; align-items: center; padding: 10px 16px 0; }
+#figures {
+  padding: 0 16px 12px;
+  overflow-y: auto;
+  overscroll-behavior: contain;
+  scrollbar-width: thin;
+  scrollbar-color: #8b9078 transparent;
+  outline-offset: -3px;
+  border-radius: 0 0 14px 14px;
+}
 .doing { margin: 0 0 6px; color: #8fd4ff; }
 .mound-card dl { display: block; }
-.mound-card dl div { display: flex; justify-content: space-between; }
+.mound-card dl div { display: flex; flex-wrap: wrap; justify-content: space-between; gap: 0; }
+.mound-card h3 { margin: 8px 0 2px; padding-top: 7px; border-top: 1px solid rgb(243 238 220 / 0.14); font-size: 11px; font-weight: 400; color: #aab098; }
+.supplies div + div { margin-top: 4px; }
+.supplies dt, .supplies dt + dd { font-weight: 600; color: #ffe2a6; }
+.shares { width: 100%; }
+.shares ul, .shares li { margin: 0; padding: 0; list-style: none; }
+.share { display: flex; justify-content: space-between; gap: 12px; width: 100%; padding: 1px 0 1px 12px; font: inherit; color: inherit; border-radius: 5px; }
+button.share { cursor: pointer; }
+button.share :first-child { text-decoration: underline rgb(243 238 220 / 0.35); text-underline-offset: 3px; }
+button.share:hover { background: rgb(243 238 220 / 0.12); }
+.share.gone { font-style: italic; color: #aab098; }
+@media (pointer: coarse) { .mound-card .share { padding-block: 6px; } }
 
 .guide { width: min(38rem, 100% - 2rem); font-size: 14px; }
 .guide ul { margin: 0 0 12px; padding-left: 1.2em; }
@@ -98,9 +135,18 @@ dt { font-weight: 400; color: #c4c8b0; }
   .masthead { top: 8px; left: 8px; width: min(300px, 100% - 16px); padding: 8px 12px; }
   .masthead h1 { font-size: 17px; }
   .news li + li { display: none; }
-  .mound-card { top: 8px; right: 8px; width: min(360px, 100% - 16px); background: #141b11; }
-  .toolbar { inset: auto 8px 8px; grid-template: "hint hint" "tools tools" "pace views" / 1fr auto; gap: 6px; }
+  .card-and-controls { inset: 8px; }
+  .mound-card { width: min(360px, 100%); background: #141b11; }
+  .toolbar { grid-template: "hint hint" "tools tools" "pace views" / 1fr auto; gap: 6px; }
   .toolbar button:not(.icon) { padding-inline: 9px; }
   .tools { justify-self: center; }
   .toasts { --toasts-inset: auto 8px 170px auto; }
+}
+
+@media (width < 820px) and (orientation: portrait) {
+  .mound-card { max-height: calc(50dvh - 8px); }
+}
+
+@media (width < 340px) {
+  .toolbar button:not(.icon) { padding-inline: 6px; }
 }

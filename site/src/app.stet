@@ -6,9 +6,10 @@ import ./life/colony { Colony }
 import ./life/tree { Tree }
 import ./life/worker { Worker }
 import ./life/world { World }
+import ./page/card { MoundCard }
 import ./page/commands
 import ./page/guide { Guide }
-import ./page/panels { Masthead, MoundCard, Sight, Signs }
+import ./page/panels { Masthead, Sight, Signs }
 import ./page/session
 import ./page/stage { Stage }
 import ./page/toolbar { Toolbar }
@@ -40,8 +41,10 @@ view Page() {
     } else {
       <Signs/>
       <Masthead/>
-      if session.chosen_suburb is some(suburb) { <MoundCard suburb={suburb}/> }
-      <Toolbar/>
+      <div class="card-and-controls">
+        if session.chosen_suburb is some(suburb) { <MoundCard suburb={suburb}/> }
+        <Toolbar/>
+      </div>
       <Sight/>
     }
     if commands.shows_guide { <Guide/> }

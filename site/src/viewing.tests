@@ -93,6 +93,14 @@ pub fn Viewing.color_at(self, at: Vec2) -> TestColor {
   @tab.color_at(css("canvas"), x, y)
 }
 
+// The open card's three totals.
+pub fn Viewing.totals(self) -> List<Text> { @tab.texts(css(".supplies dt + dd")) }
+
+// The open card's rows under "From neighbors" or "To neighbors".
+pub fn Viewing.rows(self, heading: Str) -> Text {
+  @tab.texts(css("ul[aria-label='{heading}'] li")).join(", ")
+}
+
 pub fn brightness(color: TestColor) -> Int { (color.r + color.g + color.b) / 3 }
 
 // The average brightness of ten of these places, spread through the list.

@@ -1,7 +1,5 @@
 // What the page says about the colony.
-import icons { Icon }
 import ./hand
-import ./report { Suburb }
 import ./session
 import ./stage { Surface }
 import ./viewpoint
@@ -28,7 +26,7 @@ pub view Masthead() {
   </header>
 }
 
-view Figure(label: Str, value: Str) {
+pub view Figure(label: Str, value: Str) {
   <div><dt>{label}</dt><dd>{value}</dd></div>
 }
 
@@ -61,30 +59,4 @@ pub view Sight() {
   if hand.is_aimed_by_keys and hand.pointer is some((x, y)) {
     <div class="sight" style.translate="{x.round()}px {y.round()}px"></div>
   }
-}
-
-pub view MoundCard(suburb: Suburb) {
-  <aside class="glass mound-card" aria-label="The chosen mound">
-    <header>
-      <h2>{suburb.name}</h2>
-      <button class="ghost icon small" aria-label="Close" on.click={hand.choose(none)}>
-        <Icon name={icons.x}/>
-      </button>
-    </header>
-    <p class="doing">{suburb.doing}</p>
-    <dl>
-      if suburb.is_ruin() {
-        <Figure label="Food left" value={suburb.food.with_commas()}/>
-        <Figure label="Needles left" value={suburb.needles.with_commas()}/>
-      } else {
-        <Figure label="Residents, marked in blue" value={suburb.residents.with_commas()}/>
-        <Figure label="Foraging at trees" value="{suburb.at_trees}"/>
-        <Figure label="Foraging at neighbors" value="{suburb.at_neighbors}"/>
-        <Figure label="Neighbors foraging here" value="{suburb.visitors}"/>
-        <Figure label="Food per resident" value={suburb.stock.to_fixed(2)}/>
-        <Figure label="Needles" value={suburb.needles.with_commas()}/>
-        <Figure label="Sunlight" value="{(suburb.sunlight * 100).to_fixed(0)}%"/>
-      }
-    </dl>
-  </aside>
 }

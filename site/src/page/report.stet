@@ -2,7 +2,7 @@
 import shading { Vec2, vec2 }
 import ../life/colony { Mound, MoundId }
 import ../life/habitat { Event, Habitat }
-import ../life/ledger { Serial }
+import ../life/ledger { Delivery, Serial }
 import ../life/settling
 import ../life/site
 import ../life/world { World }
@@ -30,7 +30,7 @@ pub fn Suburb.sign(self) -> Text {
   if @is_ruin() { "{@name} (ruin)" } else { @name }
 }
 
-// `mounds` leaves out the ruins. The news has the latest first.
+// `mounds` leaves out the ruins. The news has the latest first. `deliveries` are the last minute's.
 pub data Report {
   ants: Size = 0,
   mounds: Size = 0,
@@ -38,6 +38,7 @@ pub data Report {
   abandoned: Size = 0,
   suburbs: List<Suburb> = [],
   news: List<Text> = [],
+  deliveries: List<Delivery> = [],
 }
 
 pub fn report_on(world: World) -> Report {
@@ -54,6 +55,7 @@ pub fn report_on(world: World) -> Report {
   }
 
   claim result.suburbs.sum(suburb => suburb.residents) == result.ants
+  claim result.deliveries == world.habitat.ledger.last_minute
 
   var suburbs = List<Suburb>()
   for id in 0..colony.most_mounds {
@@ -69,6 +71,7 @@ pub fn report_on(world: World) -> Report {
     abandoned: world.habitat.abandoned,
     suburbs,
     news: world.habitat.latest_events.reversed().map(headline),
+    deliveries: world.habitat.ledger.last_minute,
   }
 }
 

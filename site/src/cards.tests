@@ -1,0 +1,91 @@
+// The supply figures on a mound's card, as the page shows them.
+import test_tabs { BoundingBox, css, wait }
+import ./viewing
+
+with test_tabs
+
+test "a card says who feeds its mound and whom that feeds, and a pause holds the figures" {
+  set_time_limit(16m)
+  page = viewing.open()
+  page.tab.click("Needle Hill")
+  page.tab.set_frame_rate(4)
+  expect page.tab.texts(css(".supplies dt")) == ["From trees", "From neighbors", "To neighbors"]
+  for _ in 0..2 {
+    expect page.totals() == ["260", "309", "22"]
+    expect page.rows("From neighbors")
+      == "Bilberry End 78, Resin Green 63, Fern Rise 61, Lichen Park 40, Cone Cross 33, "
+        + "Moss Heights 29, Amber Row 5"
+    expect page.rows("To neighbors") == "Amber Row 11, Lichen Park 7, Cone Cross 3, Bilberry End 1"
+    wait(5s)
+  }
+}
+
+test "pressing a neighbor's name opens its card, by pointer or by keyboard" {
+  set_time_limit(16m)
+  page = viewing.open()
+  tab = page.tab
+  tab.click("Needle Hill")
+  if each(true, false) {
+    tab.click("Bilberry End 78")
+  } else {
+    tab.press_in("Bilberry End 78", "enter")
+  }
+
+  wait(50ms)
+  expect tab.texts(css(".mound-card h2")) == ["Bilberry End"]
+  expect page.totals() == ["389", "54", "148"]
+  expect page.rows("From neighbors")
+    == "Resin Green 37, Moss Heights 8, Amber Row 4, Cone Cross 4, Needle Hill 1"
+  expect page.rows("To neighbors").starts_with("Needle Hill 78, ")
+
+  // The keyboard carries on from the top of the new card.
+  tab.press("tab")
+  expect tab.is_focused("Resin Green 37")
+}
+
+test "a neighbor's name keeps the focus while the list is put in a new order" {
+  set_time_limit(16m)
+  var page = viewing.open()
+  page.tab.click("Needle Hill")
+  page.tab.focus("Bilberry End 1")
+  page.play_until(289)
+  expect page.tab.is_focused("Bilberry End 31")
+}
+
+fn is_within(inner: BoundingBox, outer: BoundingBox) -> Bool {
+  outer.x <= inner.x
+    and inner.x + inner.width <= outer.x + outer.width
+    and outer.y <= inner.y
+    and inner.y + inner.height <= outer.y + outer.height
+}
+
+test "a long card scrolls to every row, and leaves the controls and half an upright phone clear" {
+  set_time_limit(16m)
+  (width, height) = each((390, 800), (844, 390), (320, 568), (667, 375))
+  tab = viewing.open(width: width, height: height).tab
+  tab.press_in("Needle Hill", "enter")
+  window = BoundingBox { x: 0, y: 0, width: F64(width), height: F64(height) }
+  card = tab.bounding_box(css(".mound-card"))
+  expect is_within(card, window) and (width > height or card.height <= window.height / 2)
+  for control in tab.bounding_boxes(css(".toolbar .glass")) {
+    expect is_within(control, window) and not control.overlaps(card)
+  }
+
+  rows = css(".mound-card dt, .share")
+  var is_seen = List.filled(7 + 3 + 11, false)
+  expect tab.count(rows) == is_seen.size
+  for _ in 0..12 {
+    shown = tab.bounding_box(css("#figures"))
+    for k, row in tab.bounding_boxes(rows) {
+      if is_within(row, shown) and is_within(row, card) { is_seen[k] = true }
+    }
+
+    tab.scroll_by(css("#figures"), 0, 40)
+  }
+
+  expect is_seen.all(seen => seen) and is_within(tab.bounding_box("Close"), card)
+
+  // The next card starts at its top.
+  tab.click("Bilberry End 1")
+  expect is_within(tab.bounding_box(css(".doing")), tab.bounding_box(css("#figures")))
+}

@@ -1,0 +1,55 @@
+import ../life/watcher { Origin, Sighting, Watcher }
+import ./report { report_on }
+
+// How many of these drops went between a place and each mound, as "name count" in a card's order.
+fn listed(names: [Text]) -> List<Text> {
+  var counts = Map<Text, Int>()
+  for name in names { counts.get_or_insert(name, 0) += 1 }
+  counts
+    .map((name, drops) => (-drops, copy name))
+    .sorted()
+    .map(((fewer, name)) => "{name} {-fewer}")
+}
+
+fn rows_of(shares: [Share]) -> List<Text> { shares.map(share => "{share.name} {share.drops}") }
+
+fn expect_true_cards(report: Report, seen: [Sighting]) {
+  for suburb in report.suburbs {
+    card = supplies_of(report, suburb.serial)
+    got = seen.filter(drop => drop.to == suburb.name)
+    givers = got.filter_map(drop => if drop.from is :mound(name) { some(copy name) } else { none })
+    takers = seen.filter(drop => drop.from is :mound(name) and name == suburb.name)
+    expect card.from_trees + card.from_neighbors == got.size
+    expect card.from_neighbors == givers.size and rows_of(card.givers) == listed(givers)
+    expect card.to_neighbors == takers.size
+    expect rows_of(card.takers) == listed(takers.map(drop => copy drop.to))
+    for share in card.givers + card.takers {
+      expect share.is_gone == report.suburbs.all(other => other.name != share.name)
+    }
+  }
+}
+
+test "at every second for twenty minutes, the figures are the drops that were seen to be put down" {
+  set_time_limit(10m)
+  seed = each(1, 2, 3)
+  var watched = Watcher(seed)
+  for _ in 0..1200 {
+    watched.run_for(1)
+    expect_true_cards(report_on(watched.world), watched.last_minute())
+  }
+
+  // The ants have done just what they did before there was a ledger.
+  report = report_on(watched.world)
+  if seed == 1 {
+    expect (report.ants, report.founded, report.abandoned) == (1435, 36, 27)
+  }
+}
+
+test "two mounds that have the same name are kept apart" {
+  (first, namesake, taker) = (Serial(0), Serial(187), Serial(5))
+  deliveries: List<Delivery> =
+    [first, namesake, namesake].map(giver => Delivery { from: :mound(giver), to: taker, second: 0 })
+  report = Report { deliveries }
+  expect rows_of(supplies_of(report, taker).givers) == ["Needle Hill 2", "Needle Hill 1"]
+  expect supplies_of(report, first).to_neighbors == 1
+}
