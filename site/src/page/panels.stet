@@ -34,7 +34,7 @@ pub view Figure(label: Str, value: Str) {
 pub view Signs() {
   <div class="signs" on.wheel.prevent={viewpoint.hear_wheel(event)}>
     for suburb in session.report.suburbs {
-      (x, y) = viewpoint.camera.to_window(suburb.foot)
+      (x, y) = viewpoint.camera.to_window(suburb.foot())
       <button
         class="plain sign"
         class.ruin={suburb.is_ruin()}

@@ -7,12 +7,13 @@ import ../life/settling
 import ../life/site
 import ../life/world { World }
 
-// A mound or a ruin. `foot` is its front edge, and `stock` is its drops of food for each resident.
+// A mound or a ruin. `stock` is its drops of food for each resident.
 pub data Suburb {
   key serial: Serial,
   id: MoundId,
   name: Text,
-  foot: Vec2,
+  at: Vec2,
+  radius: F32,
   residents: Size,
   food: Size,
   stock: F32,
@@ -23,6 +24,9 @@ pub data Suburb {
   at_neighbors: Size = 0,  // Its workers who forage at another mound.
   visitors: Size = 0,      // Other mounds' workers who forage here.
 }
+
+// Its front edge.
+pub fn Suburb.foot(self) -> Vec2 { @at + vec2(0, @radius * 0.62) }
 
 pub fn Suburb.is_ruin(self) -> Bool { @residents == 0 }
 
@@ -39,6 +43,7 @@ pub data Report {
   suburbs: List<Suburb> = [],
   news: List<Text> = [],
   deliveries: List<Delivery> = [],
+  tree_feet: List<Vec2> = [],
 }
 
 pub fn report_on(world: World) -> Report {
@@ -72,6 +77,7 @@ pub fn report_on(world: World) -> Report {
     suburbs,
     news: world.habitat.latest_events.reversed().map(headline),
     deliveries: world.habitat.ledger.last_minute,
+    tree_feet: world.habitat.forest.trees.map(tree => tree.at),
   }
 }
 
@@ -91,7 +97,8 @@ fn suburb_of(world: World, id: MoundId) -> Suburb {
     serial: place.serial,
     id,
     name: place.name,
-    foot: place.at + vec2(0, site.radius_of(mound) * 0.62),
+    at: place.at,
+    radius: site.radius_of(mound),
     residents: mound.residents,
     food: mound.food,
     stock: site.stock_of(mound),

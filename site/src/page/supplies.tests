@@ -29,13 +29,44 @@ fn expect_true_cards(report: Report, seen: [Sighting]) {
   }
 }
 
+fn expect_true_map(report: Report, seen: [Sighting], chosen: Suburb?) {
+  var counts = Map<(Origin, Text), Int>()
+  for drop in seen { counts.get_or_insert((drop.from, drop.to), 0) += 1 }
+  names = report.suburbs.map(suburb => copy suburb.name)
+  var arrows = List<Text>(), lines = List<Text>()
+  for route, drops in counts {
+    (origin, to) = route
+    if not names.has(to) { continue }
+    is_shown = chosen is none or chosen?.name == to
+    match origin {
+      :tree(index) => {
+        if is_shown and drops >= 5 { lines.push("{index} to {to}") }
+      }
+      :mound(from) => {
+        lead = drops - (counts.get((:mound(to), from)) else 0)
+        if names.has(from) and (is_shown or chosen?.name == from) and lead >= 5 {
+          arrows.push("{from} to {to}, {lead}")
+        }
+      }
+    }
+  }
+
+  map = map_of(report, chosen?.serial)
+  expect map.lines.map(line => "{line.tree} to {line.to.name}").sorted() == lines.sorted()
+  expect map.arrows.map(arrow => "{arrow.from.name} to {arrow.to.name}, {arrow.drops}").sorted()
+    == arrows.sorted()
+}
+
 test "at every second for twenty minutes, the figures are the drops that were seen to be put down" {
   set_time_limit(10m)
   seed = each(1, 2, 3)
   var watched = Watcher(seed)
-  for _ in 0..1200 {
+  for second in 1..=1200 {
     watched.run_for(1)
-    expect_true_cards(report_on(watched.world), watched.last_minute())
+    (now, seen) = (report_on(watched.world), watched.last_minute())
+    expect_true_cards(now, seen)
+    expect_true_map(now, seen, none)
+    expect_true_map(now, seen, now.suburbs[second % now.suburbs.size])
   }
 
   // The ants have done just what they did before there was a ledger.
