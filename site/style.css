@@ -35,11 +35,12 @@ canvas { display: block; width: 100%; height: 100%; }
 .toolbar [role="group"] { display: flex; gap: 2px; padding: 4px; pointer-events: auto; }
 .toolbar button { color: inherit; border-radius: 10px; }
 .toolbar button[aria-pressed="true"] { color: #241a06; background: #f0b64a; }
-.hint { grid-area: hint; justify-self: center; padding: 4px 12px; font-size: 13px; text-align: center; }
+.hint { grid-area: hint; justify-self: center; max-width: calc(100% - 280px); padding: 4px 12px; font-size: 13px; text-align: center; }
 .tools { grid-area: tools; }
-.toasts { --toasts-inset: auto 14px 70px auto; }
+.toasts { --toasts-inset: auto 14px 130px auto; }
 .pace { grid-area: pace; justify-self: start; }
 .views { grid-area: views; justify-self: end; }
+.maps { grid-area: 1 / 3; justify-self: end; }
 
 .masthead { position: fixed; top: 14px; left: 14px; width: 300px; padding: 12px 16px; }
 .masthead h1, .mound-card h2 { margin: 0; font: 600 20px/1.25 Georgia, "Times New Roman", serif; color: #ffe2a6; }
@@ -52,6 +53,12 @@ dt { font-weight: 400; color: #c4c8b0; }
 .news { margin: 8px 0 0; padding: 7px 0 0; border-top: 1px solid rgb(243 238 220 / 0.14); list-style: none; font-size: 12px; }
 .news li { margin: 0; }
 .news li + li { color: #aab098; }
+
+.supply-map { position: fixed; inset: 0; width: 100%; height: 100%; pointer-events: none; stroke-linecap: round; stroke-linejoin: round; }
+.line { fill: #6ff0dc; stroke: #6ff0dc; stroke-width: 1.3; }
+.line .casing { stroke: rgb(6 30 28 / 0.45); stroke-width: 3.2; }
+.arrows { opacity: 0.88; }
+.arrow { fill: #ffd45e; stroke: #3a2204; stroke-width: 2.4; paint-order: stroke; }
 
 .signs { position: fixed; inset: 0; overflow: clip; pointer-events: none; }
 .sign {
@@ -137,10 +144,11 @@ button.share:hover { background: rgb(243 238 220 / 0.12); }
   .news li + li { display: none; }
   .card-and-controls { inset: 8px; }
   .mound-card { width: min(360px, 100%); background: #141b11; }
-  .toolbar { grid-template: "hint hint" "tools tools" "pace views" / 1fr auto; gap: 6px; }
+  .toolbar { grid-template: "hint hint maps" "tools tools tools" "pace views views" / auto 1fr auto; gap: 6px; }
+  .hint { max-width: none; }
   .toolbar button:not(.icon) { padding-inline: 9px; }
   .tools { justify-self: center; }
-  .toasts { --toasts-inset: auto 8px 170px auto; }
+  .toasts { --toasts-inset: auto 8px 200px auto; }
 }
 
 @media (width < 820px) and (orientation: portrait) {

@@ -9,6 +9,8 @@ import ./life/world { World }
 import ./page/card { MoundCard }
 import ./page/commands
 import ./page/guide { Guide }
+import ./page/hand
+import ./page/overlay { SupplyOverlay }
 import ./page/panels { Masthead, Sight, Signs }
 import ./page/session
 import ./page/stage { Stage }
@@ -39,6 +41,7 @@ view Page() {
     if session.has_gpu == false {
       <p class="no-gpu" role="alert">"This page needs WebGPU."</p>
     } else {
+      if hand.shows_supplies { <SupplyOverlay/> }
       <Signs/>
       <Masthead/>
       <div class="card-and-controls">

@@ -609,7 +609,7 @@ test "the controls fit on a phone, without overlapping" {
   tab = viewing.open().tab
   tab.resize(360, 740)
   boxes = tab.bounding_boxes(css(".glass"))
-  expect boxes.size == 5
+  expect boxes.size == 6
   for k, box in boxes {
     expect box.x >= 0 and box.x + box.width <= 360
     expect not boxes[..k].any(other => other.overlaps(box))

@@ -59,10 +59,15 @@ test "a ruin that has gone stays in its neighbors' figures, and a new mound inhe
   page.play_until(516)
   tab.press_in("Larch Heights", "enter")
   expect page.totals() == ["0", "0", "0"] and tab.count(css(".share")) == 0
+  tab.press("s")
+  expect tab.count(css(".arrow, .line")) == 0
 
   tab.press_in("Heather Vale (ruin)", "enter")
   expect tab.texts(css("ul[aria-label='From neighbors'] .gone")) == ["Juniper End (gone) 21"]
   expect tab.count(css("button", showing: "(gone)")) == 0
+
+  // Its trees have their lines, but its only neighbor has gone.
+  expect tab.count(css(".line")) > 0 and tab.count(css(".arrow")) == 0
   page.play_until(527)
   expect page.rows("From neighbors").contains("Juniper End (gone)")
   page.play_until(528)

@@ -101,6 +101,11 @@ pub fn Viewing.rows(self, heading: Str) -> Text {
   @tab.texts(css("ul[aria-label='{heading}'] li")).join(", ")
 }
 
+// The supply map's arrows as a screen reader hears them, from the narrowest to the widest.
+pub fn Viewing.arrows(self) -> List<Text> {
+  List.filled_by(@tab.count(css(".arrow")), k => @tab.name_of(css(".arrow:nth-child({k + 1})")))
+}
+
 pub fn brightness(color: TestColor) -> Int { (color.r + color.g + color.b) / 3 }
 
 // The average brightness of ten of these places, spread through the list.

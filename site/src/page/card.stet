@@ -54,7 +54,9 @@ view Trade(label: Str, total: Size, shares: List<Share>) {
             if share.is_gone {
               <span class="share gone"><ShareText share={share}/></span>
             } else {
-              <button class="plain share" on.click={visit(share)}><ShareText share={share}/></button>
+              <button class="plain share" on.click={visit(share)}>
+                <ShareText share={share}/>
+              </button>
             }
           </li>
         }

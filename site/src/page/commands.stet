@@ -16,6 +16,7 @@ pub type Order =
   | set_speed(Speed)
   | pause
   | follow
+  | toggle_supplies
   | show_guide
 
 // As a const, this would owe the page's claims a proof that each of its keys is well formed.
@@ -34,6 +35,7 @@ pub live commands: List<Command<Order>> = [
   Command { id: :set_speed(:fast), label: "Fast", keys: "2" },
   Command { id: :set_speed(:fastest), label: "Fastest", keys: "3" },
   Command { id: :follow, label: "Follow the colony", keys: "h" },
+  Command { id: :toggle_supplies, label: "Supplies", keys: "s" },
   Command { id: :show_guide, label: "Field guide", keys: "?" },
 ]
 
@@ -65,6 +67,7 @@ fn obey(order: Order) {
     :set_speed(speed) => pace.set_speed(speed)
     :pause => pace.toggle_pause()
     :follow => viewpoint.toggle_following()
+    :toggle_supplies => hand.toggle_supplies()
     :show_guide => show_guide(true)
   }
 }

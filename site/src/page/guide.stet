@@ -40,6 +40,12 @@ pub view Guide() {
         <b>"The bar under a name"</b>" is that mound’s food for each resident. Tap it for more."
       </li>
       <li><b>"Mossy humps and faint roads"</b>" show where the colony used to live."</li>
+      <li>
+        <b>"“Supplies”, or the S key,"</b>" maps the drops brought home in the last minute. A gold "
+        "arrow shows which way more went between two mounds, and by how many. A blue-green line "
+        "joins a tree to a mound that it fed. Each takes at least 5 drops. Open a card to see just "
+        "that mound’s, or aim Aphids or Fell at a tree to see who depends on it."
+      </li>
     </ul>
     <p>
       "Drag or use the arrow keys to look around, and scroll or pinch to get close to the ants."

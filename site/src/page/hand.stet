@@ -1,4 +1,4 @@
-// The tool that the viewer is holding, and where they've used it.
+// The tool that the viewer is holding, where they've used it, and what they're looking into.
 import shading { Vec2 }
 import ../life/ledger { Serial }
 import ../life/tools { Tool }
@@ -17,12 +17,16 @@ pub var is_covered = false
 // The mound or ruin that the viewer is looking into.
 pub var chosen: Serial? = none
 
+pub var shows_supplies = false
+
 // The taps that the world hasn't heard about yet.
 var taps: List<(Tool, Vec2)> = []
 
 pub fn pick_up(next: Tool) { @tool = next }
 
 pub fn choose(mound: Serial?) { @chosen = mound }
+
+pub fn toggle_supplies() { @shows_supplies = not @shows_supplies }
 
 pub fn hover(at: (F64, F64)?, is_covered: Bool = false) {
   (@pointer, @is_aimed_by_keys, @is_covered) = (at, false, is_covered)

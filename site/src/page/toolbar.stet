@@ -14,6 +14,7 @@ pub view Toolbar() {
     <PaceButtons/>
     <ToolButtons/>
     <ViewButtons/>
+    <MapButton/>
   </footer>
 }
 
@@ -60,6 +61,15 @@ view ViewButtons() {
       on.click={viewpoint.toggle_following()}
     />
     <IconButton label="Field guide" icon={icons.book_open} on.click={commands.show_guide(true)}/>
+  </div>
+}
+
+view MapButton() {
+  <div class="glass maps" role="group" aria-label="Map">
+    <button class="ghost" aria-pressed={hand.shows_supplies} on.click={hand.toggle_supplies()}>
+      <Icon name={icons.waypoints}/>
+      "Supplies"
+    </button>
   </div>
 }
 

@@ -1,0 +1,63 @@
+// The supply map, as the page shows it.
+import test_tabs { css, wait }
+import ./viewing
+
+with test_tabs
+
+test "the map has the last minute's arrows and lines, or just those of the open card" {
+  set_time_limit(16m)
+  page = viewing.open(width: 1280, height: 800)
+  tab = page.tab
+  expect tab.count(css(".supply-map")) == 0 and tab.attribute("Supplies", "aria-pressed") == "false"
+  tab.press("s")
+  expect tab.attribute("Supplies", "aria-pressed") == "true" and tab.is_visible("Play")
+  arrows = page.arrows()
+  expect arrows.size == 15 and tab.count(css(".line")) == 41
+  expect arrows.last() == "Bilberry End to Needle Hill, 77"
+  expect arrows.has("Needle Hill to Amber Row, 6")
+  expect not arrows.any(arrow => arrow.contains("Moss Heights") and arrow.contains("Cone Cross"))
+
+  tab.click("Cone Cross")
+  expect page.arrows() == ["Bilberry End to Cone Cross, 16", "Cone Cross to Needle Hill, 30"]
+  expect tab.count(css(".line")) == 5
+
+  tab.click("Close")
+  expect page.arrows() == arrows
+  tab.click("Supplies")
+  expect tab.count(css(".supply-map")) == 0
+}
+
+test "the field guide explains the map" {
+  set_time_limit(16m)
+  tab = viewing.open().tab
+  tab.click("Field guide")
+  expect tab.has_text(css("dialog"), "“Supplies”, or the S key, maps the drops brought home")
+}
+
+test "a forest that's looked into goes just as one that isn't" {
+  set_time_limit(16m)
+  var page = viewing.open()
+  tab = page.tab
+  tab.press("s")
+  for second in [300, 420, 540, 660, 780, 900, 1020, 1140, 1200] {
+    tab.press_in(tab.texts(css(".sign"))[0], "enter")
+    page.play_until(second)
+    if second % 240 == 60 { tab.click("Supplies") }
+  }
+
+  expect tab.texts(css(".tally dd")) is ["1,435", _, "36", "27"]
+}
+
+test "a new forest opens with its own last minute counted" {
+  set_time_limit(16m)
+  page = viewing.open()
+  page.tab.press("s")
+  arrows = page.arrows()
+  for button in ["Needle Hill", "Field guide", "Start a new forest", "Start again"] {
+    page.tab.click(button)
+  }
+
+  wait(50ms)
+  expect page.tab.count(css(".mound-card")) == 0
+  expect page.arrows().size > 0 and page.arrows() != arrows
+}
