@@ -59,6 +59,9 @@ dt { font-weight: 400; color: #c4c8b0; }
 .line .casing { stroke: rgb(6 30 28 / 0.45); stroke-width: 3.2; }
 .arrows { opacity: 0.88; }
 .arrow { fill: #ffd45e; stroke: #3a2204; stroke-width: 2.4; paint-order: stroke; }
+.label rect { fill: #2b1c06; stroke: #ffd45e; stroke-width: 1; }
+.label line { stroke: #ffd45e; stroke-width: 1.5; }
+.label text { font-weight: 700; fill: #fff0c2; text-anchor: middle; dominant-baseline: central; }
 
 .signs { position: fixed; inset: 0; overflow: clip; pointer-events: none; }
 .sign {

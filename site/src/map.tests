@@ -1,5 +1,5 @@
 // The supply map, as the page shows it.
-import test_tabs { css, wait }
+import test_tabs { BoundingBox, css, wait }
 import ./viewing
 
 with test_tabs
@@ -13,18 +13,61 @@ test "the map has the last minute's arrows and lines, or just those of the open 
   expect tab.attribute("Supplies", "aria-pressed") == "true" and tab.is_visible("Play")
   arrows = page.arrows()
   expect arrows.size == 15 and tab.count(css(".line")) == 41
-  expect arrows.last() == "Bilberry End to Needle Hill, 77"
+  expect arrows.first() == "Bilberry End to Needle Hill, 77"
   expect arrows.has("Needle Hill to Amber Row, 6")
   expect not arrows.any(arrow => arrow.contains("Moss Heights") and arrow.contains("Cone Cross"))
 
   tab.click("Cone Cross")
-  expect page.arrows() == ["Bilberry End to Cone Cross, 16", "Cone Cross to Needle Hill, 30"]
+  expect page.arrows() == ["Cone Cross to Needle Hill, 30", "Bilberry End to Cone Cross, 16"]
+  expect tab.texts(css(".label")) == ["30", "16"]
   expect tab.count(css(".line")) == 5
 
   tab.click("Close")
   expect page.arrows() == arrows
   tab.click("Supplies")
   expect tab.count(css(".supply-map")) == 0
+}
+
+test "no label covers a sign or another label, at any zoom" {
+  set_time_limit(16m)
+  (width, height) = each((1280, 800), (390, 800), (844, 390))
+  var page = viewing.open(width: width, height: height)
+  tab = page.tab
+  page.play_until(516)
+  tab.press("s")
+  tab.press("0")
+  for _ in 0..7 {
+    (labels, signs) = (tab.bounding_boxes(css(".label rect")), tab.bounding_boxes(css(".sign")))
+    expect labels.size == tab.count(css(".arrow")) > 10
+    for k, label in labels {
+      expect not (signs + labels[..k]).any(other => other.overlaps(label))
+    }
+
+    tab.press("+")
+  }
+}
+
+test "close up, a label moves along its arrow to where it can be seen" {
+  set_time_limit(16m)
+  tab = viewing.open(width: 1280, height: 800).tab
+  tab.press("s")
+  for _ in 0..6 { tab.press("+") }
+  wait(50ms)
+  label = tab.bounding_box(css(".label", text: "77"))
+  expect label.overlaps(BoundingBox { x: 20, y: 20, width: 1240, height: 760 })
+  expect not tab.bounding_boxes(css(".glass")).any(panel => panel.overlaps(label))
+}
+
+test "a tap goes through a label, and the arrow that's under it" {
+  set_time_limit(16m)
+  page = viewing.open(width: 1280, height: 800)
+  page.tab.press("s")
+  page.tab.press("f")
+  wait(50ms)
+  label = page.tab.bounding_box(css(".label", text: "77"))
+  page.click_at(label.x + label.width / 2, label.y + label.height / 2)
+  wait(50ms)
+  expect page.tab.is_visible("There's no tree there to fell.")
 }
 
 test "the field guide explains the map" {

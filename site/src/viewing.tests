@@ -101,7 +101,7 @@ pub fn Viewing.rows(self, heading: Str) -> Text {
   @tab.texts(css("ul[aria-label='{heading}'] li")).join(", ")
 }
 
-// The supply map's arrows as a screen reader hears them, from the narrowest to the widest.
+// The supply map's arrows as a screen reader hears them, from the widest to the narrowest.
 pub fn Viewing.arrows(self) -> List<Text> {
   List.filled_by(@tab.count(css(".arrow")), k => @tab.name_of(css(".arrow:nth-child({k + 1})")))
 }

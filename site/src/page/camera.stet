@@ -11,7 +11,7 @@ const widest_framing = 1.35
 const framing_margin: Vec2 = vec2(320, 300)
 
 // The window's size is in CSS pixels. At a scale of 1, the land just covers it.
-pub type Camera { zoom: Zoom, width: F64, height: F64 }
+pub type Camera { zoom: Zoom, pub readonly width: F64, pub readonly height: F64 }
 
 pub fn Camera.new(center: Vec2, width: Int, height: Int) -> Camera {
   share = (center / land.extent).to_f64()

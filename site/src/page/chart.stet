@@ -20,6 +20,8 @@ pub fn Box.overlaps(self, other: Box) -> Bool {
   gap.x < 0 and gap.y < 0
 }
 
+fn Box.is_clear_of(self, others: [Box]) -> Bool { not others.any(other => @overlaps(other)) }
+
 // A quadratic Bézier curve.
 data Curve { from: Vec2, pull: Vec2, to: Vec2 }
 
@@ -39,12 +41,26 @@ fn Curve.heading(self, share: F32) -> Vec2 {
 
 fn Curve.length(self) -> F32 { (@to - @from).length() }
 
+// A box around each of its `stops` stretches.
+fn Curve.boxes(self) -> List<Box> {
+  List.filled_by(stops, k => {
+    (from, to) = (@at(F32(k) / F32(stops)), @at(F32(k + 1) / F32(stops)))
+    Box { middle: from.mix(to, 0.5), size: (to - from).abs() + 8 }
+  })
+}
+
 // What the map is drawn around. `zoom` is the pixels to each of the land's units.
-pub type Chart { camera: Camera, zoom: F32, signs: List<Box> }
+pub type Chart { camera: Camera, window: Vec2, zoom: F32, signs: List<Box>, domes: List<Box> }
 
 pub fn Chart.new(camera: Camera, suburbs: [Suburb]) -> Chart {
-  zoom = (pixel_of(camera, vec2(100, 0)).x - pixel_of(camera, Vec2.zero()).x) / 100
-  Chart { camera, zoom, signs: suburbs.map(suburb => sign_of(suburb, camera)) }
+  window = vec2(F32(camera.width), F32(camera.height))
+  zoom = window.x / camera.in_view().size.x
+  domes = suburbs.map(suburb => Box {
+    middle: pixel_of(camera, suburb.at),
+    size: vec2(1.5, 1.2) * (suburb.radius * zoom),
+  })
+
+  Chart { camera, window, zoom, domes, signs: suburbs.map(suburb => sign_of(suburb, camera)) }
 }
 
 fn pixel_of(camera: Camera, at: Vec2) -> Vec2 {
@@ -64,7 +80,9 @@ fn sign_of(suburb: Suburb, camera: Camera) -> Box {
 pub fn Chart.line_path(self, line: Line) -> Text {
   (foot, mound) = (pixel_of(@camera, line.foot), pixel_of(@camera, line.to.at))
   end = mound + (foot - mound).normalize_or_zero() * (line.to.radius * @zoom * 0.6)
-  "M{xy(foot - vec2(3, 0))}a3 3 0 0 0 6 0a3 3 0 0 0 -6 0M{xy(foot)}L{xy(end)}"
+  dot = vec2((@zoom * 3).clamp(1.5, 5), 0)
+  arc = "A{xy(vec2(dot.x, dot.x))} 0 0 0"
+  "M{xy(foot - dot)}{arc} {xy(foot + dot)}{arc} {xy(foot - dot)}M{xy(foot)}L{xy(end)}"
 }
 
 pub data Stroke { arrow: Arrow, curve: Curve, width: F32 }
@@ -72,7 +90,7 @@ pub data Stroke { arrow: Arrow, curve: Curve, width: F32 }
 pub fn Chart.stroke_of(self, arrow: Arrow) -> Stroke {
   (from, to) = (pixel_of(@camera, arrow.from.at), pixel_of(@camera, arrow.to.at))
   whole = Curve { from, pull: from.mix(to, 0.5) + (to - from).perpendicular() * (bow * 2), to }
-  width = (0.6 + sqrt(F32(arrow.drops)) * 1.15) * sqrt(@zoom).clamp(0.7, 1.4)
+  width = (0.6 + sqrt(F32(arrow.drops)) * 1.15) * sqrt(@zoom).clamp(0.6, 1.4)
   start = min(arrow.from.radius * @zoom * 0.6 / whole.length(), 0.25)
   edge = max(1 - arrow.to.radius * @zoom * 1.05 / whole.length(), 0.6)
 
@@ -117,3 +135,64 @@ fn head_path(tip: Vec2, heading: Vec2, width: F32) -> Text {
 }
 
 fn xy(at: Vec2) -> Text { "{at.x.to_fixed(1)} {at.y.to_fixed(1)}" }
+
+// `anchor` is the place on its arrow that a label belongs to. It's the label's middle too, unless
+// there was no room there.
+pub data Label { drops: Int, box: Box, anchor: Vec2 }
+
+// Labels each stroke, clear of the signs, the arrows' heads and the other labels. Earlier strokes
+// get the first choice. `panels` are the parts of the window that the map can't be seen in.
+pub fn Chart.labels_for(self, strokes: [Stroke], panels: [Box]) -> List<Label> {
+  heads = strokes.map(stroke => head_box(stroke.curve.to, stroke.curve.heading(1), stroke.width))
+  shafts = strokes.flat_map(stroke => stroke.curve.boxes())
+  var taken = @signs + heads, labels = List<Label>()
+  for k, stroke in strokes {
+    // On a mound, or where arrows cross, it would be hard to tell whose label it was.
+    clutter = [@domes[..], shafts[..k * stops], shafts[(k + 1) * stops..]]
+    label = @label_for(stroke, taken, clutter, panels)
+    taken.push(label.box)
+    labels.push(label)
+  }
+
+  labels
+}
+
+// From far away, labels are a little smaller.
+pub fn Chart.label_scale(self) -> F32 { (@zoom + 0.4).clamp(0.85, 1) }
+
+// The best place is the middle of as much of the arrow as can be seen. Failing that, it goes
+// anywhere on the arrow, or else as close beside it as there's room.
+fn Chart.label_for(self, stroke: Stroke, taken: [Box], clutter: [[Box]], panels: [Box]) -> Label {
+  drops = stroke.arrow.drops
+  size = vec2(F32("{drops}".size) * 7.5 + 11, 17) * @label_scale()
+  inset = Box { middle: @window / 2, size: @window - size * 2 }
+  along =
+    List.filled_by(stops - 1, k => Box { middle: stroke.curve.at(F32(k + 1) / F32(stops)), size })
+  in_view = from_the_middle(along.filter(box => box.overlaps(inset) and box.is_clear_of(panels)))
+  for box in in_view {
+    if box.is_clear_of(taken) and clutter.all(others => box.is_clear_of(others)) {
+      return Label { drops, box, anchor: box.middle }
+    }
+  }
+
+  places = in_view + from_the_middle(along)
+  sideways = stroke.curve.heading(0.5).perpendicular() * 9
+  var round = 0
+  loop {
+    for place in places {
+      box = Box { middle: place.middle + sideways * F32(alternating(round)), size }
+      if box.is_clear_of(taken) { return Label { drops, box, anchor: place.middle } }
+    }
+
+    round += 1
+  }
+}
+
+fn from_the_middle(boxes: [Box]) -> List<Box> {
+  List.filled_by(boxes.size, k => boxes[(boxes.size - 1) / 2 + alternating(k)])
+}
+
+// 0, 1, -1, 2, -2 and so on.
+fn alternating(k: Size) -> Int {
+  if k % 2 == 1 { (k + 1) / 2 } else { -k / 2 }
+}

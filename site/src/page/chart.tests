@@ -20,3 +20,24 @@ test "each arrow runs from its giver to its taker, and is wider for more, at any
     )
   }
 }
+
+test "as the colony creeps, every arrow has a label near it that's clear of the signs" {
+  set_time_limit(5m)
+  var world = World.established(each(1, 2, 3))
+  for _ in 0..100 {
+    world.run_for(10)
+    report = report_on(world)
+    for (width, height, scale) in [(844, 390, 0.1), (390, 800, 1.0), (1280, 800, 10.0)] {
+      var view = Camera.new(world.center(), width, height)
+      view.move(gestures.Motion { x: 200, y: 200, scale })
+      chart = Chart(view, report.suburbs)
+      strokes = supplies.map_of(report, none).arrows.map(arrow => chart.stroke_of(arrow))
+      labels = chart.labels_for(strokes, [])
+      expect labels.map(label => label.drops) == strokes.map(stroke => stroke.arrow.drops)
+      for label in labels {
+        expect label.box.is_clear_of(chart.signs)
+        expect (label.box.middle - label.anchor).length() < 200
+      }
+    }
+  }
+}

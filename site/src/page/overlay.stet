@@ -1,5 +1,7 @@
 // The supply map, which lies over the forest and under the signs.
-import ./chart { Chart }
+import page
+import shading { vec2 }
+import ./chart { Box, Chart, Label }
 import ./hand
 import ./session
 import ./supplies
@@ -8,7 +10,18 @@ import ./viewpoint
 pub view SupplyOverlay() {
   live map = supplies.map_of(session.report, hand.chosen)
   live layout = Chart(viewpoint.camera, session.report.suburbs)
-  live strokes = @map.arrows.sorted_by(arrow => arrow.drops).map(arrow => @layout.stroke_of(arrow))
+
+  // The widest is drawn first, so that it hides no other's head.
+  live strokes = @map.arrows.sorted_by(arrow => -arrow.drops).map(arrow => @layout.stroke_of(arrow))
+  var panels = List<Box>()
+
+  task find_panels {
+    loop {
+      found = [".masthead", ".mound-card", ".toolbar"].filter_map(panel => box_of(panel))
+      if found != @panels { @panels = found }
+      _ = await Window.next_frame()
+    }
+  }
 
   <svg class="supply-map" role="group" aria-label="Supply map">
     <g class="lines" aria-hidden="true">
@@ -28,5 +41,25 @@ pub view SupplyOverlay() {
         />
       }
     </g>
+    <g aria-hidden="true" font-size={@layout.label_scale() * 12}>
+      for index, label in @layout.labels_for(@strokes, @panels) key index { <Tag label={label}/> }
+    </g>
   </svg>
+}
+
+fn box_of(selector: Str) -> Box? {
+  rect = try page.rect(selector)
+  size = vec2(F32(rect.width), F32(rect.height))
+  Box { middle: vec2(F32(rect.x), F32(rect.y)) + size / 2, size }
+}
+
+view Tag(label: Label) {
+  (middle, size) = (label.box.middle, label.box.size)
+  stem = label.anchor - middle
+
+  <g class="label" transform="translate({middle.x.round()} {middle.y.round()})">
+    <line x2={stem.x.round()} y2={stem.y.round()}/>
+    <rect x={-size.x / 2} y={-size.y / 2} width={size.x} height={size.y} rx={size.y / 2}/>
+    <text>"{label.drops}"</text>
+  </g>
 }
