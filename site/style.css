@@ -57,11 +57,29 @@ dt { font-weight: 400; color: #c4c8b0; }
 .supply-map { position: fixed; inset: 0; width: 100%; height: 100%; pointer-events: none; stroke-linecap: round; stroke-linejoin: round; }
 .line { fill: #6ff0dc; stroke: #6ff0dc; stroke-width: 1.3; }
 .line .casing { stroke: rgb(6 30 28 / 0.45); stroke-width: 3.2; }
+.line.aimed { stroke-width: 3; }
+.line.aimed .casing { stroke-width: 5.5; }
 .arrows { opacity: 0.88; }
 .arrow { fill: #ffd45e; stroke: #3a2204; stroke-width: 2.4; paint-order: stroke; }
 .label rect { fill: #2b1c06; stroke: #ffd45e; stroke-width: 1; }
 .label line { stroke: #ffd45e; stroke-width: 1.5; }
 .label text { font-weight: 700; fill: #fff0c2; text-anchor: middle; dominant-baseline: central; }
+
+#tree-note {
+  width: max-content;
+  min-width: 160px;
+  padding: 7px 12px 8px;
+  font-size: 12px;
+  color: #f3eedc;
+  background: rgb(20 27 17 / 0.92);
+  border: 1px solid rgb(111 240 220 / 0.55);
+  border-radius: 10px;
+  pointer-events: none;
+}
+#tree-note header { display: flex; justify-content: space-between; align-items: baseline; gap: 16px; }
+#tree-note b { font: 600 16px/1.25 Georgia, "Times New Roman", serif; color: #9ff7e8; }
+#tree-note p { margin: 2px 0; font-size: 11px; color: #aab098; }
+#tree-note ul, #tree-note li { margin: 0; padding: 0; }
 
 .signs { position: fixed; inset: 0; overflow: clip; pointer-events: none; }
 .sign {

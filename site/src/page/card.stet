@@ -65,7 +65,7 @@ view Trade(label: Str, total: Size, shares: List<Share>) {
   </div>
 }
 
-view ShareText(share: Share) {
+pub view ShareText(share: Share) {
   <span>{share.label()}</span>" "<span>{share.drops.with_commas()}</span>
 }
 

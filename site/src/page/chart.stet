@@ -1,5 +1,6 @@
 // The shapes of the supply map, in the window's pixels.
 import shading { Vec2, sqrt, vec2 }
+import widgets/floating { Align, Placement, Side }
 import ./camera { Camera }
 import ./report { Suburb }
 import ./supplies { Arrow, Line }
@@ -195,4 +196,27 @@ fn from_the_middle(boxes: [Box]) -> List<Box> {
 // 0, 1, -1, 2, -2 and so on.
 fn alternating(k: Size) -> Int {
   if k % 2 == 1 { (k + 1) / 2 } else { -k / 2 }
+}
+
+const note_gap = 24
+
+// Where a tree's note can go, and which way its middle then is from the pointer.
+table Berth  | side: Side | align: Align | x: F32 | y: F32 {
+  above      | :top       | :center      | 0.0    | -1.0
+  top_right  | :right     | :end         | 1.0    | -1.0
+  top_left   | :left      | :end         | -1.0   | -1.0
+  low_right  | :right     | :start       | 1.0    | 1.0
+  low_left   | :left      | :start       | -1.0   | 1.0
+  below      | :bottom    | :center      | 0.0    | 1.0
+}
+
+// The place beside the pointer where a note with this many rows would hide the fewest signs.
+pub fn Chart.place_note(self, pointer: Vec2, rows: Size) -> Placement {
+  size = vec2(170, 56 + F32(rows) * 18)
+  best = Berth.all.min_by(berth => {
+    gap = if berth.align == :center { vec2(0, note_gap) } else { vec2(note_gap, 0) }
+    note = Box { middle: pointer + vec2(berth.x, berth.y) * (size / 2 + gap), size }
+    @signs.count(sign => sign.overlaps(note))
+  }) else panic("there are berths")
+  Placement { side: best.side, align: best.align, gap: note_gap }
 }

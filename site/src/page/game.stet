@@ -44,15 +44,16 @@ pub fn Game.use_tool(edit self, tool: Tool, at: Vec2) -> Bool {
   true
 }
 
-// `pointer` is where on the land the viewer is holding the tool.
+// What a tap would use the tool on. `pointer` is where on the land the viewer is holding it.
+pub fn Game.aim(self, tool: Tool, pointer: Vec2?) -> tools.Target? {
+  at = try pointer
+  if @world.habitat.mound_under(at) is not none { return none }
+  tools.target_of(@world.habitat, tool, at)
+}
+
 pub fn Game.shot(self, camera: Camera2d, tool: Tool, pointer: Vec2?, chosen: Serial?) -> Shot {
   var marks = @ripples.map(((ring, age)) => ring.spread(age / ripple_seconds))
-  if pointer is some(at)
-      and @world.habitat.mound_under(at) is none
-      and tools.target_of(@world.habitat, tool, at) is some(target) {
-    marks.push(ring_around(target, tool))
-  }
-
+  if @aim(tool, pointer) is some(target) { marks.push(ring_around(target, tool)) }
   id = if chosen is some(serial) { @world.habitat.id_of(serial) } else { none }
   Shot { camera, time: @time, step_progress: @unspent / step_seconds, rings: marks, chosen: id }
 }

@@ -1,8 +1,12 @@
 // The supply map, which lies over the forest and under the signs.
 import page
 import shading { vec2 }
+import widgets/floating
+import ./card { ShareText }
 import ./chart { Box, Chart, Label }
+import ./commands
 import ./hand
+import ./report { TreeReport }
 import ./session
 import ./supplies
 import ./viewpoint
@@ -27,7 +31,10 @@ pub view SupplyOverlay() {
     <g class="lines" aria-hidden="true">
       for index, line in @map.lines key index {
         path = @layout.line_path(line)
-        <g class="line" data-tree="{line.tree}"><path class="casing" d={path}/><path d={path}/></g>
+        <g class="line" class.aimed={session.aimed_tree?.index == line.tree} data-tree="{line.tree}">
+          <path class="casing" d={path}/>
+          <path d={path}/>
+        </g>
       }
     </g>
     <g class="arrows">
@@ -45,6 +52,27 @@ pub view SupplyOverlay() {
       for index, label in @layout.labels_for(@strokes, @panels) key index { <Tag label={label}/> }
     </g>
   </svg>
+  // The note floats above everything, so it has to make way for the guide.
+  if session.aimed_tree is some(tree) and hand.pointer is some((x, y)) and not commands.shows_guide {
+    <TreeNote tree={tree} x={x} y={y} layout={@layout}/>
+  }
+}
+
+view TreeNote(tree: TreeReport, x: F64, y: F64, layout: Chart) {
+  live fed = supplies.fed_by(session.report, :tree(tree.index))
+  live placement = layout.place_note(vec2(F32(x), F32(y)), @fed.size)
+
+  <floating.Panel id="tree-note" anchor={:point(x, y)} placement={@placement}>
+    <header><b>{tree.kind}</b>" "<span>{tree.sap}</span></header>
+    <p>
+      if @fed.is_empty() { "Fed no mound in the last minute" } else { "Drops in the last minute" }
+    </p>
+    <ul>
+      for share in @fed {
+        <li class="share" class.gone={share.is_gone}><ShareText share={share}/></li>
+      }
+    </ul>
+  </floating.Panel>
 }
 
 fn box_of(selector: Str) -> Box? {

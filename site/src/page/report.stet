@@ -138,6 +138,14 @@ fn doing(habitat: Habitat, id: MoundId) -> Text {
   }
 }
 
+pub data TreeReport { index: Size, kind: Text, sap: Text }
+
+pub fn report_on_tree(world: World, index: Size) -> TreeReport {
+  tree = world.habitat.forest.trees[index]
+  sap = if tree.is_resting { "Resting" } else { "Sap {(tree.sap * 100).to_fixed(0)}%" }
+  TreeReport { index, kind: tree.species.label, sap }
+}
+
 fn headline(event: Event) -> Text {
   match event {
     :founded(name, parent) => "{parent} has founded {name}."

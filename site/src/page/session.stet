@@ -10,7 +10,7 @@ import ./game { Game }
 import ./hand
 import ./manual { manual_for }
 import ./pace
-import ./report { Report, report_on }
+import ./report { Report, TreeReport, report_on, report_on_tree }
 import ./viewpoint
 
 // A hidden tab gets no frames, and shouldn't have to catch up on them afterward.
@@ -27,6 +27,9 @@ var gpus_lost = 0
 pub var has_gpu: Bool? = none
 pub var report = Report {}
 pub live chosen_suburb = @report.suburbs.first_where(suburb => suburb.serial == hand.chosen)
+
+// The tree that Aphids or Fell is aimed at, while the supply map is on.
+pub var aimed_tree: TreeReport? = none
 
 pub fn show_on(canvas: HTMLCanvasElement) { @screen = canvas }
 
@@ -74,12 +77,20 @@ fn show(edit game: Game, canvas: HTMLCanvasElement) {
     graphics.resize_to_display(canvas)
     held_at = if hand.is_covered { none } else { hand.pointer }
     pointer = held_at.map(((x, y)) => viewpoint.camera.to_land(x, y))
+    note_aim(game, pointer)
     scene.draw(
       canvas,
       game.world,
       game.shot(viewpoint.camera.in_view(), hand.tool, pointer, hand.chosen),
     )
   }
+}
+
+// A tool can change a tree during a pause, so this doesn't wait for the next report.
+fn note_aim(game: Game, pointer: Vec2?) {
+  target = if hand.shows_supplies { game.aim(hand.tool, pointer) } else { none }
+  tree = (target?.tree).map(index => report_on_tree(game.world, index))
+  if tree != @aimed_tree { @aimed_tree = tree }
 }
 
 fn advance(edit game: Game, seconds: F32) {

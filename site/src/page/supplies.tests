@@ -29,6 +29,11 @@ fn expect_true_cards(report: Report, seen: [Sighting]) {
   }
 }
 
+fn expect_true_note(report: Report, seen: [Sighting], tree: Size) {
+  fed = seen.filter(drop => drop.from == :tree(tree)).map(drop => copy drop.to)
+  expect rows_of(fed_by(report, :tree(tree))) == listed(fed)
+}
+
 fn expect_true_map(report: Report, seen: [Sighting], chosen: Suburb?) {
   var counts = Map<(Origin, Text), Int>()
   for drop in seen { counts.get_or_insert((drop.from, drop.to), 0) += 1 }
@@ -65,6 +70,7 @@ test "at every second for twenty minutes, the figures are the drops that were se
     watched.run_for(1)
     (now, seen) = (report_on(watched.world), watched.last_minute())
     expect_true_cards(now, seen)
+    if seen.first()?.from is some(:tree(tree)) { expect_true_note(now, seen, tree) }
     expect_true_map(now, seen, none)
     expect_true_map(now, seen, now.suburbs[second % now.suburbs.size])
   }
