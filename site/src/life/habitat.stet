@@ -41,6 +41,17 @@ pub fn Habitat.is_lived_in(self, id: MoundId) -> Bool { @colony.mounds[id].resid
 // Whether there's a mound or a ruin with this id.
 pub fn Habitat.is_there(self, id: MoundId) -> Bool { @colony.mounds[id] != colony.Mound {} }
 
+pub spec fn Habitat.has_own_serials(self) -> Bool {
+  every id, place in @sites {
+    Int(place.serial) <= @founded and every other in 0..most_mounds {
+      other == id
+        or not @is_there(id)
+        or not @is_there(other)
+        or @sites[other].serial != place.serial
+    }
+  }
+}
+
 // This is none once nothing is left of that mound.
 pub fn Habitat.id_of(self, serial: Serial) -> MoundId? {
   for id, place in @sites {

@@ -26,9 +26,19 @@ pub fn Ledger.record(edit self, from: Source, to: Serial) {
   @this_second.push(Delivery { from, to, second: @second })
 }
 
+// Whether a second has ended, which lets in its deliveries and lets out those of a minute ago.
+pub spec fn Ledger.is_a_second_after(self, before: Ledger) -> Bool {
+  @second == before.second + 1
+    and @this_second.is_empty()
+    and @last_minute
+      == before.last_minute.filter(drop => drop.second != before.second - 60) + before.this_second
+}
+
 pub fn Ledger.close_second(edit self) {
+  claim @is_a_second_after(old self)
+
   @second += 1
   oldest = @second - seconds_counted
-  @last_minute = (@last_minute + @this_second).filter(drop => drop.second >= oldest)
-  @this_second.clear()
+  @last_minute.retain(drop => drop.second >= oldest)
+  @last_minute.append(replace(edit @this_second, []))
 }

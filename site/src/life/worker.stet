@@ -6,7 +6,7 @@ import ./colony { Ant, Colony, Mound, MoundId }
 import ./deeds
 import ./habitat { Habitat }
 import ./land { distance, random_around, random_between }
-import ./ledger { Source }
+import ./ledger { Delivery, Source }
 import ./settling
 import ./site { Errand }
 
@@ -60,8 +60,10 @@ pub spec fn Worker.is_at(self, place: Vec2) -> Bool {
 
 // Whether her body agrees with this ant's entry in the books. Indoors, she's in that ant's home.
 // She sets out with empty jaws, brings no needle down a tree, and takes no food to a new home.
+// She has a source just when she has a drop.
 pub spec fn Worker.matches(self, ant: Size, habitat: Habitat) -> Bool {
   Ant { home, load } = habitat.colony.ants[ant]
+  if (@source is not none) != (load == :food) { return false }
   match @task {
     :indoors(_) => load == :nothing and @is_at(habitat.sites[home].at)
     :going(_) | :climbing(_) => load == :nothing
@@ -141,6 +143,18 @@ pub fn Worker.step(edit self, ant: Size, edit habitat: Habitat, seconds: F32) {
   }
 
   claim @accounts_for(old habitat, habitat.colony, ant, old @task)
+  claim @keeps_ledger_true(old self, old habitat, habitat, ant)
+
+  // A mound keeps its serial, and one that she founds gets the next.
+  claim habitat.founded >= old habitat.founded
+  claim every id, was in old habitat.sites {
+    if (old habitat).is_there(id) or not habitat.is_there(id) {
+      habitat.sites[id].serial == was.serial
+    } else {
+      id == habitat.colony.ants[ant].home
+        and Int(habitat.sites[id].serial) == habitat.founded == old habitat.founded + 1
+    }
+  }
 
   before = @seen_at()
   home = habitat.colony.ants[ant].home
@@ -204,6 +218,55 @@ pub spec fn Worker.accounts_for(
     }
     else => now == was
   }
+}
+
+// Whether she knows where her drop came from, and the ledger has gained just the one, if any, that
+// her step has added to a mound.
+pub spec fn Worker.keeps_ledger_true(
+  self,
+  was: Worker,
+  before: Habitat,
+  now: Habitat,
+  ant: Size,
+) -> Bool {
+  if not (ant < before.colony.ants.size == now.colony.ants.size) { return false }
+  Ant { home, load } = before.colony.ants[ant]
+  has_drop = now.colony.ants[ant].load == :food
+  is_delivering = load == :food and not has_drop
+  knows_source = if not has_drop {
+    @source is none
+  } else if load == :food {
+    @source == was.source
+  } else {
+    match was.task {
+      :climbing(tree) =>
+        @source == some(:tree(tree)) and deeds.is_harvest(before.colony, now.colony, ant)
+      :going(:neighbor(id)) => {
+        @source == some(:mound(before.sites[id].serial))
+          and deeds.is_taking(before.colony, now.colony, ant, id)
+      }
+      else => false
+    }
+  }
+
+  (to, second) = (before.sites[home].serial, before.ledger.second)
+  is_counted = if is_delivering {
+    was.source is some(from)
+      and now.ledger.this_second == before.ledger.this_second + [Delivery { from, to, second }]
+  } else {
+    now.ledger.this_second == before.ledger.this_second
+  }
+
+  is_stored = every id, mound in before.colony.mounds {
+    gain = now.colony.mounds[id].food - mound.food
+    if is_delivering and id == home { gain == 1 } else { gain <= 0 }
+  }
+
+  knows_source
+    and is_counted
+    and is_stored
+    and now.ledger.second == second
+    and now.ledger.last_minute == before.ledger.last_minute
 }
 
 // Takes a step toward a place, and returns whether she has got there.

@@ -26,6 +26,11 @@ pub type World {
   claim every ant, worker in @workers { worker.matches(ant, @habitat) }
   // Only the passing of time changes the books.
   claim every pub method except [step, run_for] { @habitat.colony == old @habitat.colony }
+  claim every pub method except [step, run_for] { @habitat.ledger == old @habitat.ledger }
+  // The ledger keeps the forest's time.
+  claim @habitat.ledger.second == @steps / steps_a_second
+  // No two mounds or ruins have the same serial, and the next to be given out is new.
+  claim @habitat.has_own_serials()
 
 pub fn World.new(seed: Int) -> World {
   var habitat = Habitat.new(seed, first_mound, first_headcount)
@@ -53,14 +58,19 @@ pub fn World.step(edit self) {
     walked.follows_by_turns(old self)
       and if @steps % steps_a_second == 0 {
         @has_carried_nothing_since(walked)
+          and @habitat.ledger.is_a_second_after(walked.habitat.ledger)
       } else {
-        @habitat.colony == walked.habitat.colony and identical(@workers, walked.workers)
+        identical(@habitat, walked.habitat) and identical(@workers, walked.workers)
       }
   }
 
   @take_turns()
+  if (@steps + 1) % steps_a_second == 0 {
+    @pass_a_second()
+    @habitat.ledger.close_second()
+  }
+
   @steps += 1
-  if @steps % steps_a_second == 0 { @pass_a_second() }
 }
 
 fn World.take_turns(edit self) {
@@ -73,6 +83,12 @@ fn World.take_turns(edit self) {
     invariant every done in 0..ant {
       last_task = (old @workers)[done].task
       @workers[done].accounts_for(history[done], history[done + 1].colony, done, last_task)
+        and @workers[done].keeps_ledger_true(
+          (old @workers)[done],
+          history[done],
+          history[done + 1],
+          done,
+        )
     }
 
     worker.step(ant, edit @habitat, step_seconds)
@@ -80,8 +96,8 @@ fn World.take_turns(edit self) {
   }
 }
 
-// Whether each worker in turn has had one step, and nothing else has touched the books. `history`
-// has the habitat before each turn, and after the last.
+// Whether each worker in turn has had one step, and nothing else has touched the books or the
+// ledger. `history` has the habitat before each turn, and after the last.
 spec fn World.follows_by_turns(self, before: World) -> Bool {
   any history: List<Habitat> {
     history.size == @workers.size + 1 == before.workers.size + 1
@@ -89,6 +105,7 @@ spec fn World.follows_by_turns(self, before: World) -> Bool {
       and identical(history[@workers.size], @habitat)
       and every ant, worker in @workers {
         worker.accounts_for(history[ant], history[ant + 1].colony, ant, before.workers[ant].task)
+          and worker.keeps_ledger_true(before.workers[ant], history[ant], history[ant + 1], ant)
       }
   }
 }
@@ -107,6 +124,8 @@ pub fn World.use_tool(edit self, tool: Tool, at: Vec2) -> Target? {
 // Everything but walking is slow enough to be done once a second.
 fn World.pass_a_second(edit self) {
   claim @has_carried_nothing_since(old self)
+  claim @habitat.ledger == old @habitat.ledger
+  claim every id, was in old @habitat.sites { @habitat.sites[id].serial == was.serial }
 
   // A ruin stays a ruin, and its food spoils slowly enough for the neighbors to fetch it.
   claim every id, was in old @habitat.colony.mounds {
@@ -119,7 +138,6 @@ fn World.pass_a_second(edit self) {
   @habitat.roads.weather(1)
   @keep_house()
   @bury_the_dead()
-  @habitat.ledger.close_second()
 }
 
 // Only workers fetch and carry. So between their turns nothing is harvested, no mound gains

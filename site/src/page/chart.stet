@@ -201,13 +201,13 @@ fn alternating(k: Size) -> Int {
 const note_gap = 24
 
 // Where a tree's note can go, and which way its middle then is from the pointer.
-table Berth  | side: Side | align: Align | x: F32 | y: F32 {
-  above      | :top       | :center      | 0.0    | -1.0
-  top_right  | :right     | :end         | 1.0    | -1.0
-  top_left   | :left      | :end         | -1.0   | -1.0
-  low_right  | :right     | :start       | 1.0    | 1.0
-  low_left   | :left      | :start       | -1.0   | 1.0
-  below      | :bottom    | :center      | 0.0    | 1.0
+table Berth | side: Side | align: Align | x: F32 | y: F32 {
+  above     | :top       | :center      | 0.0    | -1.0
+  top_right | :right     | :end         | 1.0    | -1.0
+  top_left  | :left      | :end         | -1.0   | -1.0
+  low_right | :right     | :start       | 1.0    | 1.0
+  low_left  | :left      | :start       | -1.0   | 1.0
+  below     | :bottom    | :center      | 0.0    | 1.0
 }
 
 // The place beside the pointer where a note with this many rows would hide the fewest signs.
@@ -218,5 +218,6 @@ pub fn Chart.place_note(self, pointer: Vec2, rows: Size) -> Placement {
     note = Box { middle: pointer + vec2(berth.x, berth.y) * (size / 2 + gap), size }
     @signs.count(sign => sign.overlaps(note))
   }) else panic("there are berths")
+
   Placement { side: best.side, align: best.align, gap: note_gap }
 }

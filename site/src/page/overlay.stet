@@ -31,7 +31,11 @@ pub view SupplyOverlay() {
     <g class="lines" aria-hidden="true">
       for index, line in @map.lines key index {
         path = @layout.line_path(line)
-        <g class="line" class.aimed={session.aimed_tree?.index == line.tree} data-tree="{line.tree}">
+        <g
+          class="line"
+          class.aimed={session.aimed_tree?.index == line.tree}
+          data-tree="{line.tree}"
+        >
           <path class="casing" d={path}/>
           <path d={path}/>
         </g>
@@ -52,8 +56,11 @@ pub view SupplyOverlay() {
       for index, label in @layout.labels_for(@strokes, @panels) key index { <Tag label={label}/> }
     </g>
   </svg>
+
   // The note floats above everything, so it has to make way for the guide.
-  if session.aimed_tree is some(tree) and hand.pointer is some((x, y)) and not commands.shows_guide {
+  if session.aimed_tree is some(tree)
+      and hand.pointer is some((x, y))
+      and not commands.shows_guide {
     <TreeNote tree={tree} x={x} y={y} layout={@layout}/>
   }
 }
