@@ -4,7 +4,7 @@ const seconds_counted = 60
 
 // How many mounds were founded before this one. A later mound may get the same id, or even the same
 // name, but never the same serial.
-pub type Serial = distinct Int
+pub type Serial = distinct Int where it >= 0
 
 pub type Source = tree(Size) | mound(Serial)
 
