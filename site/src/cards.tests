@@ -61,13 +61,22 @@ fn is_within(inner: BoundingBox, outer: BoundingBox) -> Bool {
 
 test "a long card scrolls to every row, and leaves the controls and half an upright phone clear" {
   set_time_limit(16m)
-  (width, height) = each((390, 800), (844, 390), (320, 568), (667, 375))
-  tab = viewing.open(width: width, height: height).tab
+  (width, height, is_touch) = each(
+    (390, 800, false),
+    (844, 390, false),
+    (320, 568, false),
+    (667, 375, false),
+    (390, 800, true),
+    (844, 390, true),
+  )
+  tab = viewing.open(width: width, height: height, is_touch: is_touch).tab
   tab.press_in("Needle Hill", "enter")
   window = BoundingBox { x: 0, y: 0, width: F64(width), height: F64(height) }
   card = tab.bounding_box(css(".mound-card"))
   expect is_within(card, window) and (width > height or card.height <= window.height / 2)
-  for control in tab.bounding_boxes(css(".toolbar .glass")) {
+  controls = tab.bounding_boxes(css(".toolbar .glass"))
+  for k, control in controls {
+    expect not controls[..k].any(other => other.overlaps(control))
     expect is_within(control, window) and not control.overlaps(card)
   }
 
@@ -80,7 +89,7 @@ test "a long card scrolls to every row, and leaves the controls and half an upri
       if is_within(row, shown) and is_within(row, card) { is_seen[k] = true }
     }
 
-    tab.scroll_by(css("#figures"), 0, 40)
+    tab.scroll_by(css("#figures"), 0, 50)
   }
 
   expect is_seen.all(seen => seen) and is_within(tab.bounding_box("Close"), card)

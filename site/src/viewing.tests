@@ -8,9 +8,10 @@ import ./page/camera { Camera }
 pub data Viewing { tab: BrowserTab, world: World, camera: Camera, width: Int, height: Int }
 
 // With reduced motion the page opens paused, so it shows just what `World.established(1)` holds.
-pub fn open(width: Int = 960, height: Int = 600) -> Viewing {
+pub fn open(width: Int = 960, height: Int = 600, is_touch: Bool = false) -> Viewing {
   tab = open_blank_tab()
   tab.add_gpu()
+  if is_touch { tab.add_touch_screen() }
   tab.set_reduced_motion(true)
   tab.resize(width, height)
   tab.set_gpu_drawing(false)

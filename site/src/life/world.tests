@@ -1,5 +1,6 @@
 import random
 import ../page/report { report_on }
+import ../page/supplies
 import ./land
 
 test "the first mound finds its trees, and wears roads to them" {
@@ -228,4 +229,50 @@ test "a distant new mound doesn't inherit the visitors of the ruin whose id it t
   world.habitat.sites[0].plan = :budding(vec2(1800, 1200), 1)
   world.run_for(1)
   expect report_on(world).suburbs.map(suburb => suburb.visitors) == [0, 0]
+}
+
+test "a ruin's last drop is in no figure until it's home, and then counts once, as gone" {
+  var world = World.new(1)
+  world.habitat.forest.trees = []
+  world.habitat.survey(0)
+  for edit worker in world.workers { worker.task = :indoors(99) }
+
+  // Ant 1 founds Bilberry End, brings it one drop, and moves back with its only needle.
+  world.habitat.sites[0].plan = :budding(first_mound + vec2(300, 0), 1)
+  expect settling.enlist(edit world.habitat, 1)
+  world.habitat.colony.unload(1)
+  expect world.habitat.colony.harvest(1)
+  world.habitat.colony.unload(1)
+  expect world.habitat.colony.move(1, 0)
+  world.habitat.colony.unload(1)
+
+  world.workers[0] = Worker { at: world.habitat.sites[1].at, task: :going(:neighbor(1)), quirk: 0 }
+  world.step()
+  expect world.habitat.colony.ants[0].load == :food and not world.habitat.is_there(1)
+
+  world.habitat.sites[0].plan = :budding(first_mound + vec2(0, 300), 1)
+  world.workers[2].task = :indoors(0)
+  while world.habitat.colony.ants[0].load == :food {
+    expect report_on(world).deliveries.is_empty()
+    world.step()
+  }
+
+  world.run_for(1)
+  report = report_on(world)
+  expect report.suburbs.map(suburb => (suburb.id, suburb.name))
+    == [(0, "Needle Hill"), (1, "Resin Green")]
+  cards = report.suburbs.map(suburb => supplies.supplies_of(report, suburb.serial))
+  expect cards[0].givers.map(share => "{share.label()} {share.drops}") == ["Bilberry End (gone) 1"]
+  expect cards.map(card => (card.from_trees, card.from_neighbors, card.to_neighbors))
+    == [(0, 1, 0), (0, 0, 0)]
+}
+
+test "a felled tree's drops are out of the figures before a seedling can take its place" {
+  set_time_limit(2m)
+  var world = World.established(each(1, 2, 3))
+  for edit tree in world.habitat.forest.trees { tree.fell() }
+  world.run_for(100)
+  expect world.habitat.forest.trees.all(tree => not tree.is_standing())
+  expect world.habitat.ledger.last_minute.all(drop => drop.from is :mound(_))
+  expect world.workers.all(worker => worker.source is not some(:tree(_)))
 }
