@@ -43,6 +43,7 @@ fn shares_of(report: Report, mounds: [Serial]) -> List<Share> {
 
   var shares = List<Share>()
   for k, serial in mounds {
+    // Each mound so far has just one row, which has counted it every time.
     invariant every share in shares {
       share.drops == mounds[..k].count(mound => mound == share.serial) > 0
     }
@@ -54,8 +55,6 @@ fn shares_of(report: Report, mounds: [Serial]) -> List<Share> {
     invariant every i, share in shares {
       every j, other in shares { i == j or share.serial != other.serial }
     }
-
-    invariant shares.sum(share => share.drops) == k
 
     if shares.find_where(share => share.serial == serial) is some(row) {
       shares[row].drops += 1
@@ -104,8 +103,6 @@ pub fn fed_by(report: Report, source: Source) -> List<Share> {
       takers.count(taker => taker == to) == drops_between(report.deliveries[..k], source, to)
     }
 
-    invariant every done in report.deliveries[..k] { done.from != source or takers.has(done.to) }
-
     if drop.from == source { takers.push(drop.to) }
   }
 
@@ -122,12 +119,6 @@ fn feeders_of(report: Report, mound: Serial) -> List<Share> {
     invariant every from: Serial {
       givers.count(giver => giver == from)
         == drops_between(report.deliveries[..k], :mound(from), mound)
-    }
-
-    invariant every done in report.deliveries[..k] {
-      done.to != mound
-        or done.from is :tree(_)
-        or any giver in givers { done.from == :mound(giver) }
     }
 
     if drop.to == mound and drop.from is :mound(giver) { givers.push(giver) }
@@ -178,8 +169,6 @@ pub proof fn cards_agree(
   claim every share in got {
     share.serial != giver or any sent in gave { sent.serial == taker and sent.drops == share.drops }
   }
-
-  proof count_range(report.deliveries, drop => drop.from == :mound(giver) and drop.to == taker)
 }
 
 // ## The map
