@@ -103,18 +103,35 @@ These are **proved** of the world that keeps the books:
 - A new mound's time of grace starts just when the first of its own ants comes in, and no ant starts
   it again. The mound doesn't decide to give up before then, or the next 50 times that it makes its
   plans. That it makes them once a second is only tested, over ten minutes in each of three forests.
-- The figures that are handed to the page have the books' numbers of ants, mounds and needles, and
-  give no visitors to a mound that has no neighbor.
+- The figures that are handed to the page have the books' numbers of ants, mounds, food and needles,
+  and give no visitors to a mound that has no neighbor.
+
+These are **proved** of the supply figures:
+- A worker's step adds an entry to the ledger just when it adds a drop to her home. The entry names
+  that mound, and the tree or mound that gave up the drop when she picked it up. Nothing else in a
+  step adds one, and no tool does.
+- An entry joins the last minute when its second ends, and leaves 60 seconds later. The page is
+  handed just those entries. No two mounds or ruins have the same serial, by which the ledger knows
+  them, and a new mound's is higher than any before it.
+- A card's "From trees" and "From neighbors" add up to that mound's entries. Its two lists, and a
+  tree's, have every mound that they should, with its exact count, largest first and then by name.
+  A card's lists add up to their totals. So what one card gave is what the other got.
+- The map has an arrow just where one way leads by at least 5 of those same entries, with that lead,
+  and a line just where a tree gave at least 5. With a card open, it has just that mound's.
+
+The rows' names, "(gone)", where the trees stand on the map, and all that's drawn are only tested. So
+is that a felled tree's drops have left the figures before a seedling takes its place.
 
 It's also proved that the page starts a new forest only after the viewer has said yes to a question.
 What that question says, and which choice has the focus, are only tested.
 
-**Left to a reader.** Between steps, the books could still be changed by `World.run_for`, or by a
-function in world.stet that isn't a method on a world, such as `World.established`. Today those only
-build a world and step it. The compiler keeps them from the methods of `Colony` that are listed in
-site/src/app.stet, but not from a new one that loads an ant, nor from a plain function in
-colony.stet. A reader also has to agree that deeds.stet and `Worker.accounts_for` describe a fair
-turn, since the claims about a step rest on them.
+**Left to a reader.** Between steps, the books or the ledger could still be changed by
+`World.run_for`, or by a function in world.stet that isn't a method on a world, such as
+`World.established`. Today those only build a world and step it. The compiler keeps them from the
+methods of `Colony` that are listed in site/src/app.stet, but not from a new one that loads an ant,
+nor from a plain function in colony.stet. A reader also has to agree that deeds.stet,
+`Worker.accounts_for` and `Worker.keeps_ledger_true` describe a fair turn, since the claims about a
+step rest on them.
 
 **Where the proofs stop.** They say what may happen, and not that it ever does, and they don't rule
 out a panic. They say where an ant is standing, by a measure of distance that's only tested, and not
@@ -128,6 +145,11 @@ aphids, sunlight, roads, the tools and the pace; and that three forests each thr
 twenty minutes. A colony has lean spells, and one that's cornered by drained trees can dwindle to
 its last few dozen. In three forests, a colony that's starved down to 60 is tested to grow back.
 
+Every card and the map are tested against a count that's made by watching each ant's jaws, at every
+second of twenty minutes in three forests. That looking changes nothing is tested by playing the
+opening forest to second 1,200 with the map and cards in use. That no label covers a sign is tested
+at several zooms in three windows, and rests on a generous guess at the width of a name.
+
 The page's tests look in the picture for roads old and new, mounds, ruins, ants and their loads,
 trees, logs, shadows, clearings, sunbeams, stones, every kind of plant, butterflies and fireflies,
 and read the page's figures. They also work it by keyboard, tap and drag its panels, send the paused
@@ -137,10 +159,12 @@ been run on Chromium's software GPU.
 ## The code
 | In site/src | |
 |-|-|
-| life/ | The world, with nothing about drawing. Start with world.stet, and then worker.stet. deeds.stet is only for claims. |
+| life/ | The world, with nothing about drawing. Start with world.stet, and then worker.stet. ledger.stet has the last minute's deliveries. deeds.stet is only for claims. |
 | look/ | The shaders. scene.stet draws each layer in turn. There are no images or meshes. |
-| page/ | The frame loop in session.stet, the camera, the controls and the panels. |
+| page/ | The frame loop in session.stet, the camera, the controls and the panels. supplies.stet works out the supply figures, and chart.stet lays out the map, which is SVG over the canvas. |
 
-The page uses Stet's look, icons, dialog, toasts, tooltips, shortcuts and gestures, and the zooming
-rules from extra/zoomable. It leaves out the `Zoomable` view, which would enlarge the canvas's pixels
-instead of drawing the forest closer, and its buttons, since those here share a group with two more.
+The page uses Stet's look, icons, dialog, toasts, tooltips, floating panel, shortcuts and gestures,
+and the zooming rules from extra/zoomable. It leaves out the `Zoomable` view, which would enlarge the
+canvas's pixels instead of drawing the forest closer, and its buttons, since those here share a group
+with two more. It leaves out extra/data_table too, since a card's lists are just names and counts in
+a fixed order, with no header and nothing to sort, filter or select.
