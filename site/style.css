@@ -71,7 +71,7 @@ dt { font-weight: 400; color: #c4c8b0; }
   padding: 7px 12px 8px;
   font-size: 12px;
   color: #f3eedc;
-  background: rgb(20 27 17 / 0.92);
+  background: #141b11;
   border: 1px solid rgb(111 240 220 / 0.55);
   border-radius: 10px;
   pointer-events: none;

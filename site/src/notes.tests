@@ -92,3 +92,14 @@ test "the note follows the aim from tree to tree, stays in the window, and takes
       and (shown.y - y).abs() < 100
   }
 }
+
+test "the note keeps off an open card, and still lists every mound" {
+  set_time_limit(16m)
+  page = viewing.open(width: 844, height: 390)
+  tab = page.tab
+  tab.press("s")
+  tab.click("Needle Hill")
+  page.point_at(birch_middle)
+  expect note(page).size == 5
+  expect not tab.bounding_box(css("#tree-note")).overlaps(tab.bounding_box(css(".mound-card")))
+}

@@ -210,13 +210,14 @@ table Berth | side: Side | align: Align | x: F32 | y: F32 {
   below     | :bottom    | :center      | 0.0    | 1.0
 }
 
-// The place beside the pointer where a note with this many rows would hide the fewest signs.
-pub fn Chart.place_note(self, pointer: Vec2, rows: Size) -> Placement {
+// The place beside the pointer where a note with this many rows would hide the fewest panels, and
+// then the fewest signs.
+pub fn Chart.place_note(self, pointer: Vec2, rows: Size, panels: [Box]) -> Placement {
   size = vec2(170, 56 + F32(rows) * 18)
   best = Berth.all.min_by(berth => {
     gap = if berth.align == :center { vec2(0, note_gap) } else { vec2(note_gap, 0) }
     note = Box { middle: pointer + vec2(berth.x, berth.y) * (size / 2 + gap), size }
-    @signs.count(sign => sign.overlaps(note))
+    (panels.count(panel => panel.overlaps(note)), @signs.count(sign => sign.overlaps(note)))
   }) else panic("there are berths")
 
   Placement { side: best.side, align: best.align, gap: note_gap }

@@ -61,13 +61,13 @@ pub view SupplyOverlay() {
   if session.aimed_tree is some(tree)
       and hand.pointer is some((x, y))
       and not commands.shows_guide {
-    <TreeNote tree={tree} x={x} y={y} layout={@layout}/>
+    <TreeNote tree={tree} x={x} y={y} layout={@layout} panels={@panels}/>
   }
 }
 
-view TreeNote(tree: TreeReport, x: F64, y: F64, layout: Chart) {
+view TreeNote(tree: TreeReport, x: F64, y: F64, layout: Chart, panels: List<Box>) {
   live fed = supplies.fed_by(session.report, :tree(tree.index))
-  live placement = layout.place_note(vec2(F32(x), F32(y)), @fed.size)
+  live placement = layout.place_note(vec2(F32(x), F32(y)), @fed.size, panels)
 
   <floating.Panel id="tree-note" anchor={:point(x, y)} placement={@placement}>
     <header><b>{tree.kind}</b>" "<span>{tree.sap}</span></header>
