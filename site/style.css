@@ -124,19 +124,19 @@ dt { font-weight: 400; color: #c4c8b0; }
   flex-direction: column;
   width: 250px;
   min-height: 0;
+  padding-bottom: 8px;
   overflow: hidden;
   font-size: 13px;
   pointer-events: auto;
 }
 .mound-card header { display: flex; justify-content: space-between; align-items: center; padding: 10px 16px 0; }
 #figures {
-  padding: 0 16px 12px;
+  padding: 0 16px 4px;
   overflow-y: auto;
   overscroll-behavior: contain;
   scrollbar-width: thin;
   scrollbar-color: #8b9078 transparent;
   outline-offset: -3px;
-  border-radius: 0 0 14px 14px;
 }
 .doing { margin: 0 0 6px; color: #8fd4ff; }
 .mound-card dl { display: block; }
