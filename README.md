@@ -19,6 +19,8 @@ roads behind.
   is refused within 70 units of a mound, or of a place where settlers are about to found one.
 - **Tap a mound** to see its figures, and to pick out its own workers from the crowd. Its card says
   who feeds it and whom it feeds, and a neighbor's name there opens that one's card.
+- **Press "Send for food"** on a living mound's card, even during a pause, and its next 20 workers
+  out each go for a drop from the neighbor that holds the most.
 - **Press "Supplies", or S,** for a map of who feeds whom. While it's on, aim Aphids or Fell at a
   tree, by mouse or keys, to see who depends on that tree.
 - Drag, scroll or pinch to look around, pause, or run at up to 12 times the speed. The field guide
@@ -44,6 +46,17 @@ during a pause, unless you turn "Follow the colony" on, when it jumps straight t
   it has the focus, and Escape keeps it too.
 - **A rare collapse or standstill is acceptable.** Nothing steps in to prevent one.
 - **Food and needles pass between mounds only when an ant carries them.**
+- **A worker takes food only from a mound that's better stocked for each resident than her own,**
+  even if you sent her. "Send for food" goes by drops alone, so it can pick a neighbor that has less
+  to go round than your mound, and whoever finds it so comes home empty.
+- **One press sends at most 20 workers,** all from that mound, and all to the mound or ruin within
+  reach that held the most drops at that moment. Ties go in alphabetical order. Settlers go first,
+  and don't count. A worker who's home and out again before the last has left counts again. The
+  button counts down, and can't be pressed until that's over. Those who haven't set out aren't sent
+  once the neighbor has run out, however briefly, or their mound is abandoned. Nobody is called back.
+- **Being sent changes no habits.** A worker keeps her usual tree or neighbor, which is where the
+  cards still count her as foraging, and no nestmate follows her. A forest in which you never press
+  the button, or are only told that no neighbor has any food, runs as if there were none.
 - **Every drop that's brought home is counted once,** as it's put down, for the mound that got it and
   the tree or mound where it was picked up, whatever has become of that since. Every supply figure
   is the exact count for the forest's last 60 whole seconds.
