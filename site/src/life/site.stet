@@ -1,6 +1,7 @@
 // What there is to a mound besides its books: where it stands, and what its ants have been doing.
 import shading { Vec2, sqrt }
 import ./colony { Mound, MoundId }
+import ./food_runs { FoodRun }
 import ./ledger { Serial }
 
 // Workers go no farther from home than this for a tree, or for a neighboring mound.
@@ -29,7 +30,8 @@ pub data Site {
   sunlight: F32 = 0,
   recent_trade: F32 = 0,  // The drops that it has lately fetched from trees or passed to neighbors.
   nearby: List<Errand> = [],  // The trees and mounds that are within reach.
-  news: Errand? = none,  // Where the last worker who brought food home had found it.
+  news: Errand? = none,  // Where the last forager who brought food home had found it.
+  food_run: FoodRun? = none,  // Where the viewer is sending its next workers.
 }
 
 // One of its own ants has come in. The first to do so starts its time of grace.

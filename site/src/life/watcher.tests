@@ -34,6 +34,7 @@ pub fn Watcher.step(edit self) {
       jaws[ant] = @jaws[was] else match glimpse.task {
         :climbing(tree) => :tree(tree)
         :going(:neighbor(id)) => :mound(names[id])
+        :fetching(larder) => :mound(names[larder.id])
         else => panic("she got a drop from nowhere")
       }
     } else if @jaws[was] is some(from) {

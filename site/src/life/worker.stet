@@ -4,6 +4,7 @@ import math { tau }
 import shading { Vec2, direction, vec2 }
 import ./colony { Ant, Colony, Mound, MoundId }
 import ./deeds
+import ./food_runs { Larder }
 import ./habitat { Habitat }
 import ./land { distance, random_around, random_between }
 import ./ledger { Delivery, Source }
@@ -18,6 +19,7 @@ const cost_of_hunger: F32 = 25
 pub type Task =
   | indoors(seconds_left: F32)
   | going(Errand)
+  | fetching(Larder)
   | climbing(tree: Size)
   | descending(tree: Size)
   | returning
@@ -25,7 +27,7 @@ pub type Task =
 
 // `height` is how far up a trunk she is. `quirk` is a random number from 0.0 to 1.0 that sets her
 // apart from her sisters. `last_step` lets her be drawn between two steps. `source` is where she
-// picked up the drop that she's carrying.
+// picked up the drop that she's carrying. `is_sent` says that the viewer chose her latest trip.
 pub data Worker {
   at: Vec2,
   heading: Vec2 = vec2(1, 0),
@@ -34,6 +36,7 @@ pub data Worker {
   task: Task,
   favorite: Errand? = none,
   source: Source? = none,
+  is_sent: Bool = false,
   quirk: F32,
   seconds_to_live: F32 = 200,
 }
@@ -66,7 +69,7 @@ pub spec fn Worker.matches(self, ant: Size, habitat: Habitat) -> Bool {
   if (@source is not none) != (load == :food) { return false }
   match @task {
     :indoors(_) => load == :nothing and @is_at(habitat.sites[home].at)
-    :going(_) | :climbing(_) => load == :nothing
+    :going(_) | :fetching(_) | :climbing(_) => load == :nothing
     :descending(_) => load != :needle
     :settling => load != :food
     :returning => true
@@ -169,6 +172,9 @@ pub fn Worker.step(edit self, ant: Size, edit habitat: Habitat, seconds: F32) {
       if @walk(habitat.place_of(errand), edit habitat, seconds) {
         @arrive(ant, errand, edit habitat)
       }
+    }
+    :fetching(larder) => {
+      if @walk(larder.at, edit habitat, seconds) { @fetch(ant, larder, edit habitat) }
     }
     :climbing(tree) => @climb(ant, tree, edit habitat, seconds)
     :descending(tree) => @descend(tree, habitat, seconds)
@@ -285,11 +291,16 @@ fn Worker.walk(edit self, goal: Vec2, edit habitat: Habitat, seconds: F32) -> Bo
 
 fn Worker.set_out(edit self, ant: Size, edit habitat: Habitat) {
   @heading = direction(random_between(edit habitat.rng, 0, tau))
+  home = habitat.colony.ants[ant].home
   if settling.enlist(edit habitat, ant) {
     (@task, @favorite) = (:settling, none)
+  } else if food_runs.enlist(edit habitat, home) is some(larder) {
+    @task = :fetching(larder)
   } else {
-    @task = :going(@choose_errand(habitat.colony.ants[ant].home, edit habitat))
+    @task = :going(@choose_errand(home, edit habitat))
   }
+
+  @is_sent = @task is :fetching(_)
 }
 
 fn Worker.choose_errand(edit self, home: MoundId, edit habitat: Habitat) -> Errand {
@@ -323,17 +334,30 @@ fn Worker.arrive(edit self, ant: Size, errand: Errand, edit habitat: Habitat) {
       return
     }
     :neighbor(id) => {
-      if habitat.colony.take_food(ant, id) {
-        habitat.sites[id].recent_trade += 1
-        @source = :mound(habitat.sites[id].serial)
-      } else {
-        @favorite = none
-      }
+      if not @take_drop(ant, id, edit habitat) { @favorite = none }
     }
     :needles(_) => _ = habitat.colony.gather_needle(ant)
   }
 
   (@task, @heading) = (:returning, @heading * -1)
+}
+
+// However this trip turns out, she keeps her favorite.
+fn Worker.fetch(edit self, ant: Size, larder: Larder, edit habitat: Habitat) {
+  if habitat.sites[larder.id].serial == larder.serial {
+    _ = @take_drop(ant, larder.id, edit habitat)
+  }
+
+  (@task, @heading) = (:returning, @heading * -1)
+}
+
+// Returns false if that mound is no better stocked than her own.
+fn Worker.take_drop(edit self, ant: Size, id: MoundId, edit habitat: Habitat) -> Bool {
+  if not habitat.colony.take_food(ant, id) { return false }
+  habitat.sites[id].recent_trade += 1
+  @source = :mound(habitat.sites[id].serial)
+  if habitat.colony.mounds[id].food == 0 { food_runs.call_off_hopeless(edit habitat) }
+  true
 }
 
 fn Worker.climb(edit self, ant: Size, index: Size, edit habitat: Habitat, seconds: F32) {
@@ -367,7 +391,7 @@ fn Worker.hug_trunk(edit self, foot: Vec2, growth: F32, seconds: F32) {
 
 fn Worker.come_home(edit self, ant: Size, edit habitat: Habitat) {
   entry = habitat.colony.ants[ant]
-  if entry.load == :food { habitat.sites[entry.home].news = @favorite }
+  if entry.load == :food and not @is_sent { habitat.sites[entry.home].news = @favorite }
   habitat.colony.unload(ant)
   if @source.take() is some(from) {
     habitat.ledger.record(from, habitat.sites[entry.home].serial)

@@ -1,9 +1,11 @@
 // The whole living world, with nothing in it about drawing.
 import shading { Vec2, vec2 }
 import ./colony { MoundId, most_mounds }
+import ./food_runs
 import ./habitat { Habitat }
 import ./household
 import ./land
+import ./ledger { Serial }
 import ./settling
 import ./tools { Target, Tool }
 import ./worker { Worker }
@@ -121,6 +123,10 @@ pub fn World.use_tool(edit self, tool: Tool, at: Vec2) -> Target? {
   tools.apply(edit @habitat, tool, at)
 }
 
+pub fn World.send_for_food(edit self, mound: Serial) -> food_runs.Answer {
+  food_runs.start(edit @habitat, mound)
+}
+
 // Everything but walking is slow enough to be done once a second.
 fn World.pass_a_second(edit self) {
   claim @has_carried_nothing_since(old self)
@@ -138,6 +144,7 @@ fn World.pass_a_second(edit self) {
   @habitat.roads.weather(1)
   @keep_house()
   @bury_the_dead()
+  food_runs.call_off_hopeless(edit @habitat)
 }
 
 // Only workers fetch and carry. So between their turns nothing is harvested, no mound gains
