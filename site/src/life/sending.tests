@@ -1,8 +1,10 @@
 // Sending a mound for food, in whole forests.
+import random
 import ./colony { Mound, MoundId }
+import ./habitat { Habitat }
 import ./ledger { Serial }
 import ./site { Site }
-import ./watcher { Watcher }
+import ./watcher { Likeness, Watcher, likeness_of }
 import ./world { World }
 
 // The least change to what any ant does would change the next random number.
@@ -28,10 +30,9 @@ test "a forest in which nobody is sent runs just as it did before anybody could 
 // drops that they've brought.
 data Party { home: Serial, larder: Serial, sent: Size = 0, back: Size = 0, drops: Size = 0 }
 
-// A forest, and a watch on every worker who's sent. A burial moves another ant up the list, so each
-// who's away is known by her quirk.
+// A forest, and a watch on every worker who's sent.
 type Trial { watched: Watcher, parties: List<Party> = [], away: List<Traveler> = [] }
-data Traveler { quirk: F32, party: Size, has_drop: Bool = false }
+data Traveler { likeness: Likeness, party: Size, has_drop: Bool = false }
 
 fn opening_forest(second: Size) -> Trial {
   var watched = Watcher(1)
@@ -66,10 +67,14 @@ fn Trial.step(edit self) {
   world = @watched.world
   var still_away = List<Traveler>()
   for traveler in @away {
-    ant = world.workers.find_where(worker => worker.quirk == traveler.quirk)
+    ant = world.workers.find_where(worker => traveler.likeness.fits(worker))
     if ant is some(place) and world.workers[place].task is not :indoors(_) {
       has_drop = world.habitat.colony.ants[place].load == :food
-      still_away.push(Traveler { ..traveler, has_drop })
+      still_away.push(Traveler {
+        ..traveler,
+        likeness: likeness_of(world.workers[place]),
+        has_drop,
+      })
     } else {
       @parties[traveler.party].back += 1
       if traveler.has_drop { @parties[traveler.party].drops += 1 }
@@ -78,12 +83,12 @@ fn Trial.step(edit self) {
 
   for ant, worker in world.workers {
     :fetching(larder) = worker.task else continue
-    if still_away.any(traveler => traveler.quirk == worker.quirk) { continue }
+    if still_away.any(traveler => traveler.likeness == likeness_of(worker)) { continue }
     home = world.habitat.sites[world.habitat.colony.ants[ant].home].serial
     party = @parties.find_last_where(party => party.home == home) else panic("nobody sent her")
     expect larder.serial == @parties[party].larder and @parties[party].sent < 20
     @parties[party].sent += 1
-    still_away.push(Traveler { quirk: worker.quirk, party })
+    still_away.push(Traveler { likeness: likeness_of(worker), party })
   }
 
   @away = still_away
@@ -183,4 +188,35 @@ test "a mound that's moving out sends nobody, and nor does any that's founded la
   expect trial.watched.world.habitat.sites[id].serial != serial
   expect trial.watched.world.send_for_food(serial) == :abandoned
   expect trial.parties[0].sent == 0
+}
+
+test "however often every mound is sent, each press keeps to its twenty and its one neighbor" {
+  set_time_limit(5m)
+  var trial = opening_forest(229), rng = random.new(each(1, 2))
+  for _ in 0..4000 {
+    id = rng.below(colony.most_mounds)
+    habitat = trial.watched.world.habitat
+    if rng.chance(0.3) and habitat.is_lived_in(id) and habitat.sites[id].food_run is none {
+      if fullest_near(habitat, id) is some(name) {
+        expect trial.press(site.name_for(habitat.sites[id].serial)) == name
+      }
+    }
+
+    trial.step()
+  }
+
+  expect trial.parties.count(party => party.drops == 20) > 20
+  expect trial.parties.any(party => party.back == 20 and party.drops == 0)
+}
+
+fn fullest_near(habitat: Habitat, home: MoundId) -> Text? {
+  var neighbors = List<(Int, Text)>()
+  for id, place in habitat.sites {
+    food = habitat.colony.mounds[id].food
+    if id != home and food > 0 and (place.at - habitat.sites[home].at).length() < 380 {
+      neighbors.push((-food, place.name))
+    }
+  }
+
+  neighbors.sorted().first().map(((_, name)) => copy name)
 }

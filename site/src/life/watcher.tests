@@ -1,7 +1,9 @@
 // Counts deliveries the slow way, by watching each ant's jaws. It never reads the ledger, a serial,
 // or where a worker says that her drop came from.
+import shading { Vec2 }
 import ./colony { Ant }
-import ./worker { Task }
+import ./land { distance }
+import ./worker { Task, Worker }
 import ./world { World }
 
 // A tree goes by its place in the forest's list, and a mound by its name.
@@ -16,11 +18,21 @@ pub fn Watcher.new(seed: Int) -> Watcher {
   Watcher { jaws: world.workers.map(_ => none), world }
 }
 
-data Glimpse { quirk: F32, task: Task, entry: Ant }
+// A burial moves another ant up the list, so each is known by her quirk. Two may have the same one,
+// so she also has to be within a step of where she was.
+pub data Likeness { quirk: F32, at: Vec2 }
+
+pub fn likeness_of(worker: Worker) -> Likeness { Likeness { quirk: worker.quirk, at: worker.at } }
+
+pub fn Likeness.fits(self, worker: Worker) -> Bool {
+  worker.quirk == @quirk and distance(worker.at, @at) < 6
+}
+
+data Glimpse { likeness: Likeness, task: Task, entry: Ant }
 
 pub fn Watcher.step(edit self) {
   before = List.filled_by(@jaws.size, ant => Glimpse {
-    quirk: @world.workers[ant].quirk,
+    likeness: likeness_of(@world.workers[ant]),
     task: @world.workers[ant].task,
     entry: @world.habitat.colony.ants[ant],
   })
@@ -29,7 +41,7 @@ pub fn Watcher.step(edit self) {
   @world.step()
   var jaws: List<Origin?> = @world.workers.map(_ => none)
   for was, glimpse in before {
-    now = place_of(@world, was, glimpse.quirk)
+    now = place_of(@world, was, glimpse.likeness)
     if now is some(ant) and @world.habitat.colony.ants[ant].load == :food {
       jaws[ant] = @jaws[was] else match glimpse.task {
         :climbing(tree) => :tree(tree)
@@ -45,10 +57,9 @@ pub fn Watcher.step(edit self) {
   @jaws = jaws
 }
 
-// A burial moves another ant up the list, so each is known by her quirk.
-fn place_of(world: World, was: Size, quirk: F32) -> Size? {
-  if world.workers.get(was)?.quirk == quirk { return was }
-  world.workers.find_last_where(worker => worker.quirk == quirk)
+fn place_of(world: World, was: Size, likeness: Likeness) -> Size? {
+  if world.workers.get(was) is some(worker) and likeness.fits(worker) { return was }
+  world.workers.find_last_where(worker => likeness.fits(worker))
 }
 
 pub fn Watcher.run_for(edit self, seconds: Size) {

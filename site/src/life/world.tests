@@ -276,3 +276,20 @@ test "a felled tree's drops are out of the figures before a seedling can take it
   expect world.habitat.ledger.last_minute.all(drop => drop.from is :mound(_))
   expect world.workers.all(worker => worker.source is not some(:tree(_)))
 }
+
+test "a run ends in the very second that its neighbor's last drop spoils" {
+  var world = World.established(1)
+  for ant in 0..world.workers.size { world.habitat.colony.unload(ant) }
+  expect world.send_for_food(Serial(1)) == :started
+  for _ in 0..600 {
+    has_food = world.habitat.colony.mounds[0].food > 0
+    expect world.habitat.sites[1].food_run?.to_go == (if has_food { some(20) } else { none })
+    if not has_food { return }
+
+    // Nobody goes out, not even those who have just hatched.
+    for edit worker in world.workers { worker.task = :indoors(99) }
+    world.run_for(1)
+  }
+
+  panic("the food lasted ten minutes")
+}
