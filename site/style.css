@@ -130,6 +130,11 @@ dt { font-weight: 400; color: #c4c8b0; }
   pointer-events: auto;
 }
 .mound-card header { display: flex; justify-content: space-between; align-items: center; padding: 10px 16px 0; }
+/* It has room for two lines, so that a press doesn't move the rows. */
+.send { flex: none; min-height: 36px; height: auto; margin: 6px 16px; padding: 2px 8px; font-size: 13px; line-height: 15px; white-space: normal; font-variant-numeric: tabular-nums; color: #241a06; background: #f0b64a; border: 0; border-radius: 10px; }
+.send:hover { background: #ffcb68; }
+.send[aria-disabled="true"] { opacity: 1; font-weight: 400; color: #ffe2a6; background: rgb(243 238 220 / 0.1); cursor: default; }
+.to-go { white-space: nowrap; }
 #figures {
   padding: 0 16px 4px;
   overflow-y: auto;

@@ -73,6 +73,10 @@ test "a long card scrolls to every row, and leaves the controls and half an upri
   tab.press_in("Needle Hill", "enter")
   window = BoundingBox { x: 0, y: 0, width: F64(width), height: F64(height) }
   card = tab.bounding_box(css(".mound-card"))
+  button = tab.bounding_box("Send for food")
+  tab.click("Send for food")
+  wait(50ms)
+  expect is_within(button, card) and tab.bounding_box(css(".send[aria-disabled=true]")) == button
   expect is_within(card, window) and (width > height or card.height <= window.height / 2)
   controls = tab.bounding_boxes(css(".toolbar .glass"))
   for k, control in controls {

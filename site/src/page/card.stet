@@ -1,8 +1,9 @@
 // The card of the mound or ruin that the viewer is looking into.
 import icons { Icon }
+import ../life/ledger { Serial }
 import ./hand
 import ./panels { Figure }
-import ./report { Suburb }
+import ./report { Readiness, Suburb }
 import ./session
 import ./supplies { Share }
 
@@ -16,6 +17,9 @@ pub view MoundCard(suburb: Suburb) {
         <Icon name={icons.x}/>
       </button>
     </header>
+    if session.food_runs.get(suburb.serial) is some(readiness) {
+      <SendButton mound={suburb.serial} readiness={readiness}/>
+    }
     // It takes the focus, so that the keys can scroll it.
     <div id="figures" key={suburb.serial} role="group" aria-label={suburb.name} tabindex="0">
       <p class="doing">{suburb.doing}</p>
@@ -41,6 +45,20 @@ pub view MoundCard(suburb: Suburb) {
       </dl>
     </div>
   </aside>
+}
+
+// A button that was really disabled would lose the keyboard's focus.
+view SendButton(mound: Serial, readiness: Readiness) {
+  <button
+    class="send"
+    aria-disabled={readiness != :ready}
+    on.click={if readiness == :ready { hand.send_for_food(mound) }}
+  >
+    match readiness {
+      :ready => "Send for food"
+      :fetching(from, to_go) => <span>"Fetching from {from}: "<span class="to-go">"{to_go} to go"</span></span>
+    }
+  </button>
 }
 
 view Trade(label: Str, total: Size, shares: List<Share>) {

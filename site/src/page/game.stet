@@ -1,5 +1,6 @@
 // The world, together with what the viewer has been doing to it.
 import shading { Camera2d, Vec2 }
+import ../life/food_runs
 import ../life/ledger { Serial }
 import ../life/tools { Tool }
 import ../life/world { World, step_seconds }
@@ -42,6 +43,10 @@ pub fn Game.use_tool(edit self, tool: Tool, at: Vec2) -> Bool {
   target = @world.use_tool(tool, at) else return false
   @ripples.push((ring_around(target, tool), 0))
   true
+}
+
+pub fn Game.send_for_food(edit self, mound: Serial) -> food_runs.Answer {
+  @world.send_for_food(mound)
 }
 
 // What a tap would use the tool on. `pointer` is where on the land the viewer is holding it.

@@ -46,6 +46,12 @@ pub view Guide() {
         "joins a tree to a mound that it fed. Each takes at least 5 drops. Open a card to see just "
         "that mound’s, or aim Aphids or Fell at a tree to see who depends on it."
       </li>
+      <li>
+        <b>"“Send for food”,"</b>
+        " on a mound’s card, sends its next 20 workers for a drop each from "
+        "the neighbor that holds the most. Settlers go first. A worker comes home empty if it’s all "
+        "gone, or if that neighbor has no more for each resident than her own mound."
+      </li>
     </ul>
     <p>
       "Drag or use the arrow keys to look around, and scroll or pinch to get close to the ants."

@@ -22,6 +22,9 @@ pub var shows_supplies = false
 // The taps that the world hasn't heard about yet.
 var taps: List<(Tool, Vec2)> = []
 
+// The same for the mounds whose "Send for food" has been pressed.
+var presses: List<Serial> = []
+
 pub fn pick_up(next: Tool) { @tool = next }
 
 pub fn choose(mound: Serial?) { @chosen = mound }
@@ -44,3 +47,7 @@ pub fn aim(dx: F64, dy: F64) -> (F64, F64) {
 pub fn tap(at: Vec2) { @taps.push((@tool, at)) }
 
 pub fn take_taps() -> List<(Tool, Vec2)> { replace(edit @taps, []) }
+
+pub fn send_for_food(mound: Serial) { @presses.push(mound) }
+
+pub fn take_presses() -> List<Serial> { replace(edit @presses, []) }

@@ -138,6 +138,22 @@ fn doing(habitat: Habitat, id: MoundId) -> Text {
   }
 }
 
+// Whether a mound that's lived in can be sent for food.
+pub type Readiness = ready | fetching(from: Text, to_go: Size)
+
+pub fn report_on_food_runs(habitat: Habitat) -> Map<Serial, Readiness> {
+  var mounds = Map<Serial, Readiness>()
+  for id, place in habitat.sites {
+    if not habitat.is_lived_in(id) { continue }
+    mounds[place.serial] = match place.food_run {
+      some(run) => :fetching(habitat.sites[run.larder.id].name, run.to_go)
+      none => :ready
+    }
+  }
+
+  mounds
+}
+
 pub data TreeReport { index: Size, kind: Text, sap: Text }
 
 pub fn report_on_tree(world: World, index: Size) -> TreeReport {

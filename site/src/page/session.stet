@@ -4,13 +4,14 @@ import gpu
 import graphics
 import shading { Vec2 }
 import widgets/toasts
+import ../life/ledger { Serial }
 import ../life/tools { Tool }
 import ../look/scene { Scene }
 import ./game { Game }
 import ./hand
 import ./manual { manual_for }
 import ./pace
-import ./report { Report, TreeReport, report_on, report_on_tree }
+import ./report { Readiness, Report, TreeReport, report_on, report_on_food_runs, report_on_tree }
 import ./viewpoint
 
 // A hidden tab gets no frames, and shouldn't have to catch up on them afterward.
@@ -27,6 +28,9 @@ var gpus_lost = 0
 pub var has_gpu: Bool? = none
 pub var report = Report {}
 pub live chosen_suburb = @report.suburbs.first_where(suburb => suburb.serial == hand.chosen)
+
+// Unlike the report, this is brought up to date on every frame, so a press shows during a pause.
+pub var food_runs = Map<Serial, Readiness>()
 
 // The tree that Aphids or Fell is aimed at, while the supply map is on.
 pub var aimed_tree: TreeReport? = none
@@ -55,8 +59,12 @@ task play {
   restart on @seed
 
   hand.choose(none)
+
+  // A press that the last forest never heard isn't meant for this one.
+  _ = hand.take_presses()
   var game = Game.new(@seed)
   @report = report_on(game.world)
+  note_food_runs(game)
   viewpoint.start_at(game.world.center())
   loop {
     while @has_gpu != true { _ = await Window.next_frame() }
@@ -93,13 +101,24 @@ fn note_aim(game: Game, pointer: Vec2?) {
   if tree != @aimed_tree { @aimed_tree = tree }
 }
 
+fn note_food_runs(game: Game) {
+  runs = report_on_food_runs(game.world.habitat)
+  if runs != @food_runs { @food_runs = runs }
+}
+
 fn advance(edit game: Game, seconds: F32) {
   for (tool, at) in hand.take_taps() { hear_tap(edit game, tool, at) }
+  for mound in hand.take_presses() {
+    if game.send_for_food(mound) == :no_food {
+      toasts.show("No neighbor has any food.", duration: 2s)
+    }
+  }
 
   speed = if pace.is_paused { 0 } else { pace.speed.factor }
   age = game.world.age()
   game.advance(seconds, speed)
   if game.world.age() != age { @report = report_on(game.world) }
+  note_food_runs(game)
   if @chosen_suburb is none { hand.choose(none) }
   viewpoint.update(game.world.spread(), seconds * F32(speed))
 }
