@@ -81,6 +81,7 @@ pub fn Colony.harvest(edit self, ant: Size) -> Bool {
     is_replaced(old @ants, @ants, ant, Ant { ..worker, load: :food })
   }
 
+  claim if result { deeds.is_harvest(old self, self, ant) }
   claim @mounds == old @mounds
   claim result or identical(self, old self)
 
@@ -132,6 +133,7 @@ pub fn Colony.gather_needle(edit self, ant: Size) -> Bool {
     is_replaced(old @ants, @ants, ant, Ant { ..worker, load: :needle })
   }
 
+  claim if result { deeds.is_gathering(old self, self, ant) }
   claim @mounds == old @mounds
   claim result or identical(self, old self)
 
@@ -150,6 +152,7 @@ pub fn Colony.unload(edit self, ant: Size) {
   claim is_replaced(old @mounds, @mounds, worker.home, @mounds[worker.home])
   claim @mounds[worker.home].food == before.food + (if worker.load == :food { 1 } else { 0 })
   claim @litter == old @litter
+  claim deeds.is_unloading(old self, self, ant)
 
   home = @ants[ant].home
   match @ants[ant].load {

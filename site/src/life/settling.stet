@@ -1,6 +1,7 @@
 // How the settlement moves. Each mound makes its own plans, and its ants carry them out one by one.
 import shading { Vec2 }
 import ./colony { MoundId }
+import ./deeds
 import ./habitat { Habitat }
 import ./land { distance }
 import ./ledger { Serial }
@@ -159,6 +160,32 @@ fn bud(
 // An ant calls this on her way out of her mound. If it needs a settler, she moves house, and this
 // returns true.
 pub fn enlist(edit habitat: Habitat, ant: Size) -> Bool {
+  require ant < habitat.colony.ants.size
+  claim if result {
+    deeds.is_move(old habitat.colony, habitat.colony, ant)
+  } else {
+    habitat.colony == old habitat.colony
+  }
+
+  claim identical(habitat.forest, old habitat.forest) and habitat.ledger == old habitat.ledger
+
+  // A mound that she founds starts afresh, with the next serial. The rest stay who and where they
+  // are.
+  claim habitat.founded
+    == old habitat.founded
+      + (if (old habitat).is_there(habitat.colony.ants[ant].home) { 0 } else { 1 })
+  claim every id, was in old habitat.sites {
+    now = habitat.sites[id]
+    if id == habitat.colony.ants[ant].home and not (old habitat).is_there(id) {
+      Int(now.serial) == habitat.founded and now.occupied_for is none and now.food_run is none
+    } else {
+      identical(
+        (now.at, now.serial, now.occupied_for, now.food_run),
+        (was.at, was.serial, was.occupied_for, was.food_run),
+      )
+    }
+  }
+
   home = habitat.colony.ants[ant].home
   (destination, settlers) = match habitat.sites[home].plan {
     :staying | :deserted => return false

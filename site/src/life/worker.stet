@@ -9,7 +9,7 @@ import ./habitat { Habitat }
 import ./land { distance, random_around, random_between }
 import ./ledger { Delivery, Source }
 import ./settling
-import ./site { Errand }
+import ./site { Errand, Site }
 
 const climbing_speed: F32 = 30
 
@@ -69,7 +69,8 @@ pub spec fn Worker.matches(self, ant: Size, habitat: Habitat) -> Bool {
   if (@source is not none) != (load == :food) { return false }
   match @task {
     :indoors(_) => load == :nothing and @is_at(habitat.sites[home].at)
-    :going(_) | :fetching(_) | :climbing(_) => load == :nothing
+    :going(_) | :climbing(_) => load == :nothing
+    :fetching(larder) => load == :nothing and larder.can_be_found(habitat, home)
     :descending(_) => load != :needle
     :settling => load != :food
     :returning => true
@@ -79,6 +80,7 @@ pub spec fn Worker.matches(self, ant: Size, habitat: Habitat) -> Bool {
 // `ant` is her place in the colony's books.
 pub fn Worker.step(edit self, ant: Size, edit habitat: Habitat, seconds: F32) {
   proved require ant < habitat.colony.ants.size and @matches(ant, habitat)
+  proved require food_runs.can_all_be_found(habitat)
   claim @matches(ant, habitat)
 
   // A mound stays where it is for as long as anything is left of it.
@@ -114,9 +116,10 @@ pub fn Worker.step(edit self, ant: Size, edit habitat: Habitat, seconds: F32) {
       or (id == old habitat.colony.ants[ant].home and @is_at(habitat.sites[id].at))
   }
 
-  // A mound that she founds has had no settler yet.
+  // A mound that she founds has had no settler yet, and inherits no run for food.
   claim if (old habitat).colony.mounds[habitat.colony.ants[ant].home] == Mound {} {
     habitat.sites[habitat.colony.ants[ant].home].occupied_for is none
+      and habitat.sites[habitat.colony.ants[ant].home].food_run is none
   }
 
   // A mound's grace starts as the first of its own ants comes in, and doesn't start again.
@@ -140,19 +143,21 @@ pub fn Worker.step(edit self, ant: Size, edit habitat: Habitat, seconds: F32) {
     identical(habitat.forest.trees[index].honeydew, left)
   }
 
-  // She sets out only for needles, or for a tree or a mound that's on her home's list.
+  // Unless she's sent, she sets out only for needles, or for a tree or a mound that's on her home's
+  // list.
   claim if old @task is :indoors(_) and @task is :going(errand) {
     errand is :needles(_) or habitat.sites[habitat.colony.ants[ant].home].nearby.has(errand)
   }
 
   claim @accounts_for(old habitat, habitat.colony, ant, old @task)
   claim @keeps_ledger_true(old self, old habitat, habitat, ant)
+  claim @goes_as_sent(old @task, old habitat, habitat, ant)
 
-  // A mound keeps its serial, and one that she founds gets the next.
+  // A mound keeps its serial and its place, and one that she founds gets the next.
   claim habitat.founded >= old habitat.founded
   claim every id, was in old habitat.sites {
     if (old habitat).is_there(id) or not habitat.is_there(id) {
-      habitat.sites[id].serial == was.serial
+      habitat.sites[id].serial == was.serial and identical(habitat.sites[id].at, was.at)
     } else {
       id == habitat.colony.ants[ant].home
         and Int(habitat.sites[id].serial) == habitat.founded == old habitat.founded + 1
@@ -185,6 +190,10 @@ pub fn Worker.step(edit self, ant: Size, edit habitat: Habitat, seconds: F32) {
 
   @last_step = @seen_at() - before
   @seconds_to_live -= seconds
+  prove @matches(ant, habitat) by { cases old @task }
+  prove @accounts_for(old habitat, habitat.colony, ant, old @task) by { cases old @task }
+  prove @keeps_ledger_true(old self, old habitat, habitat, ant) by { cases old @task }
+  prove @goes_as_sent(old @task, old habitat, habitat, ant) by { cases old @task }
 }
 
 // Whether her step accounts for all that has changed in the books. They change only as she leaves
@@ -210,6 +219,13 @@ pub spec fn Worker.accounts_for(
 
       @is_at(before.sites[id].at)
         and if is_better_stocked { deeds.is_taking(was, now, ant, id) } else { now == was }
+    }
+    (:fetching(larder), :returning) => {
+      (own, other) = (was.mounds[home], was.mounds[larder.id])
+      is_due = before.sites[larder.id].serial == larder.serial
+        and other.food * own.residents > own.food * other.residents
+      @is_at(larder.at)
+        and if is_due { deeds.is_taking(was, now, ant, larder.id) } else { now == was }
     }
     (:going(:needles(place)), :returning) => {
       @is_at(place) and if was.litter > 0 { deeds.is_gathering(was, now, ant) } else { now == was }
@@ -251,6 +267,11 @@ pub spec fn Worker.keeps_ledger_true(
         @source == some(:mound(before.sites[id].serial))
           and deeds.is_taking(before.colony, now.colony, ant, id)
       }
+      :fetching(larder) => {
+        @source == some(:mound(larder.serial))
+          and before.sites[larder.id].serial == larder.serial
+          and deeds.is_taking(before.colony, now.colony, ant, larder.id)
+      }
       else => false
     }
   }
@@ -273,6 +294,28 @@ pub spec fn Worker.keeps_ledger_true(
     and is_stored
     and now.ledger.second == second
     and now.ledger.last_minute == before.ledger.last_minute
+}
+
+// Whether she goes to the larder just if she's leaving a mound that has a run, and isn't a settler.
+// That counts as one of the run's, and she doesn't turn back until she's there.
+pub spec fn Worker.goes_as_sent(
+  self,
+  last_task: Task,
+  before: Habitat,
+  now: Habitat,
+  ant: Size,
+) -> Bool {
+  if ant >= before.colony.ants.size { return false }
+  home = before.colony.ants[ant].home
+  is_leaving = last_task is :indoors(_) and @task is not :indoors(_) and @task is not :settling
+  if is_leaving and before.sites[home].food_run is some(run) {
+    return identical(@task, :fetching(run.larder)) and food_runs.is_a_turn_later(before, now, home)
+  }
+
+  food_runs.is_a_turn_later(before, now, none) and match last_task {
+    :fetching(larder) => identical(@task, last_task) or (@task is :returning and @is_at(larder.at))
+    else => @task is not :fetching(_)
+  }
 }
 
 // Takes a step toward a place, and returns whether she has got there.
@@ -304,6 +347,10 @@ fn Worker.set_out(edit self, ant: Size, edit habitat: Habitat) {
 }
 
 fn Worker.choose_errand(edit self, home: MoundId, edit habitat: Habitat) -> Errand {
+  claim result is :needles(_) or habitat.sites[home].nearby.has(result)
+  claim identical(self, Worker { ..old self, favorite: @favorite })
+  claim identical(habitat, Habitat { ..old habitat, rng: habitat.rng })
+
   is_building = site.wants_needles(habitat.colony.mounds[home]) and habitat.rng.chance(0.3)
   if not is_building {
     @reconsider(home, edit habitat)
@@ -353,6 +400,24 @@ fn Worker.fetch(edit self, ant: Size, larder: Larder, edit habitat: Habitat) {
 
 // Returns false if that mound is no better stocked than her own.
 fn Worker.take_drop(edit self, ant: Size, id: MoundId, edit habitat: Habitat) -> Bool {
+  require ant < habitat.colony.ants.size
+  spec own = old habitat.colony.mounds[habitat.colony.ants[ant].home]
+  spec other = old habitat.colony.mounds[id]
+  spec is_free = old habitat.colony.ants[ant].load == :nothing
+  claim result == (is_free and other.food * own.residents > own.food * other.residents)
+  claim result or (identical(self, old self) and identical(habitat, old habitat))
+  claim if result {
+    deeds.is_taking(old habitat.colony, habitat.colony, ant, id)
+      and identical(self, Worker { ..old self, source: :mound(old habitat.sites[id].serial) })
+  }
+
+  claim food_runs.is_a_turn_later(old habitat, habitat, none)
+  claim identical(habitat, Habitat { ..old habitat, colony: habitat.colony, sites: habitat.sites })
+  claim every k, was in old habitat.sites {
+    Site { recent_trade, food_run, .. } = habitat.sites[k]
+    identical(habitat.sites[k], Site { ..was, recent_trade, food_run })
+  }
+
   if not habitat.colony.take_food(ant, id) { return false }
   habitat.sites[id].recent_trade += 1
   @source = :mound(habitat.sites[id].serial)

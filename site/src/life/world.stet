@@ -33,6 +33,10 @@ pub type World {
   claim @habitat.ledger.second == @steps / steps_a_second
   // No two mounds or ruins have the same serial, and the next to be given out is new.
   claim @habitat.has_own_serials()
+  // Nobody is sent out of reach, or to where her larder isn't.
+  claim food_runs.can_all_be_found(@habitat)
+  // Only a press starts a run, or makes one longer.
+  claim every pub method except [send_for_food] { food_runs.has_none_added(old @habitat, @habitat) }
 
 pub fn World.new(seed: Int) -> World {
   var habitat = Habitat.new(seed, first_mound, first_headcount)
@@ -61,6 +65,8 @@ pub fn World.step(edit self) {
       and if @steps % steps_a_second == 0 {
         @has_carried_nothing_since(walked)
           and @habitat.ledger.is_a_second_after(walked.habitat.ledger)
+          and food_runs.has_ended_hopeless(walked.habitat, @habitat)
+          and @has_sent_nobody_since(walked)
       } else {
         identical(@habitat, walked.habitat) and identical(@workers, walked.workers)
       }
@@ -77,9 +83,27 @@ pub fn World.step(edit self) {
 
 fn World.take_turns(edit self) {
   claim @follows_by_turns(old self)
+  claim food_runs.has_none_added(old @habitat, @habitat)
+
+  // No mound sends out more workers than its run has left, and each is taken off what's left.
+  claim every id in 0..most_mounds {
+    @sent_since(old self, id, @workers.size) + food_runs.left_to_go(@habitat, id)
+      <= food_runs.left_to_go(old @habitat, id)
+  }
 
   spec var history: List<Habitat> = [@habitat]
   for ant, edit worker in @workers {
+    invariant food_runs.has_none_added(old @habitat, @habitat)
+    invariant food_runs.can_all_be_found(@habitat)
+    invariant every id in 0..most_mounds {
+      @sent_since(old self, id, ant) + food_runs.left_to_go(@habitat, id)
+        <= food_runs.left_to_go(old @habitat, id)
+    }
+
+    invariant every later in ant..@workers.size {
+      @habitat.colony.ants[later] == (old @habitat).colony.ants[later]
+    }
+
     invariant history.size == ant + 1
     invariant identical(history[0], old @habitat) and identical(history[ant], @habitat)
     invariant every done in 0..ant {
@@ -91,15 +115,34 @@ fn World.take_turns(edit self) {
           history[done + 1],
           done,
         )
+        and @workers[done].goes_as_sent(last_task, history[done], history[done + 1], done)
     }
 
+    spec (last, last_task) = (@habitat, worker.task)
     worker.step(ant, edit @habitat, step_seconds)
+    prove every id in 0..most_mounds {
+      is_sent = last.colony.ants[ant].home == id
+        and last_task is not :fetching(_)
+        and worker.task is :fetching(_)
+      food_runs.left_to_go(@habitat, id) + (if is_sent { 1 } else { 0 })
+        <= food_runs.left_to_go(last, id)
+    }
+
     spec history += [@habitat]
   }
 }
 
-// Whether each worker in turn has had one step, and nothing else has touched the books or the
-// ledger. `history` has the habitat before each turn, and after the last.
+// How many of the first few workers have just set out from this mound for a larder.
+spec fn World.sent_since(self, before: World, home: MoundId, first: Int) -> Int {
+  range_list(0, first).count(
+    ant => before.habitat.colony.ants[ant].home == home
+      and before.workers[ant].task is not :fetching(_)
+      and @workers[ant].task is :fetching(_)
+  )
+}
+
+// Whether each worker in turn has had one step, and nothing else has touched the books, the
+// ledger or the runs for food. `history` has the habitat before each turn, and after the last.
 spec fn World.follows_by_turns(self, before: World) -> Bool {
   any history: List<Habitat> {
     history.size == @workers.size + 1 == before.workers.size + 1
@@ -108,12 +151,17 @@ spec fn World.follows_by_turns(self, before: World) -> Bool {
       and every ant, worker in @workers {
         worker.accounts_for(history[ant], history[ant + 1].colony, ant, before.workers[ant].task)
           and worker.keeps_ledger_true(before.workers[ant], history[ant], history[ant + 1], ant)
+          and worker.goes_as_sent(before.workers[ant].task, history[ant], history[ant + 1], ant)
       }
   }
 }
 
 pub fn World.run_for(edit self, seconds: Size) {
-  for _ in 0..seconds * steps_a_second { @step() }
+  for _ in 0..seconds * steps_a_second {
+    invariant food_runs.has_none_added(old @habitat, @habitat)
+
+    @step()
+  }
 }
 
 pub fn World.use_tool(edit self, tool: Tool, at: Vec2) -> Target? {
@@ -124,6 +172,9 @@ pub fn World.use_tool(edit self, tool: Tool, at: Vec2) -> Target? {
 }
 
 pub fn World.send_for_food(edit self, mound: Serial) -> food_runs.Answer {
+  claim food_runs.is_press(old @habitat, @habitat, mound) and identical(@workers, old @workers)
+  claim result == :started or identical(self, old self)
+
   food_runs.start(edit @habitat, mound)
 }
 
@@ -131,6 +182,8 @@ pub fn World.send_for_food(edit self, mound: Serial) -> food_runs.Answer {
 fn World.pass_a_second(edit self) {
   claim @has_carried_nothing_since(old self)
   claim @habitat.ledger == old @habitat.ledger
+  claim food_runs.has_ended_hopeless(old @habitat, @habitat)
+  claim @has_sent_nobody_since(old self)
   claim every id, was in old @habitat.sites { @habitat.sites[id].serial == was.serial }
 
   // A ruin stays a ruin, and its food spoils slowly enough for the neighbors to fetch it.
@@ -144,6 +197,7 @@ fn World.pass_a_second(edit self) {
   @habitat.roads.weather(1)
   @keep_house()
   @bury_the_dead()
+  prove @has_carried_nothing_since(old self)
   food_runs.call_off_hopeless(edit @habitat)
 }
 
@@ -162,6 +216,14 @@ spec fn World.has_carried_nothing_since(self, before: World) -> Bool {
   has_no_gains and has_no_new_loads and @habitat.colony.harvested == before.habitat.colony.harvested
 }
 
+// Whether every ant who's on her way to a larder was on it already.
+spec fn World.has_sent_nobody_since(self, before: World) -> Bool {
+  every now, worker in @workers {
+    worker.task is not :fetching(_)
+      or any was in 0..before.workers.size { @has_kept(before, was, now) }
+  }
+}
+
 fn World.keep_house(edit self) {
   claim every id, was in old @habitat.colony.mounds {
     household.is_a_second_later(was, @habitat.colony.mounds[id])
@@ -170,6 +232,9 @@ fn World.keep_house(edit self) {
   // Nobody moves house, or gains or loses a load.
   claim @workers.size >= old @workers.size
   claim every ant in 0..old @workers.size { @has_kept(old self, ant, ant) }
+  claim every ant in old @workers.size..@workers.size {
+    @workers[ant].task is :indoors(_) and @habitat.colony.ants[ant].load == :nothing
+  }
 
   for id in 0..most_mounds {
     invariant every other, was in old @habitat.colony.mounds {

@@ -56,7 +56,9 @@ view SendButton(mound: Serial, readiness: Readiness) {
   >
     match readiness {
       :ready => "Send for food"
-      :fetching(from, to_go) => <span>"Fetching from {from}: "<span class="to-go">"{to_go} to go"</span></span>
+      :fetching(from, to_go) => <span>
+        "Fetching from {from}: "<span class="to-go">"{to_go} to go"</span>
+      </span>
     }
   </button>
 }
