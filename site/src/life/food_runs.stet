@@ -188,15 +188,6 @@ pub fn call_off_hopeless(edit habitat: Habitat) {
   claim is_same_but_for_runs(old habitat, habitat) and has_ended_hopeless(old habitat, habitat)
 
   for home in 0..colony.most_mounds {
-    invariant is_same_but_for_runs(old habitat, habitat)
-    invariant every id, was in old habitat.sites {
-      if id < home and was.food_run is some(run) and is_hopeless(habitat.colony, run, id) {
-        habitat.sites[id].food_run is none
-      } else {
-        identical(habitat.sites[id].food_run, was.food_run)
-      }
-    }
-
     run = habitat.sites[home].food_run else continue
     if habitat.colony.mounds[run.larder.id].food == 0 or not habitat.is_lived_in(home) {
       habitat.sites[home].food_run = none

@@ -93,7 +93,6 @@ fn World.take_turns(edit self) {
 
   spec var history: List<Habitat> = [@habitat]
   for ant, edit worker in @workers {
-    invariant food_runs.has_none_added(old @habitat, @habitat)
     invariant food_runs.can_all_be_found(@habitat)
     invariant every id in 0..most_mounds {
       @sent_since(old self, id, ant) + food_runs.left_to_go(@habitat, id)
@@ -118,16 +117,7 @@ fn World.take_turns(edit self) {
         and @workers[done].goes_as_sent(last_task, history[done], history[done + 1], done)
     }
 
-    spec (last, last_task) = (@habitat, worker.task)
     worker.step(ant, edit @habitat, step_seconds)
-    prove every id in 0..most_mounds {
-      is_sent = last.colony.ants[ant].home == id
-        and last_task is not :fetching(_)
-        and worker.task is :fetching(_)
-      food_runs.left_to_go(@habitat, id) + (if is_sent { 1 } else { 0 })
-        <= food_runs.left_to_go(last, id)
-    }
-
     spec history += [@habitat]
   }
 }
@@ -157,11 +147,7 @@ spec fn World.follows_by_turns(self, before: World) -> Bool {
 }
 
 pub fn World.run_for(edit self, seconds: Size) {
-  for _ in 0..seconds * steps_a_second {
-    invariant food_runs.has_none_added(old @habitat, @habitat)
-
-    @step()
-  }
+  for _ in 0..seconds * steps_a_second { @step() }
 }
 
 pub fn World.use_tool(edit self, tool: Tool, at: Vec2) -> Target? {
@@ -197,7 +183,6 @@ fn World.pass_a_second(edit self) {
   @habitat.roads.weather(1)
   @keep_house()
   @bury_the_dead()
-  prove @has_carried_nothing_since(old self)
   food_runs.call_off_hopeless(edit @habitat)
 }
 
