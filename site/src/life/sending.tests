@@ -164,6 +164,15 @@ test "most of those who are sent to a ruin find it bare, and come home empty" {
   expect party.sent == 20 == party.back and party.drops < 10
 }
 
+test "those who are sent to a neighbor that has less for each resident all come home empty" {
+  var trial = opening_forest(229)
+  expect trial.books("Needle Hill").is_better_stocked_than(trial.books("Resin Green"))
+  expect trial.press("Needle Hill") == "Resin Green"
+  trial.run_until(270)
+  expect trial.parties[0] is Party { sent: 20, back: 20, drops: 0, .. }
+  expect trial.books("Resin Green").food > 0
+}
+
 test "if no neighbor has any food, the forest goes on as if nobody had asked" {
   var trial = opening_forest(460)
   var untouched = copy trial.watched.world
