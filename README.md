@@ -101,8 +101,9 @@ These are **proved** of the world that keeps the books:
 - Nothing gets into a mound until one of its own ants is there with it. So a new mound has no needle
   until a settler arrives.
 - A drop is harvested just when a tree gives one up, to a worker who has climbed it.
-- A worker sets out only for needles, or for something on her mound's list. When that list is drawn
-  up, it has just the standing trees and the other mounds within reach, including ruins with food.
+- Unless you've sent her, a worker sets out only for needles, or for something on her mound's list.
+  When that list is drawn up, it has just the standing trees and the other mounds within reach,
+  including ruins with food.
 - The once-a-second work moves nobody, harvests nothing, and adds no food or needles to any mound.
   Apart from paying for its brood, a mound loses at most a drop for every hundred residents, a
   fiftieth of its food and needles, and two of each for rounding. That holds for a ruin too.
@@ -135,6 +136,21 @@ These are **proved** of the supply figures:
 The rows' names, "(gone)", where the trees stand on the map, and all that's drawn are only tested. So
 is that a felled tree's drops have left the figures before a seedling takes its place.
 
+These are **proved** of sending for food:
+- A press on a living mound that isn't already fetching picks the fullest neighbor within reach, with
+  ties by name, and leaves 20 to go. That's all that it changes. Any other press, or one that finds
+  no neighbor with food, changes nothing. No other public method of `World` starts a count, raises
+  one or changes its neighbor.
+- While any are to go, each worker who leaves that mound and isn't a settler heads for that neighbor,
+  and takes one off the count. A step sends nobody else.
+- She doesn't turn back until she's there. She then takes one drop just if it's still the same mound
+  and is better stocked than her own. The rules above about the books and the ledger hold for her.
+- The count ends early only if the neighbor has no food or the mound has no ants. It does end in the
+  turn that takes the last drop, and otherwise as that second ends. A new mound inherits none.
+
+The button, what it says, and that a worker keeps her habits are only tested. So is that a forest
+with no press runs as it used to, by comparing three with a record of them at second 1,200.
+
 It's also proved that the page starts a new forest only after the viewer has said yes to a question.
 What that question says, and which choice has the focus, are only tested.
 
@@ -143,8 +159,8 @@ What that question says, and which choice has the focus, are only tested.
 `World.established`. Today those only build a world and step it. The compiler keeps them from the
 methods of `Colony` that are listed in site/src/app.stet, but not from a new one that loads an ant,
 nor from a plain function in colony.stet. A reader also has to agree that deeds.stet,
-`Worker.accounts_for` and `Worker.keeps_ledger_true` describe a fair turn, since the claims about a
-step rest on them.
+`Worker.accounts_for`, `Worker.keeps_ledger_true` and `Worker.goes_as_sent` describe a fair turn,
+since the claims about a step rest on them.
 
 **Where the proofs stop.** They say what may happen, and not that it ever does, and they don't rule
 out a panic. They say where an ant is standing, by a measure of distance that's only tested, and not
@@ -172,7 +188,7 @@ been run on Chromium's software GPU.
 ## The code
 | In site/src | |
 |-|-|
-| life/ | The world, with nothing about drawing. Start with world.stet, and then worker.stet. ledger.stet has the last minute's deliveries. deeds.stet is only for claims. |
+| life/ | The world, with nothing about drawing. Start with world.stet, and then worker.stet. ledger.stet has the last minute's deliveries, and food_runs.stet has "Send for food". deeds.stet is only for claims. |
 | look/ | The shaders. scene.stet draws each layer in turn. There are no images or meshes. |
 | page/ | The frame loop in session.stet, the camera, the controls and the panels. supplies.stet works out the supply figures, and chart.stet lays out the map, which is SVG over the canvas. |
 
