@@ -165,10 +165,10 @@ test "most of those who are sent to a ruin find it bare, and come home empty" {
 }
 
 test "those who are sent to a neighbor that has less for each resident all come home empty" {
-  var trial = opening_forest(229)
-  expect trial.books("Needle Hill").is_better_stocked_than(trial.books("Resin Green"))
-  expect trial.press("Needle Hill") == "Resin Green"
-  trial.run_until(270)
+  var trial = opening_forest(300)
+  expect trial.books("Fern Rise").is_better_stocked_than(trial.books("Resin Green"))
+  expect trial.press("Fern Rise") == "Resin Green"
+  trial.run_until(330)
   expect trial.parties[0] is Party { sent: 20, back: 20, drops: 0, .. }
   expect trial.books("Resin Green").food > 0
 }
