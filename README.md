@@ -73,106 +73,103 @@ during a pause, unless you turn "Follow the colony" on, when it jumps straight t
   name.
 
 ## What's proved, and what's tested
-The colony's books are whole numbers, which only site/src/life/colony.stet can change. These are
-**proved** of the books:
-- A worker takes food from another mound only if it has more for each resident than her own. If it
-  has, and her jaws are free, she takes exactly one drop. A ruin has no residents, so it counts as
-  better stocked while it has any food. She can put food down only in her own home, and can't move
-  house while she carries it.
-- Founding a mound moves one existing ant and one of her old mound's needles, and never empties that
-  mound of ants. Each settler who follows takes one more needle, if there's one to take. No move
-  creates an ant, a needle or a drop of food.
-- Every ant has exactly one home, which is never a ruin, and each mound's count of residents is
-  right. A settler belongs to her new mound from the moment that she moves in the books, which she
-  does before she has walked there.
+The *books* are the colony's counts of ants, food and needles, which only site/src/life/colony.stet
+can change. The forest takes ten *steps* a second. In a step each worker has one *turn*, and every
+tenth step ends with the *upkeep*: meals, rot, hatching, burials and each mound's plans. A neighbor
+is *within reach* if it's less than 380 units away.
+
+These are **proved** of food and needles:
+- A worker takes food from another mound only if it has more for each resident than her own, it's
+  within reach of her home, and she's standing at it. She then takes exactly one drop. A ruin has no
+  residents, so it counts as better stocked while it has any food.
+- **Food and needles pass between mounds only when an ant carries them.** In her turn, a worker may
+  pick up one thing, put one down or move house, and only as she leaves home or gets somewhere. The
+  upkeep harvests nothing, adds no food or needles to a mound, and hands no ant a load. Any other way
+  of moving a drop or a needle between mounds during a step fails a proof, whatever it's called.
+- A mound gains food or needles only when one of its own ants is there and puts down her load. So a
+  new mound has no needle until a settler arrives.
+- A drop is harvested just when a tree gives one up, to a worker who's climbing it.
 - There are always 16,000 needles, between the forest floor, the mounds and the ants' jaws. Every
   drop that's been harvested is in a mound, being carried, or counted as eaten or spoiled.
-- No public method of `Colony`, including one that's added later, lets a mound gain food or needles
-  except as the load that one of its own ants puts down.
-- There are always from 60 to 2,400 ants, and hatching one costs its mound two drops.
+- In a second, meals and rot cost a mound or a ruin at most a drop for every hundred residents, a
+  fiftieth of its food and needles, and two more of each for rounding.
 
-These are **proved** of the world that keeps the books:
-- Every ant has one body, which agrees with her own entry: if she's indoors, it's in her home.
-  Hatching and burial keep each body with its entry. An ant is buried only indoors, and only once
-  age or hunger has used up her time.
-- A worker's step changes the books only as she leaves home or gets somewhere, and never changes
-  another ant's home or load. She takes food only from a mound that she's standing at, and that's
-  within reach of her home.
-- Nothing gets into a mound until one of its own ants is there with it. So a new mound has no needle
-  until a settler arrives.
-- A drop is harvested just when a tree gives one up, to a worker who has climbed it.
-- Unless you've sent her, a worker sets out only for needles, or for something on her mound's list.
-  When that list is drawn up, it has just the standing trees and the other mounds within reach,
-  including ruins with food.
-- The once-a-second work moves nobody, harvests nothing, and adds no food or needles to any mound.
-  Apart from paying for its brood, a mound loses at most a drop for every hundred residents, a
-  fiftieth of its food and needles, and two of each for rounding. That holds for a ruin too.
-- **Food and needles pass between mounds only when an ant carries them.** All that a whole step does
-  to the books is to give each worker one turn, in which she may pick up one thing, put one down or
-  move house, and then perhaps to do the once-a-second work, in which no mound gains anything and no
-  ant is handed a load. So any other way of moving a drop or a needle between mounds during a step
-  fails a proof, whatever it's called.
-- Using a tool changes no ant, no mound and nothing in the books. Nor can any other public method of
-  `World` change the books, apart from `step` and `run_for`.
-- A new mound's time of grace starts just when the first of its own ants comes in, and no ant starts
-  it again. The mound doesn't decide to give up before then, or the next 50 times that it makes its
-  plans. That it makes them once a second is only tested, over ten minutes in each of three forests.
-- The figures that are handed to the page have the books' numbers of ants, mounds, food and needles,
-  and give no visitors to a mound that has no neighbor.
+These are **proved** of the ants and their homes:
+- Every ant has exactly one home, which is never a ruin, and each mound's count of residents is
+  right. If she's indoors, it's in her home. A settler belongs to her new mound from the moment that
+  she sets out.
+- Founding a mound moves one existing ant and one of her old mound's needles, and never empties that
+  mound of ants. Each settler who follows takes one more needle, if there's one to take. No move
+  creates an ant, a needle or a drop, and nobody moves house while she carries food.
+- There are always from 60 to 2,400 ants. Hatching one costs its mound two drops. An ant is buried
+  only indoors, and only once her time is up.
+- A worker's turn never changes another ant's home or load.
+- Unless she's a settler or you've sent her, a worker sets out only for needles, or for a place on her
+  mound's list. When that list is drawn up, it has just the standing trees within 220 units, and the
+  mounds within reach, including ruins with food.
+- A new mound's grace starts just when the first of its own ants comes in, and no ant starts it again.
+  The mound doesn't decide to give up before then, or the next 50 times that it makes its plans. That
+  it makes them once a second is only tested, over ten minutes in each of three forests.
+- Using a tool changes no ant, no mound and nothing in the books.
 
-These are **proved** of the supply figures:
-- A worker's step adds an entry to the ledger just when it adds a drop to her home. The entry names
-  that mound, and the tree or mound that gave up the drop when she picked it up. Nothing else in a
-  step adds one, and no tool does.
-- An entry joins the last minute when its second ends, and leaves 60 seconds later. The page is
-  handed just those entries. No two mounds or ruins have the same serial, by which the ledger knows
-  them, and a new mound's is higher than any before it.
-- A card's "From trees" and "From neighbors" add up to that mound's entries. Its two lists, and a
-  tree's, have every mound that they should, with its exact count, largest first and then by name.
-  A card's lists add up to their totals. So what one card gave is what the other got.
-- The map has an arrow just where one way leads by at least 5 of those same entries, with that lead,
-  and a line just where a tree gave at least 5. With a card open, it has just that mound's.
+These are **proved** of the figures:
+- The page's figures start from the books' numbers of ants, mounds, food and needles. A mound that has
+  no neighbor has no visitors.
+- Each drop that's put down at home is recorded once, for that mound and for the tree or mound where
+  it was picked up. Nothing else in a step records one, and no tool does. A later mound is never
+  taken for an earlier one.
+- A drop joins the supply figures when its second ends, and leaves them 60 seconds later.
+- A card's "From trees" and "From neighbors" add up to the drops recorded for that mound. Its two
+  lists, and a tree's, have every mound that they should, with its exact count, largest first and then
+  by name. A card's lists add up to their totals, and what one card gave is what the other got.
+- Among the mounds, ruins and trees that it's given, the map has an arrow just where one way leads by
+  at least 5 drops, with that lead, and a line just where a tree gave at least 5.
 
-The rows' names, "(gone)", where the trees stand on the map, and all that's drawn are only tested. So
-is that a felled tree's drops have left the figures before a seedling takes its place.
+It's only tested that the map is given every tree, in its right place, and shows just the open card's
+arrows and lines. So are the rows' names, "(gone)", and that a felled tree's drops have left the
+figures before a seedling takes its place.
 
-These are **proved** of sending for food:
-- A press on a living mound that isn't already fetching picks the fullest neighbor within reach, with
-  ties by name, and leaves 20 to go. That's all that it changes. Any other press, or one that finds
-  no neighbor with food, changes nothing. No other public method of `World` starts a count, raises
-  one or changes its neighbor.
+These are **proved** of "Send for food":
+- A press on a living mound that isn't already fetching picks the neighbor within reach that has the
+  most drops, with ties by name, and leaves 20 to go. That's all that it changes. Any other press, or
+  one that finds no neighbor with food, changes nothing.
+- Only a press starts a count, raises one or changes its neighbor. A new mound inherits none.
 - While any are to go, each worker who leaves that mound and isn't a settler heads for that neighbor,
-  and takes one off the count. A step sends nobody else.
-- She doesn't turn back until she's there. She then takes one drop just if it's still the same mound
-  and is better stocked than her own. The rules above about the books and the ledger hold for her.
-- The count ends early only if the neighbor has no food or the mound has no ants. It does end in the
-  turn that takes the last drop, and otherwise as that second ends. A new mound inherits none.
+  and takes one off the count. Nobody else is sent.
+- She doesn't turn back by herself until she's there. She then takes one drop if it's still the same
+  mound and is better stocked than her own, and otherwise takes none.
+- The count ends early only if the neighbor has no food or the mound has no ants. It ends at once if
+  a worker takes the last drop, and otherwise as that second ends.
 
-The button, what it says, and that a worker keeps her habits are only tested. So is that a forest
-with no press runs as it used to, by comparing three with a record of them at second 1,200.
+It's only tested that settlers go first, and that a worker keeps her habits. So is that a forest with
+no press runs as it used to, by comparing three with a record of them at second 1,200.
 
-It's also proved that the page starts a new forest only after the viewer has said yes to a question.
-What that question says, and which choice has the focus, are only tested.
-
-**Left to a reader.** Between steps, the books or the ledger could still be changed by
-`World.run_for`, or by a function in world.stet that isn't a method on a world, such as
-`World.established`. Today those only build a world and step it. The compiler keeps them from the
-methods of `Colony` that are listed in site/src/app.stet, but not from a new one that loads an ant,
-nor from a plain function in colony.stet. A reader also has to agree that deeds.stet,
-`Worker.accounts_for`, `Worker.keeps_ledger_true` and `Worker.goes_as_sent` describe a fair turn,
-since the claims about a step rest on them.
+It's also **proved** that "Start a new forest" goes ahead only after you've said yes to a question.
+That nothing else restarts the forest isn't proved, though losing the GPU is tested.
 
 **Where the proofs stop.** They say what may happen, and not that it ever does, and they don't rule
 out a panic. They say where an ant is standing, by a measure of distance that's only tested, and not
-how she got there.
+how she got there. Apart from that yes, they stop short of the page: what it draws and says, when it
+brings its figures up to date, and what its buttons, taps and keys do are only tested.
+
+**Left to a reader.** Today's code does neither of the first two, but no proof would stop it.
+- New code in the upkeep could throw away a living mound's food, or move an ant who carries nothing.
+  So it could call back a worker whom you've sent.
+- Between steps, the books or the record of drops could be changed by `World.run_for`, or by a
+  function in world.stet that isn't a method on a world, such as `World.established`. The compiler
+  keeps those from the methods of `Colony` that are listed in site/src/app.stet, but not from a new
+  one that loads an ant, nor from a plain function in colony.stet.
+- The claims about a step rest on deeds.stet, `Worker.accounts_for`, `Worker.keeps_ledger_true` and
+  `Worker.goes_as_sent`, so a reader has to agree that those describe a fair turn.
 
 The rest is **only tested**: that ants go on foot, get where they're going and find their way home;
 that lists are drawn up each second, and ruins do get stripped; when and where mounds bud or are
 abandoned, and the count of each; that nine in ten outposts in distant clearings last two minutes;
-the limits on tempting settlers; that no tree stands in a mound; how fast ants eat and hatch;
-aphids, sunlight, roads, the tools and the pace; and that three forests each thrive and creep for
-twenty minutes. A colony has lean spells, and one that's cornered by drained trees can dwindle to
-its last few dozen. In three forests, a colony that's starved down to 60 is tested to grow back.
+the limits on tempting settlers; that no tree stands within 65 units of a mound's middle, though a
+big mound is wider than that; how fast ants eat, age and hatch; aphids, sunlight, roads, the tools
+and the pace; and that three forests each thrive and creep for twenty minutes. A colony has lean
+spells, and one that's cornered by drained trees can dwindle to its last few dozen. In three forests,
+a colony that's starved down to 60 is tested to grow back.
 
 Every card and the map are tested against a count that's made by watching each ant's jaws, at every
 second of twenty minutes in three forests. That looking changes nothing is tested by playing the
