@@ -1,5 +1,65 @@
 # Reviews
 
+## 2027-01-09, of 1c4139d
+A second look, at what the review below left alone: fingers, and whether a tap acts on what's drawn
+under it. I found three more bugs, and that review's three are still open. Each case starts afresh in
+the opening forest, paused at second 229, and was seen in Chromium. Places are in the window's pixels.
+
+### Bugs
+1. **A pinch with one finger on a mound's sign doesn't zoom, and can fell trees.**
+   - Input: on a touch screen of 390 by 800, pick up Clearing. Hold one finger still on the ground at
+     (230, 560). Put another on Needle Hill's sign at (213, 446), slide it to (213, 300), and lift both.
+   - Right answer: the view zooms in, and no tool is used, as when the second finger starts on the
+     ground. README.md says "Drag, scroll or pinch to look around".
+   - What it did: it didn't zoom. It opened a clearing under the first finger and felled two birches,
+     which can't be undone. It makes no difference which finger lands first.
+   - If both fingers move, the view slides instead of zooming. A drag that starts on a sign moves
+     nothing, by finger or by mouse. With a finger on each of two signs, at (60, 296) and (213, 446), a
+     pinch magnifies the whole page and pushes the controls off the screen. Pinching the forest
+     doesn't bring them back.
+2. **On a phone, one tap on a mound can also press whatever its card puts under the finger.**
+   - Input: on a touch screen of 390 by 800, tap Cone Cross's dome once, at (322, 64). Close the card
+     and try again, since it depends on timing. I sent touches to the built site through Chromium's
+     DevTools protocol, on the real clock, and didn't try it in a test's tab.
+   - Right answer: the card opens, and offers "Send for food". README.md says that looking changes
+     nothing in the forest.
+   - What it did: the card opened at "Fetching from Needle Hill: 20 to go", which can't be called
+     off. That was 2 of 55 taps, and 3 of 7 with the processor slowed four times. The GPU's drawing
+     was turned off for those, to get 60 frames a second.
+   - Likewise, a tap on Needle Hill's dome at (213, 375) opened Resin Green's card. That was 4 of 25
+     taps with drawing on. With it off, it was 1 of 25, and 15 of 25 when slowed six times.
+3. **A tap on a tree can fell the one beside it.**
+   - Input: at 1280 by 800, pick up Fell, click (447, 482), and play. That's the bare trunk of the
+     pine west of Needle Hill, with nothing in front of it.
+   - Right answer: the pine falls. The hint says "Tap a tree to fell it."
+   - What it did: the pine stood, and the spruce to its left fell, whose foot is about 120 pixels
+     lower. Aiming Aphids there with the map on shows the spruce's note too. A mouse gets a ring at
+     the spruce's foot beforehand, but a finger gets no warning.
+   - In each of three forests, 1 to 2% of the area where trees are drawn picks another tree. A crown
+     that's in front of a mound loses too: Fell on the birch at (490, 600) opens Resin Green's card.
+
+### For the owner to decide
+- **A tree that's felled during a pause goes on standing in the picture.** Once the ripple has faded,
+  nothing shows that the tap worked, and the page opens paused for anyone who asks for reduced motion.
+  At 1280 by 800, a second click on the birch at (735, 480) says "There's no tree there to fell." A
+  second on the pine at (447, 460) fells the spruce as well. Should it look felled at once?
+- **Tab goes to signs that are out of the window.** At 390 by 800, the seventh and eighth presses put
+  the focus on Lichen Park and Amber Row, where it can't be seen. Should the camera go to them?
+
+### What else I tried
+- Clearings at 73 places all over the opening forest, each with no mound near. All had one within ten
+  seconds.
+- Eight forests for 50 minutes each. No new mound inherited a visitor, no card said that it was leaving
+  for a ruin, and no move took over a minute. "Mounds" disagreed with "Founded" and "Abandoned" in
+  just 7 of those 24,000 seconds.
+- Memory, over an hour of the forest with the map on, and over eight new forests. It didn't build up.
+- "Start again" never lands on "Start a new forest", in eight sizes of window, so a double click can't
+  agree to it.
+- Held keys, a window of 1 by 1, the map's labels in windows up to 7680 by 4320, cards on touch screens
+  of three sizes, and the page with no GPU in light mode.
+
+I didn't check what's called proved, since the issue left that out.
+
 ## 2027-01-09, of 08e43c3
 Three bugs, all in the camera and the controls. I found none in the counts of ants, food and needles,
 in the supply figures or in "Send for food". Each case starts afresh in the opening forest, paused at
