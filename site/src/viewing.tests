@@ -89,10 +89,41 @@ pub fn Viewing.click_at(self, x: F64, y: F64) {
   @tab.pointer_up()
 }
 
+// Drags from a pixel of the window, by a finger or by the mouse.
+pub fn Viewing.drag(self, x: F64, y: F64, dx: F64, dy: F64, is_touch: Bool) {
+  if is_touch {
+    @tab.finger_down(css("body"), x, y)
+    @tab.finger_move(css("body"), x + dx, y + dy)
+    @tab.finger_up()
+  } else {
+    @tab.point_at(css("body"), x, y)
+    @tab.pointer_down()
+    @tab.point_at(css("body"), x + dx, y + dy)
+    @tab.pointer_up()
+  }
+
+  wait(50ms)
+}
+
+// Plays on for half a minute, by when a clearing would have changed the colony's fortunes.
+pub fn Viewing.expect_untouched(edit self) {
+  @play_until(@world.age() + 30)
+  habitat = @world.habitat
+  expect @tab.texts(css(".tally dd")) == [
+    habitat.colony.ants.size.with_commas(),
+    "{habitat.colony.mounds.count(mound => mound.residents > 0)}",
+    "{habitat.founded}",
+    "{habitat.abandoned}",
+  ]
+}
+
 pub fn Viewing.color_at(self, at: Vec2) -> TestColor {
   (x, y) = @camera.to_window(at)
   @tab.color_at(css("canvas"), x, y)
 }
+
+// The name on the card, if one is open.
+pub fn Viewing.card(self) -> Text? { @tab.texts(css(".mound-card h2")).first() }
 
 // The open card's three totals.
 pub fn Viewing.totals(self) -> List<Text> { @tab.texts(css(".supplies dt + dd")) }
