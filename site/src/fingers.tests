@@ -70,3 +70,69 @@ test "a sign can be dragged, and a click, a tap or Enter on it still opens and c
     }
   }
 }
+
+// The middle of each match that's in the window.
+fn middles_of(page: Viewing, selector: Str) -> List<(F64, F64)> {
+  page.tab.bounding_boxes(css(selector))
+    .map(box => (box.x + box.width / 2, box.y + box.height / 2))
+    .filter(((x, y)) => 0 < x < F64(page.width) and 0 < y < F64(page.height))
+}
+
+// At 1280 by 800, Fell says here that there's no tree, which shows that it has been used.
+const bare_ground = (545.0, 410.0)
+
+fn has_used_tool(tab: BrowserTab) -> Bool {
+  wait(50ms)
+  tab.is_visible("There's no tree there to fell.")
+}
+
+test "a finger on the ground uses no tool if another was down meanwhile, wherever that was" {
+  set_time_limit(16m)
+  page = viewing.open(width: 1280, height: 800, is_touch: true)
+  tab = page.tab
+  tab.press("f")
+  tab.press_in("Needle Hill", "enter")
+  (lands, lifts) = (each([0, 1], [1, 0]), each([0, 1], [1, 0]))
+  for other in middles_of(page, "canvas, .glass, .sign, .send, button[aria-label='Close']") {
+    places = [bare_ground, other]
+    for k in lands {
+      tab.finger_down(anywhere, places[k].0, places[k].1, finger: k + 1)
+    }
+
+    for k in lifts { tab.finger_up(finger: k + 1) }
+    expect not has_used_tool(tab)
+    expect page.card() == "Needle Hill" and tab.is_visible("Send for food")
+  }
+
+  tab.finger_down(anywhere, bare_ground.0, bare_ground.1)
+  tab.finger_up()
+  expect has_used_tool(tab)
+}
+
+test "a drag from any sign, even a ruin's, moves the forest that far and does nothing else" {
+  set_time_limit(16m)
+  var page = viewing.open(width: 1280, height: 800)
+  tab = page.tab
+  page.hold_still()
+  page.play_until(259)
+  tab.set_frame_rate(60)
+  tab.press("f")
+  expect tab.count(css(".sign.ruin")) == 1
+
+  // The shorter drags end on the sign, and are so short that a browser would take them for taps.
+  is_touch = each(false, true)
+  for (x, y) in middles_of(page, ".sign").filter(((_, y)) => y < 680) {
+    for (dx, dy) in [(-12.0, 0.0), (-60.0, -40.0)] {
+      expect_drag(page, x, y, dx, dy, is_touch)
+      expect_drag(page, x + dx, y + dy, -dx, -dy, is_touch)
+    }
+  }
+}
+
+fn expect_drag(page: Viewing, x: F64, y: F64, dx: F64, dy: F64, is_touch: Bool) {
+  before = page.tab.bounding_box("Bilberry End")
+  page.drag(x, y, dx, dy, is_touch)
+  after = page.tab.bounding_box("Bilberry End")
+  expect (after.x - before.x).is_near(dx, 1) and (after.y - before.y).is_near(dy, 1)
+  expect page.card() is none and not has_used_tool(page.tab)
+}
