@@ -26,7 +26,7 @@ roads behind.
 - Drag, scroll or pinch to look around, pause, or run at up to 12 times the speed. The field guide
   lists the keys, which can aim and use the tools too, and can start a new forest.
 - A tap on a panel uses no tool, and the tool's ring doesn't show there. You can drag and zoom from
-  the title panel and the hint, and the keys can aim behind any panel.
+  any sign, the title panel and the hint, and the keys can aim behind any sign or panel.
 
 The page opens paused if your device asks for reduced motion. Nothing is saved. Day and night are
 only for the viewer, and make no difference to the ants. The camera follows the colony until you
@@ -44,6 +44,7 @@ during a pause, unless you turn "Follow the colony" on, when it jumps straight t
   is.
 - **"Start a new forest" asks first,** and says that this forest will be lost. The choice that keeps
   it has the focus, and Escape keeps it too.
+- **A drag or a pinch never changes the forest,** and opens no card, wherever the other finger is.
 - **A rare collapse or standstill is acceptable.** Nothing steps in to prevent one.
 - **Food and needles pass between mounds only when an ant carries them.**
 - **A worker takes food only from a mound that's better stocked for each resident than her own,**

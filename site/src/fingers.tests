@@ -136,3 +136,23 @@ fn expect_drag(page: Viewing, x: F64, y: F64, dx: F64, dy: F64, is_touch: Bool) 
   expect (after.x - before.x).is_near(dx, 1) and (after.y - before.y).is_near(dy, 1)
   expect page.card() is none and not has_used_tool(page.tab)
 }
+
+test "a finger whose sign has gone from under it isn't taken to be down for ever" {
+  set_time_limit(16m)
+  var page = viewing.open(width: 1280, height: 800, is_touch: true)
+  tab = page.tab
+  page.hold_still()
+  page.play_until(259)
+  (ruin, button) = (middles_of(page, ".sign.ruin")[0], middles_of(page, ".tools")[0])
+  tab.finger_down(anywhere, ruin.0, ruin.1)
+  page.play_until(439)
+  expect tab.count(css(".sign", showing: "Needle Hill")) == 0
+
+  tab.finger_move(anywhere, button.0, button.1)
+  tab.finger_up()
+  before = tab.bounding_boxes(css(".sign"))
+  page.drag(100, 400, -60, 0, true)
+  for k, sign in tab.bounding_boxes(css(".sign")) {
+    expect sign.x.is_near(before[k].x - 60, 1) and sign.y == before[k].y
+  }
+}

@@ -32,15 +32,23 @@ pub view Figure(label: Str, value: Str) {
 
 // A name under each mound, with a gauge of its food for each resident. A ruin has no gauge.
 pub view Signs() {
-  <div class="signs" on.wheel.prevent={viewpoint.hear_wheel(event)}>
+  <Surface class="signs">
     for suburb in session.report.suburbs {
       (x, y) = viewpoint.camera.to_window(suburb.foot())
+
+      // With both of its empty handlers, a sign holds on to the pointer, and so gets the click.
       <button
         class="plain sign"
         class.ruin={suburb.is_ruin()}
         style.translate="{x.round()}px {y.round()}px"
         aria-pressed={hand.chosen == suburb.serial}
-        on.click={hand.choose(if hand.chosen == suburb.serial { none } else { suburb.serial })}
+        on.pointerdown={}
+        on.pointermove={}
+        on.click={
+          if stage.is_meant(event) {
+            hand.choose(if hand.chosen == suburb.serial { none } else { suburb.serial })
+          }
+        }
       >
         {suburb.sign()}
         if not suburb.is_ruin() {
@@ -51,7 +59,7 @@ pub view Signs() {
         }
       </button>
     }
-  </div>
+  </Surface>
 }
 
 // Shows where the keys have aimed the tool.

@@ -1,4 +1,4 @@
-// The canvas, and what a pointer does on it and on the panels that lie over it.
+// The canvas, and what a pointer does on it and on the signs and panels that lie over it.
 import browser
 import extra/gestures
 import ./hand
@@ -9,8 +9,14 @@ import ./viewpoint
 var pointers = gestures.Pointers.new()
 var has_pressed_forest = false
 
+// Whether the latest press has been the only one. A pinch's other finger may be on any panel.
+var is_alone = true
+
+// Whether the latest press on a surface ended as a tap, and not as a drag or a pinch.
+var was_tap = false
+
 pub view Stage() {
-  <Surface class="stage">
+  <Surface class="stage" on.mount={watch_whole_page()}>
     <canvas
       role="img"
       aria-label="A forest floor, where wood ants stream along roads between their mounds and the trees."
@@ -29,11 +35,24 @@ pub view Surface(children: view(), ...div) {
     on.pointerup={lift(in_window(event))}
     on.pointerleave={hand.hover(none)}
     on.pointercancel={@pointers.cancel(event)}
-    on.wheel.prevent={viewpoint.hear_wheel(in_window(event))}
+    on.wheel.prevent={viewpoint.move(gestures.wheel(in_window(event), always_zooms: true))}
     ...
   >
     children()
   </div>
+}
+
+fn watch_whole_page() {
+  window.on_pointerdown(event => @is_alone = event.is_primary)
+
+  // A sign can go while it's being dragged, and then the pointer may be lifted anywhere.
+  window.on_pointerup(event => @pointers.cancel(PointerEvent { id: event.pointer_id }))
+}
+
+// Whether a click on a surface's button was meant, since a browser also sends one after a drag.
+pub fn is_meant(click: PointerEvent) -> Bool {
+  is_by_keys = click.click_count == 0
+  is_by_keys or @was_tap
 }
 
 fn press(event: PointerEvent) {
@@ -50,7 +69,8 @@ fn move(event: PointerEvent) {
 }
 
 fn lift(event: PointerEvent) {
-  if @pointers.lift(event) and event.button == 0 and @has_pressed_forest and is_on_forest(event) {
+  @was_tap = @pointers.lift(event) and @is_alone
+  if @was_tap and event.button == 0 and @has_pressed_forest and is_on_forest(event) {
     hand.tap(viewpoint.camera.to_land(event.x, event.y))
   }
 }

@@ -33,8 +33,6 @@ pub fn move(motion: Motion) {
   @camera.move(motion)
 }
 
-pub fn hear_wheel(event: PointerEvent) { move(gestures.wheel(event, always_zooms: true)) }
-
 pub fn zoom_by(factor: F64) {
   (width, height) = Window.size()
   move(Motion { x: F64(width) / 2, y: F64(height) / 2, scale: factor })
