@@ -72,3 +72,56 @@ test "the camera keeps a mound in view in a window of any shape, wherever settle
   (width, height) = each((320, 900), (390, 800), (844, 390), (1920, 500), (1440, 900))
   expect seconds_lost(edit world, width, height, 90) == 0
 }
+
+// Follows for one of the forest's seconds, as the page would at four frames a second.
+fn follow(edit camera: Camera, spread: Spread) {
+  for _ in 0..4 { camera.drift_toward(spread, 0.25 * 0.15) }
+}
+
+// The residents of the mounds whose middles are in a view.
+fn residents_in(world: World, view: Camera2d) -> Int {
+  var residents = 0
+  for id, place in world.habitat.sites {
+    within = place.at - view.top_left
+    if 0 <= within.x <= view.size.x and 0 <= within.y <= view.size.y {
+      residents += world.habitat.colony.mounds[id].residents
+    }
+  }
+
+  residents
+}
+
+// The most that a view of this size could hold. Any view can slide right and down until it has a
+// mound on each of its other two edges.
+fn most_residents_in(world: World, size: Vec2) -> Int {
+  places = world.habitat.sites.map(place => place.at)
+  var most = 0
+  for left in places {
+    for top in places {
+      most = max(most, residents_in(world, Camera2d { top_left: vec2(left.x, top.y), size }))
+    }
+  }
+
+  most
+}
+
+test "the camera glides, and never shows under half of the ants that it could for over 20 seconds" {
+  set_time_limit(10m)
+  var world = World.established(each(1..=6))
+  windows = [(390, 800), (844, 390), (1280, 800), (320, 900), (1920, 500)]
+  var cameras = windows.map(((width, height)) => Camera.new(world.center(), width, height))
+  var seconds_short = List.filled(windows.size, 0)
+  while world.age() < 2400 {
+    world.run_for(1)
+    for k, edit camera in cameras {
+      before = camera.in_view()
+      follow(edit camera, world.spread())
+      view = camera.in_view()
+      expect land.distance(view.top_left, before.top_left) < 300
+
+      is_short = residents_in(world, view) * 2 < most_residents_in(world, view.size)
+      seconds_short[k] = if is_short { seconds_short[k] + 1 } else { 0 }
+      expect seconds_short[k] <= 20
+    }
+  }
+}
