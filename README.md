@@ -45,6 +45,9 @@ during a pause, unless you turn "Follow the colony" on, when it jumps straight t
 - **"Start a new forest" asks first,** and says that this forest will be lost. The choice that keeps
   it has the focus, and Escape keeps it too.
 - **A drag or a pinch never changes the forest,** and opens no card, wherever the other finger is.
+- **The camera keeps the colony in view.** Count the residents of the mounds whose middles are in the
+  window. While it follows, that's never under half of what a view of its size could hold for over
+  20 of the forest's seconds. It glides, and leaves one group only for another that's clearly bigger.
 - **A rare collapse or standstill is acceptable.** Nothing steps in to prevent one.
 - **Food and needles pass between mounds only when an ant carries them.**
 - **A worker takes food only from a mound that's better stocked for each resident than her own,**

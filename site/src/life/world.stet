@@ -303,19 +303,31 @@ pub fn World.center(self) -> Vec2 {
   sum / F32(@workers.size)
 }
 
-// The rectangle that holds every mound that's lived in. Its middle may be empty forest, so `heart`
-// is the mound that's nearest to the middle of the ants.
-pub data Spread { top_left: Vec2, bottom_right: Vec2, heart: Vec2 }
+// A mound that's lived in.
+pub data Home { at: Vec2, residents: Size }
 
-pub fn World.spread(self) -> Spread {
-  var places = List<Vec2>(), top_left = land.extent, bottom_right = Vec2.zero()
-  for id, place in @habitat.sites {
-    if not @habitat.is_lived_in(id) { continue }
-    places.push(place.at)
-    (top_left, bottom_right) = (top_left.min(place.at), bottom_right.max(place.at))
+// The rectangle that holds every home. Its middle may be empty forest, so `heart` is the mound
+// that's nearest to the middle of the ants.
+pub data Spread { homes: List<Home>, top_left: Vec2, bottom_right: Vec2, heart: Vec2 }
+
+pub fn Spread.new(take homes: List<Home>, center: Vec2) -> Spread {
+  var top_left = land.extent, bottom_right = Vec2.zero()
+  for home in homes {
+    (top_left, bottom_right) = (top_left.min(home.at), bottom_right.max(home.at))
   }
 
-  center = @center()
-  heart = places.min_by(at => land.distance(at, center)) else panic("every ant has a home")
-  Spread { top_left, bottom_right, heart }
+  heart =
+    homes.min_by(home => land.distance(home.at, center))?.at else panic("every ant has a home")
+  Spread { homes, top_left, bottom_right, heart }
+}
+
+pub fn World.spread(self) -> Spread {
+  var homes = List<Home>()
+  for id, mound in @habitat.colony.mounds {
+    if mound.residents > 0 {
+      homes.push(Home { at: @habitat.sites[id].at, residents: mound.residents })
+    }
+  }
+
+  Spread(homes, @center())
 }

@@ -4,18 +4,31 @@ import extra/gestures { Motion }
 import extra/zoomable/zoom { Extent, Zoom }
 import ../life/land
 import ../life/world { Spread }
+import ./framing
 
 const opening_scale = 2.0
 const closest_scale = 9.0
 const widest_framing = 1.35
 const framing_margin: Vec2 = vec2(320, 300)
 
-// The window's size is in CSS pixels. At a scale of 1, the land just covers it.
-pub type Camera { zoom: Zoom, pub readonly width: F64, pub readonly height: F64 }
+// A camera that's short of ants glides as if it had at least this share of the land still to cross,
+// and this much scale. That gets it anywhere in under 20 seconds, where it would otherwise creep.
+const hurried_gap = 0.17
+const hurried_scale_gap = 2.0
+
+// The window's size is in CSS pixels. At a scale of 1, the land just covers it. `goal` is the place
+// that it's drifting toward.
+pub type Camera { zoom: Zoom, goal: Vec2, pub readonly width: F64, pub readonly height: F64 }
 
 pub fn Camera.new(center: Vec2, width: Int, height: Int) -> Camera {
   share = (center / land.extent).to_f64()
-  var camera = Camera { zoom: Zoom.new(opening_scale, share.x, share.y), width: 1, height: 1 }
+  var camera = Camera {
+    zoom: Zoom.new(opening_scale, share.x, share.y),
+    goal: center,
+    width: 1,
+    height: 1,
+  }
+
   camera.resize(width, height)
   camera
 }
@@ -30,24 +43,37 @@ pub fn Camera.move(edit self, motion: Motion) {
   @zoom.follow(motion, across, down, closest_scale)
 }
 
-// Goes this share of the way toward showing the settlement, with some room around it. If it doesn't
-// all fit, the view stays as near to its middle as it can while showing its heart.
+// Goes this share of the way toward showing the settlement, with some room around it. If that would
+// leave out a mound, it goes to where most of the ants are.
 pub fn Camera.drift_toward(edit self, spread: Spread, share: F32) {
-  Spread { top_left, bottom_right, heart } = spread
-  fit = @in_view().size / (bottom_right - top_left + framing_margin)
+  Spread { homes, top_left, bottom_right, heart } = spread
+  view = @in_view()
+  fit = view.size / (bottom_right - top_left + framing_margin)
   scale = (@zoom.scale * F64(min(fit.x, fit.y))).clamp(widest_framing, opening_scale)
-  slack = ((@in_view().size * F32(@zoom.scale / scale) - framing_margin) / 2).max(Vec2.zero())
-  goal = top_left.mix(bottom_right, 0.5).max(heart - slack).min(heart + slack)
-  middle = (goal / land.extent).to_f64()
+  size = view.size * F32(@zoom.scale / scale)
+  slack = ((size - framing_margin) / 2).max(Vec2.zero())
+  framed = top_left.mix(bottom_right, 0.5).max(heart - slack).min(heart + slack)
+  @goal = if framing.holds_all(homes, framed, size) {
+    framed
+  } else {
+    framing.next_middle(homes, @goal, size)
+  }
+
+  is_short = framing.is_short(homes, view.top_left + view.size / 2, view.size)
+  (gap, scale_gap) = if is_short { (hurried_gap, hurried_scale_gap) } else { (0.0, 0.0) }
+  middle = (@goal / land.extent).to_f64()
   @zoom = Zoom.new(
-    eased(@zoom.scale, scale, share),
-    eased(@zoom.x, middle.x, share),
-    eased(@zoom.y, middle.y, share),
+    eased(@zoom.scale, scale, share, scale_gap),
+    eased(@zoom.x, middle.x, share, gap),
+    eased(@zoom.y, middle.y, share, gap),
   )
   @keep_on_land()
 }
 
-fn eased(from: F64, to: F64, share: F32) -> F64 { from + (to - from) * F64(share) }
+fn eased(from: F64, to: F64, share: F32, least_gap: F64) -> F64 {
+  step = max((to - from).abs(), least_gap) * F64(share)
+  from + (to - from).clamp(-step, step)
+}
 
 // Any motion stops at the edges, even one that goes nowhere.
 fn Camera.keep_on_land(edit self) { @move(Motion { x: 0, y: 0 }) }

@@ -1,4 +1,6 @@
-import ../life/world { World }
+import random
+import ../life/colony
+import ../life/world { Home, World }
 
 test "the opening view is centered, undistorted, and maps back to the same pixels" {
   camera = Camera.new(vec2(1200, 700), 900, 400)
@@ -16,7 +18,10 @@ test "the view stops at the edge of the land" {
 
 // Two mounds, of which the first has most of the ants.
 fn between(top_left: Vec2, bottom_right: Vec2) -> Spread {
-  Spread { top_left, bottom_right, heart: top_left }
+  Spread(
+    [Home { at: top_left, residents: 300 }, Home { at: bottom_right, residents: 100 }],
+    top_left,
+  )
 }
 
 test "drifting closes a share of the gap" {
@@ -79,36 +84,37 @@ fn follow(edit camera: Camera, spread: Spread) {
 }
 
 // The residents of the mounds whose middles are in a view.
-fn residents_in(world: World, view: Camera2d) -> Int {
+fn residents_in(homes: [Home], view: Camera2d) -> Int {
   var residents = 0
-  for id, place in world.habitat.sites {
-    within = place.at - view.top_left
-    if 0 <= within.x <= view.size.x and 0 <= within.y <= view.size.y {
-      residents += world.habitat.colony.mounds[id].residents
-    }
+  for home in homes {
+    within = home.at - view.top_left
+    if 0 <= within.x <= view.size.x and 0 <= within.y <= view.size.y { residents += home.residents }
   }
 
   residents
 }
 
-// The most that a view of this size could hold. Any view can slide right and down until it has a
-// mound on each of its other two edges.
-fn most_residents_in(world: World, size: Vec2) -> Int {
-  places = world.habitat.sites.map(place => place.at)
-  var most = 0
-  for left in places {
-    for top in places {
-      most = max(most, residents_in(world, Camera2d { top_left: vec2(left.x, top.y), size }))
-    }
-  }
-
-  most
+// Any view can slide right and down until it has a mound on each of its other two edges.
+fn is_under_half(homes: [Home], view: Camera2d) -> Bool {
+  homes.any(left => homes.any(top => {
+    other = Camera2d { ..view, top_left: vec2(left.at.x, top.at.y) }
+    residents_in(homes, other) > residents_in(homes, view) * 2
+  }))
 }
+
+// This is read from the books, and not from what the camera is told.
+fn homes_in(world: World) -> List<Home> {
+  List.filled_by(world.habitat.sites.size, id => Home {
+    at: world.habitat.sites[id].at,
+    residents: world.habitat.colony.mounds[id].residents,
+  })
+}
+
+const windows = [(390, 800), (844, 390), (1280, 800), (320, 900), (1920, 500)]
 
 test "the camera glides, and never shows under half of the ants that it could for over 20 seconds" {
   set_time_limit(10m)
   var world = World.established(each(1..=6))
-  windows = [(390, 800), (844, 390), (1280, 800), (320, 900), (1920, 500)]
   var cameras = windows.map(((width, height)) => Camera.new(world.center(), width, height))
   var seconds_short = List.filled(windows.size, 0)
   while world.age() < 2400 {
@@ -119,9 +125,67 @@ test "the camera glides, and never shows under half of the ants that it could fo
       view = camera.in_view()
       expect land.distance(view.top_left, before.top_left) < 300
 
-      is_short = residents_in(world, view) * 2 < most_residents_in(world, view.size)
-      seconds_short[k] = if is_short { seconds_short[k] + 1 } else { 0 }
+      seconds_short[k] = if is_under_half(homes_in(world), view) { seconds_short[k] + 1 } else { 0 }
       expect seconds_short[k] <= 20
     }
   }
+}
+
+fn random_place(edit rng: random.Rng) -> Vec2 {
+  vec2(land.random_between(edit rng, 70, 2330), land.random_between(edit rng, 170, 1400))
+}
+
+test "the limit holds for any colony, wherever the viewer left the camera, and it comes to rest" {
+  set_time_limit(10m)
+  var rng = random.new(each(1..=5))
+  for _ in 0..100 {
+    count = 1 + rng.below(if rng.chance(0.9) { 6 } else { colony.most_mounds })
+    var homes = List<Home>()
+    for _ in 0..count {
+      homes.push(Home { at: random_place(edit rng), residents: 1 + rng.below(500) })
+    }
+
+    spread = Spread(homes, random_place(edit rng))
+    (width, height) = windows[rng.below(windows.size)]
+    var camera = Camera.new(random_place(edit rng), width, height), seconds_short = 0
+    camera.move(Motion { x: 0, y: 0, scale: F64(land.random_between(edit rng, 0.5, 4.5)) })
+    for _ in 0..60 {
+      follow(edit camera, spread)
+      seconds_short = if is_under_half(homes, camera.in_view()) { seconds_short + 1 } else { 0 }
+      expect seconds_short <= 20
+    }
+
+    before = camera.in_view()
+    follow(edit camera, spread)
+    expect seconds_short == 0 and land.distance(camera.in_view().top_left, before.top_left) < 1
+  }
+}
+
+test "the camera doesn't swing between two groups that take turns to be a little bigger" {
+  (west, east) = (vec2(600, 800), vec2(each(1130, 1200, 1500, 2200), 800))
+  var camera = Camera.new(west.mix(east, 0.5), 390, 800), settled = Vec2.zero()
+  for second in 0..300 {
+    lead = if second / 15 % 2 == 0 { 40 } else { -40 }
+    homes = [Home { at: west, residents: 500 + lead }, Home { at: east, residents: 500 - lead }]
+    follow(edit camera, Spread(homes, if lead > 0 { west } else { east }))
+    if second == 50 { settled = camera.in_view().top_left }
+    if second > 50 { expect land.distance(camera.in_view().top_left, settled) < 2 }
+  }
+}
+
+// These were recorded before the camera looked for the most ants.
+test "a colony that fits in the window is framed as it always was" {
+  set_time_limit(2m)
+  var world = World.established(1), camera = Camera.new(world.center(), 1280, 800)
+  var views = List<Text>()
+  while world.age() < 1200 {
+    world.run_for(1)
+    follow(edit camera, world.spread())
+    Camera2d { top_left, size } = camera.in_view()
+    if world.age() % 240 == 0 {
+      views.push([top_left.x, top_left.y, size.x].map(units => units.to_fixed(0)).join(" "))
+    }
+  }
+
+  expect views == ["0 412 1436", "0 322 1710", "291 256 1778", "355 256 1778", "472 139 1778"]
 }
