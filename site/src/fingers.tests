@@ -156,3 +156,31 @@ test "a finger whose sign has gone from under it isn't taken to be down for ever
     expect sign.x.is_near(before[k].x - 60, 1) and sign.y == before[k].y
   }
 }
+
+// A browser follows a tap with a click, on whatever is under the finger by then. A slow device
+// draws the card in between, but a test's frames can't come there. So the keys open it just before.
+fn tap_as_card_opens(tab: BrowserTab, x: F64, y: F64, mound: Str) {
+  tab.finger_down(anywhere, x, y)
+  tab.press_in(css(".sign", text: mound), "enter")
+  tab.finger_up()
+  wait(50ms)
+}
+
+test "a tap on a mound opens its card and does no more, however soon the card is there" {
+  set_time_limit(16m)
+  page = viewing.open(width: 390, height: 800, is_touch: true)
+  tab = page.tab
+  (mound, x, y) = each(("Cone Cross", 322.0, 64.0), ("Needle Hill", 213.0, 375.0))
+  tap_as_card_opens(tab, x, y, mound)
+  expect page.card() == mound and tab.is_visible("Send for food")
+
+  tab.tap("Close")
+  tab.finger_down(anywhere, x, y)
+  tab.finger_up()
+  wait(1s)
+  expect page.card() == mound and tab.is_visible("Send for food")
+
+  tab.tap("Send for food")
+  wait(50ms)
+  expect tab.texts(css(".send"))[0].ends_with(": 20 to go")
+}
