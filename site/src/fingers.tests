@@ -184,3 +184,48 @@ test "a tap on a mound opens its card and does no more, however soon the card is
   wait(50ms)
   expect tab.texts(css(".send"))[0].ends_with(": 20 to go")
 }
+
+test "a finger presses no button of a card that wasn't there when it landed, whatever it landed on" {
+  set_time_limit(16m)
+  page = viewing.open(width: 390, height: 800, is_touch: true)
+  tab = page.tab
+  tab.press_in("Lichen Park", "enter")
+  card = tab.bounding_box(css(".mound-card"))
+  buttons = middles_of(page, ".mound-card button").filter(((_, y)) => y < card.y + card.height)
+  expect buttons.size >= 3
+  for (x, y) in buttons {
+    tab.press_in("Close", "enter")
+    tap_as_card_opens(tab, x, y, "Lichen Park")
+    expect page.card() == "Lichen Park" and tab.is_visible("Send for food")
+  }
+
+  // A tap on a sign opens that sign's card, though "Send for food" has come between.
+  tab.press_in("Close", "enter")
+  page.drag(200, 500, 120, buttons[1].1 - 446, true)
+  sign = tab.bounding_box("Needle Hill")
+  tap_as_card_opens(tab, sign.x + sign.width / 2, sign.y + sign.height / 2, "Lichen Park")
+  expect page.card() == "Needle Hill" and tab.is_visible("Send for food")
+  tab.press_in("Lichen Park", "enter")
+  expect tab.is_visible("Send for food")
+}
+
+test "a tap that closes the field guide or a card does nothing to what was behind it" {
+  set_time_limit(16m)
+  var page = viewing.open(width: 1280, height: 800, is_touch: true)
+  tab = page.tab
+  tab.press("f")
+  for (x, y) in [(40.0, 400.0), middles_of(page, ".sign").last() else panic("no signs")] {
+    tab.press("?")
+    guide = tab.bounding_box(css("dialog"))
+    tab.finger_down(css("dialog"), x - guide.x, y - guide.y)
+    tab.finger_up()
+    expect not has_used_tool(tab) and page.card() is none and tab.count(css("dialog")) == 0
+  }
+
+  tab.press("c")
+  tab.tap("Needle Hill")
+  tab.tap("Close")
+  wait(50ms)
+  expect page.card() is none
+  page.expect_untouched()
+}
