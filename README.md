@@ -45,6 +45,7 @@ during a pause, unless you turn "Follow the colony" on, when it jumps straight t
 - **"Start a new forest" asks first,** and says that this forest will be lost. The choice that keeps
   it has the focus, and Escape keeps it too.
 - **A drag or a pinch never changes the forest,** and opens no card, wherever the other finger is.
+- **One tap does one thing at most.** A tap on a mound opens its card, and presses nothing on it.
 - **The camera keeps the colony in view.** Count the residents of the mounds whose middles are in the
   window. While it follows, that's never under half of what a view of its size could hold for over
   20 of the forest's seconds. It glides, and leaves one group only for another that's clearly bigger.

@@ -36,7 +36,8 @@ pub view Signs() {
     for suburb in session.report.suburbs {
       (x, y) = viewpoint.camera.to_window(suburb.foot())
 
-      // With both of its empty handlers, a sign holds on to the pointer, and so gets the click.
+      // The empty handlers hold on to the mouse, so that its click comes here even after a drag. On a
+      // surface, a finger sends no click.
       <button
         class="plain sign"
         class.ruin={suburb.is_ruin()}
@@ -44,11 +45,8 @@ pub view Signs() {
         aria-pressed={hand.chosen == suburb.serial}
         on.pointerdown={}
         on.pointermove={}
-        on.click={
-          if stage.is_meant(event) {
-            hand.choose(if hand.chosen == suburb.serial { none } else { suburb.serial })
-          }
-        }
+        on.touchend={if stage.was_tap { hand.toggle_card(suburb.serial) }}
+        on.click={if stage.was_tap or is_by_keys(event) { hand.toggle_card(suburb.serial) }}
       >
         {suburb.sign()}
         if not suburb.is_ruin() {
@@ -61,6 +59,8 @@ pub view Signs() {
     }
   </Surface>
 }
+
+fn is_by_keys(click: PointerEvent) -> Bool { click.click_count == 0 }
 
 // Shows where the keys have aimed the tool.
 pub view Sight() {

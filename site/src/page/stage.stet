@@ -13,7 +13,7 @@ var has_pressed_forest = false
 var is_alone = true
 
 // Whether the latest press on a surface ended as a tap, and not as a drag or a pinch.
-var was_tap = false
+pub var was_tap = false
 
 pub view Stage() {
   <Surface class="stage" on.mount={watch_whole_page()}>
@@ -27,6 +27,9 @@ pub view Stage() {
 
 // Something that the viewer can drag, pinch or scroll to look around. The tool works only where the
 // forest isn't covered.
+//
+// A browser follows a finger's tap with a click on whatever is there by then, such as a card that the
+// tap has just opened. Preventing the touch's end calls that off.
 pub view Surface(children: view(), ...div) {
   <div
     class="surface"
@@ -35,6 +38,7 @@ pub view Surface(children: view(), ...div) {
     on.pointerup={lift(in_window(event))}
     on.pointerleave={hand.hover(none)}
     on.pointercancel={@pointers.cancel(event)}
+    on.touchend.prevent={}
     on.wheel.prevent={viewpoint.move(gestures.wheel(in_window(event), always_zooms: true))}
     ...
   >
@@ -49,15 +53,9 @@ fn watch_whole_page() {
   window.on_pointerup(event => @pointers.cancel(PointerEvent { id: event.pointer_id }))
 }
 
-// Whether a click on a surface's button was meant, since a browser also sends one after a drag.
-pub fn is_meant(click: PointerEvent) -> Bool {
-  is_by_keys = click.click_count == 0
-  is_by_keys or @was_tap
-}
-
 fn press(event: PointerEvent) {
   @pointers.press(event)
-  @has_pressed_forest = is_on_forest(event)
+  (@has_pressed_forest, @was_tap) = (is_on_forest(event), false)
 }
 
 fn move(event: PointerEvent) {
