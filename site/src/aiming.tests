@@ -1,0 +1,78 @@
+// What a tool acts on, as the page shows it. All of these are at 1280 by 800.
+import shading { Vec2, direction }
+import test_tabs { css, wait }
+import ./life/land { distance }
+import ./life/tree { Tree }
+import ./viewing { Viewing, brightness }
+
+with test_tabs
+
+fn open_with(key: Str) -> Viewing {
+  page = viewing.open(width: 1280, height: 800)
+  page.tab.press(key)
+  page
+}
+
+fn tree_with_foot_near(page: Viewing, x: F64, y: F64) -> Tree {
+  foot = page.camera.to_land(x, y)
+  page.world.habitat.forest.trees.min_by(tree => distance(tree.at, foot)) else panic("no trees")
+}
+
+// The heading of the note on whichever tree is at a pixel, while the map is on.
+fn note_at(page: Viewing, x: F64, y: F64) -> Text {
+  page.tab.point_at(css("canvas"), x, y)
+  wait(50ms)
+  page.tab.texts(css("#tree-note header")).join("")
+}
+
+// Which of the pine west of Needle Hill, the spruce beside it and the birch below Resin Green
+// stand.
+fn standing(page: Viewing) -> List<Str> {
+  page.tab.press("s")
+  page.tab.press("f")
+  [("Pine", 440.0, 335.0), ("Spruce", 405.0, 500.0), ("Birch", 470.0, 640.0)]
+    .filter(((kind, x, y)) => note_at(page, x, y).starts_with(kind))
+    .map(((kind, _, _)) => kind)
+}
+
+test "Fell takes the tree whose trunk or crown was clicked, even with a mound behind it" {
+  set_time_limit(16m)
+  (x, y, left) = each(
+    (447.0, 482.0, ["Spruce", "Birch"]),
+    (410.0, 490.0, ["Pine", "Birch"]),
+    (490.0, 600.0, ["Pine", "Spruce"]),
+  )
+  page = open_with("f")
+  page.click_at(x, y)
+  wait(50ms)
+  expect page.card() is none and standing(page) == left
+}
+
+test "a bare dome opens its card, and so does a crown in front of one with Clearing in hand" {
+  set_time_limit(16m)
+  (key, x, y) = each(("f", 525.0, 555.0), ("c", 490.0, 600.0))
+  page = open_with(key)
+  page.click_at(x, y)
+  wait(50ms)
+  expect page.card() == "Resin Green" and standing(page) == ["Pine", "Spruce", "Birch"]
+}
+
+// How many of twelve places around a tree's foot are bright enough to be a tool's ring.
+fn ring_at(page: Viewing, tree: Tree) -> Int {
+  List
+    .filled_by(12, k => page.color_at(tree.at + direction(F32(k) * 0.52) * 30))
+    .count(color => brightness(color) > 150)
+}
+
+test "the ring and the note show the pine whose trunk is pointed at, and Aphids encourages it" {
+  set_time_limit(16m)
+  page = open_with("s")
+  (pine, spruce) = (tree_with_foot_near(page, 446, 498), tree_with_foot_near(page, 410, 600))
+  spruce_note = note_at(page, 410, 490)
+  expect note_at(page, 447, 482).starts_with("Pine") and note_at(page, 447, 482) != "Pine Sap 100%"
+  page.redraw()
+  expect ring_at(page, pine) >= 6 and ring_at(page, spruce) <= 2
+
+  page.click_at(447, 482)
+  expect note_at(page, 440, 335) == "Pine Sap 100%" and note_at(page, 410, 490) == spruce_note
+}
