@@ -49,6 +49,11 @@ during a pause, unless you turn "Follow the colony" on, when it jumps straight t
 - **The camera keeps the colony in view.** Count the residents of the mounds whose middles are in the
   window. While it follows, that's never under half of what a view of its size could hold for over
   20 of the forest's seconds. It glides, and leaves one group only for another that's clearly bigger.
+- **Fell and Aphids act on the standing tree whose trunk or crown is drawn in front,** even with a
+  mound behind it, and the ring and the tree's note show that same tree. Its outline is smooth and
+  has no gaps between leaves, so it can be up to 8 units out, which is about an ant's length. Where
+  no tree is drawn, a tap opens the card of a mound that's there, or else takes a tree that it only
+  just missed. With Clearing or Plant, a mound always takes the tap.
 - **A rare collapse or standstill is acceptable.** Nothing steps in to prevent one.
 - **Food and needles pass between mounds only when an ant carries them.**
 - **A worker takes food only from a mound that's better stocked for each resident than her own,**

@@ -1,6 +1,6 @@
 // What a tool acts on, as the page shows it. All of these are at 1280 by 800.
 import shading { Vec2, direction }
-import test_tabs { css, wait }
+import test_tabs { TestColor, css, wait }
 import ./life/land { distance }
 import ./life/tree { Tree }
 import ./viewing { Viewing, brightness }
@@ -57,21 +57,28 @@ test "a bare dome opens its card, and so does a crown in front of one with Clear
   expect page.card() == "Resin Green" and standing(page) == ["Pine", "Spruce", "Birch"]
 }
 
-// How many of twelve places around a tree's foot are bright enough to be a tool's ring.
-fn ring_at(page: Viewing, tree: Tree) -> Int {
-  List
-    .filled_by(12, k => page.color_at(tree.at + direction(F32(k) * 0.52) * 30))
-    .count(color => brightness(color) > 150)
+// The picture's colors where a tool's ring would go around a tree's foot.
+fn ring_of(page: Viewing, tree: Tree) -> List<TestColor> {
+  List.filled_by(12, k => page.color_at(tree.at + direction(F32(k) * 0.52) * 30))
 }
 
 test "the ring and the note show the pine whose trunk is pointed at, and Aphids encourages it" {
   set_time_limit(16m)
   page = open_with("s")
   (pine, spruce) = (tree_with_foot_near(page, 446, 498), tree_with_foot_near(page, 410, 600))
+  page.redraw()
+  (by_pine, by_spruce) = (ring_of(page, pine), ring_of(page, spruce))
   spruce_note = note_at(page, 410, 490)
   expect note_at(page, 447, 482).starts_with("Pine") and note_at(page, 447, 482) != "Pine Sap 100%"
   page.redraw()
-  expect ring_at(page, pine) >= 6 and ring_at(page, spruce) <= 2
+
+  // The spruce's crown and the pine's own trunk hide half of the ring.
+  ringed = ring_of(page, pine)
+  expect List
+      .filled_by(12, k => brightness(ringed[k]) - brightness(by_pine[k]))
+      .count(gain => gain > 20)
+    >= 5
+  expect ring_of(page, spruce) == by_spruce
 
   page.click_at(447, 482)
   expect note_at(page, 440, 335) == "Pine Sap 100%" and note_at(page, 410, 490) == spruce_note

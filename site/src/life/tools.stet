@@ -12,11 +12,12 @@ pub data Target { at: Vec2, radius: F32, tree: Size? = none }
 
 const gap_from_mounds: F32 = 70
 
-// This is none if the tool would do nothing there.
-pub fn target_of(habitat: Habitat, tool: Tool, at: Vec2) -> Target? {
+// This is none if the tool would do nothing there. `drawn` is the standing tree that the viewer
+// sees at that place, if there is one.
+pub fn target_of(habitat: Habitat, tool: Tool, at: Vec2, drawn: Size? = none) -> Target? {
   match tool {
     :aphids | :axe => {
-      index = try tree_under(habitat.forest, at)
+      index = drawn else try tree_near(habitat.forest, at)
       Target { at: habitat.forest.trees[index].at, radius: 30, tree: index }
     }
     :clearing => Target { at, radius: clearing_radius }
@@ -30,8 +31,8 @@ pub fn target_of(habitat: Habitat, tool: Tool, at: Vec2) -> Target? {
 }
 
 // Returns where the tool acted, if it did.
-pub fn apply(edit habitat: Habitat, tool: Tool, at: Vec2) -> Target? {
-  target = try target_of(habitat, tool, at)
+pub fn apply(edit habitat: Habitat, tool: Tool, at: Vec2, drawn: Size? = none) -> Target? {
+  target = try target_of(habitat, tool, at, drawn: drawn)
   match (tool, target.tree) {
     (:aphids, some(index)) => habitat.forest.trees[index].encourage()
     (:axe, some(index)) => habitat.forest.trees[index].fell()
@@ -43,9 +44,9 @@ pub fn apply(edit habitat: Habitat, tool: Tool, at: Vec2) -> Target? {
   target
 }
 
-// The standing tree that's drawn at a place. If there are several, it's the one whose middle is
-// nearest.
-fn tree_under(woods: Forest, at: Vec2) -> Size? {
+// The standing tree that a tap has only just missed. If there are several, it's the one whose
+// middle is nearest.
+fn tree_near(woods: Forest, at: Vec2) -> Size? {
   var found: Size? = none, nearest: F32 = 1
   for index, tree in woods.trees {
     reach = vec2(tree.height() * 0.24 + 14, tree.height() * 0.5 + 22)

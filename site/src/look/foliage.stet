@@ -29,6 +29,18 @@ pub fn shadow_at(piece: Piece, uv: Vec2) -> F32 {
   smoothstep(1, 0.6, outline) * piece.opacity
 }
 
+// Whether a point is within a piece's outline, for aiming a tool. It goes through the middle of a
+// ragged edge, and has no gaps between leaves.
+pub fn is_within(piece: Piece, at: Vec2) -> Bool {
+  drop = (at.y + 1) / 2
+  at.x.abs() <= 1 and at.y.abs() <= 1 and match piece.kind {
+    :bark | :birch_bark => at.x.abs() < trunk_width(at.y)
+    :bough => at.x.abs() < drop.pow(1.25) * 1.3 and drop < 0.84 - at.x * at.x * 0.2
+    :tuft => domed(at).length() < 0.8
+    :leaves => at.length() < 0.85
+  }
+}
+
 fn surface_of(piece: Piece, at: Vec2, sky: Sky) -> Surface {
   match piece.kind {
     :bark | :birch_bark => wood(piece, at, sky)
@@ -44,9 +56,11 @@ fn size_of(piece: Piece) -> Vec2 { vec2(piece.quad.across.length(), piece.quad.d
 fn sunward(at: Vec2, sky: Sky) -> F32 { at.dot(vec2(-sky.shadow.x, -0.8).normalize_or_zero()) }
 
 // A trunk tapers toward its top, and flares into roots at its foot.
+fn trunk_width(down: F32) -> F32 { 0.42 + down * 0.16 + smoothstep(0.8, 1, down).powi(2) * 0.4 }
+
 fn wood(piece: Piece, at: Vec2, sky: Sky) -> Surface {
   size = size_of(piece)
-  half_width = 0.42 + at.y * 0.16 + smoothstep(0.8, 1, at.y).powi(2) * 0.4
+  half_width = trunk_width(at.y)
   across = at.x / half_width
   foot = (at.y - 1) * size.y + across * across * size.x * 0.35
   on_bark = at * size + vec2(piece.seed * 40, 0)
@@ -81,14 +95,15 @@ fn bough(piece: Piece, at: Vec2, sky: Sky) -> Surface {
   }
 }
 
+fn domed(at: Vec2) -> Vec2 { vec2(at.x, max(0.25 - at.y, (at.y - 0.25) * 2) * 0.8) }
+
 // A pine's tuft is domed on top, flat underneath and bristly all round.
 fn tuft(piece: Piece, at: Vec2, sky: Sky) -> Surface {
   size = size_of(piece)
   on_tuft = at * size + vec2(piece.seed * 90, 0)
   (lumps, bristles) = (noise(on_tuft / 7), noise(on_tuft * vec2(0.75, 0.45)))
-  domed = vec2(at.x, max(0.25 - at.y, (at.y - 0.25) * 2) * 0.8)
   Surface {
-    outside: (domed.length() - 1 + lumps * 0.25 + bristles * 0.22) * size.y * 0.5,
+    outside: (domed(at).length() - 1 + lumps * 0.25 + bristles * 0.22) * size.y * 0.5,
     color: piece.color * (0.65 + bristles * 0.5 - at.y * 0.35),
     exposure: saturate(0.3 + sunward(at, sky) * 0.6 + (lumps - 0.5) * 0.7),
   }

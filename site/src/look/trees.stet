@@ -1,7 +1,7 @@
 // Stands the trees on the land, and lays their shadows across it.
 import gpu
 import graphics { RenderPass }
-import shading { Quad, rgba, smoothstep, vec2 }
+import shading { Quad, Vec2, rgba, smoothstep, vec2 }
 import ../life/forest { Forest }
 import ../life/tree { Tree }
 import ./foliage
@@ -26,6 +26,31 @@ pub fn woods_of(forest: Forest, sky: Sky, age: F32) -> Woods {
   }
 
   woods
+}
+
+// The standing tree that's drawn in front at a place. As above, every crown is in front of every
+// trunk, and otherwise it's the tree whose foot is lowest.
+pub fn tree_at(forest: Forest, time: F32, at: Vec2) -> Size? {
+  var found: Size? = none, front = (false, F32(0))
+  for index, tree in forest.trees {
+    offset = at - tree.at
+    is_in_reach = offset.length() < tree.height() * 1.2
+    if not tree.is_standing() or not is_in_reach { continue }
+    pieces = tree_shapes.pieces_of(tree, time, 0)
+    k = pieces.find_last_where(piece => foliage.is_within(piece, on_quad(piece.quad, offset)))
+      else continue
+    is_crown = k > 0
+    if (is_crown, tree.at.y) >= front { (found, front) = (index, (is_crown, tree.at.y)) }
+  }
+
+  found
+}
+
+// Where a place is on a rectangle, which runs from (-1, -1) to (1, 1).
+fn on_quad(quad: Quad, at: Vec2) -> Vec2 {
+  Quad { center, across, down } = quad
+  offset = at - center
+  vec2(offset.dot(across) / across.length_squared(), offset.dot(down) / down.length_squared())
 }
 
 // A shadow is the tree turned to point away from the sun. As the tree falls, the two come together.

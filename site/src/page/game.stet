@@ -7,6 +7,7 @@ import ../life/world { World, step_seconds }
 import ../look/rings { Ring }
 import ../look/scene { Shot }
 import ../look/sky
+import ../look/trees
 import ./manual { manual_for }
 
 const ripple_seconds: F32 = 1.1
@@ -38,9 +39,10 @@ pub fn Game.advance(edit self, seconds: F32, speed: Int) {
   }
 }
 
-// Returns false if the tool had nothing to act on.
+// Uses the tool on just what it's aimed at, and returns false if that's nothing.
 pub fn Game.use_tool(edit self, tool: Tool, at: Vec2) -> Bool {
-  target = @world.use_tool(tool, at) else return false
+  target = @aim(tool, at) else return false
+  _ = @world.use_tool(tool, at, drawn: target.tree)
   @ripples.push((ring_around(target, tool), 0))
   true
 }
@@ -49,11 +51,18 @@ pub fn Game.send_for_food(edit self, mound: Serial) -> food_runs.Answer {
   @world.send_for_food(mound)
 }
 
-// What a tap would use the tool on. `pointer` is where on the land the viewer is holding it.
+// What a tap would use the tool on. `pointer` is where on the land the viewer is holding it. A
+// mound keeps the tool off, unless that's a tool for trees and there's a tree in front.
 pub fn Game.aim(self, tool: Tool, pointer: Vec2?) -> tools.Target? {
   at = try pointer
-  if @world.habitat.mound_under(at) is not none { return none }
-  tools.target_of(@world.habitat, tool, at)
+  drawn = if tool is :aphids | :axe {
+    trees.tree_at(@world.habitat.forest, @time, at)
+  } else {
+    none
+  }
+
+  if drawn is none and @world.habitat.mound_under(at) is not none { return none }
+  tools.target_of(@world.habitat, tool, at, drawn: drawn)
 }
 
 pub fn Game.shot(self, camera: Camera2d, tool: Tool, pointer: Vec2?, chosen: Serial?) -> Shot {

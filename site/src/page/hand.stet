@@ -29,7 +29,9 @@ pub fn pick_up(next: Tool) { @tool = next }
 
 pub fn choose(mound: Serial?) { @chosen = mound }
 
-pub fn toggle_card(mound: Serial) { @chosen = if @chosen == mound { none } else { mound } }
+pub fn toggle_card(mound: Serial) {
+  @chosen = if @chosen == mound { none } else { mound }
+}
 
 pub fn toggle_supplies() { @shows_supplies = not @shows_supplies }
 

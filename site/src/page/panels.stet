@@ -36,8 +36,8 @@ pub view Signs() {
     for suburb in session.report.suburbs {
       (x, y) = viewpoint.camera.to_window(suburb.foot())
 
-      // The empty handlers hold on to the mouse, so that its click comes here even after a drag. On a
-      // surface, a finger sends no click.
+      // The empty handlers hold on to the mouse, so that its click comes here even after a drag. On
+      // a surface, a finger sends no click.
       <button
         class="plain sign"
         class.ruin={suburb.is_ruin()}

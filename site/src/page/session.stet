@@ -123,11 +123,12 @@ fn advance(edit game: Game, seconds: F32) {
   viewpoint.update(game.world.spread(), seconds * F32(speed))
 }
 
-// A tap on a mound looks into it, whichever tool is in hand.
+// A tap on a mound looks into it, unless it uses the tool on a tree that's in front.
 fn hear_tap(edit game: Game, tool: Tool, at: Vec2) {
+  if game.use_tool(tool, at) { return }
   if game.world.habitat.mound_under(at) is some(id) {
     hand.choose(game.world.habitat.sites[id].serial)
-  } else if not game.use_tool(tool, at) {
+  } else {
     toasts.show(manual_for(tool).refusal, duration: 2s)
   }
 }

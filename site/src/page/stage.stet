@@ -28,8 +28,8 @@ pub view Stage() {
 // Something that the viewer can drag, pinch or scroll to look around. The tool works only where the
 // forest isn't covered.
 //
-// A browser follows a finger's tap with a click on whatever is there by then, such as a card that the
-// tap has just opened. Preventing the touch's end calls that off.
+// A browser follows a finger's tap with a click on whatever is there by then, such as a card that
+// the tap has just opened. Preventing the touch's end calls that off.
 pub view Surface(children: view(), ...div) {
   <div
     class="surface"
