@@ -83,3 +83,50 @@ test "the ring and the note show the pine whose trunk is pointed at, and Aphids 
   page.click_at(447, 482)
   expect note_at(page, 440, 335) == "Pine Sap 100%" and note_at(page, 410, 490) == spruce_note
 }
+
+fn sight(page: Viewing) -> (F64, F64)? {
+  if page.tab.count(css(".sight")) == 0 { return none }
+  box = page.tab.bounding_box(css(".sight"))
+  (box.x + box.width / 2, box.y + box.height / 2)
+}
+
+// Leaves the mouse at a pixel, and moves the sight 200 pixels away from it.
+fn aim_away_from(page: Viewing, x: F64, y: F64, way: Str) {
+  page.tab.point_at(css("body"), x, y)
+  for _ in 0..10 { page.tab.press("shift+{way}") }
+}
+
+test "the sight stays when a sign slides under the mouse, and U opens a clearing there" {
+  set_time_limit(16m)
+  page = open_with("c")
+  aim_away_from(page, 530, 445, "up")
+  page.tab.press("right")
+  wait(500ms)
+  expect sight(page) == (530.0, 245.0)
+
+  // That fells the pine above the sight, and not the birch near the middle of the window.
+  for key in ["u", "s", "f"] { page.tab.press(key) }
+  expect note_at(page, 547, 170) == "" and note_at(page, 739, 360).starts_with("Birch")
+}
+
+test "the sight stays while the camera drifts under the mouse" {
+  set_time_limit(16m)
+  page = open_with("c")
+  aim_away_from(page, 560, 441, "up")
+  page.tab.set_frame_rate(4)
+  page.tab.press("p")
+  wait(5s)
+  expect sight(page) == (560.0, 241.0)
+}
+
+test "the sight stays when a card opens over the mouse, until the mouse moves over the forest" {
+  set_time_limit(16m)
+  page = open_with("c")
+  aim_away_from(page, 1100, 300, "left")
+  page.tab.press_in("Needle Hill", "enter")
+  wait(500ms)
+  expect sight(page) == (900.0, 300.0)
+
+  page.tab.point_at(css("canvas"), 800, 300)
+  expect sight(page) is none
+}
