@@ -130,3 +130,60 @@ test "the sight stays when a card opens over the mouse, until the mouse moves ov
   page.tab.point_at(css("canvas"), 800, 300)
   expect sight(page) is none
 }
+
+// Between them, these move every sign, resize the hint, and open and close the card and the guide.
+const stirring_keys = [
+  "right", "left", "left", "right", "down", "up", "+", "-", "a", "c", "enter", "s", "?", "escape",
+  "enter", "s",
+]
+
+test "wherever the mouse lies, nothing but the mouse takes the aim from the keys" {
+  set_time_limit(16m)
+  page = open_with("c")
+  tab = page.tab
+  tab.press_in("Needle Hill", "enter")
+  for resting in [".mound-card", ".masthead", ".hint", ".tools", ".sign:first-child", "canvas"] {
+    box = tab.bounding_box(css(resting))
+    tab.point_at(css("body"), box.x + box.width / 2, box.y + box.height / 2)
+    tab.press("shift+left")
+    aimed = sight(page)
+    expect aimed is not none
+    for key in stirring_keys {
+      tab.press(key)
+      wait(20ms)
+      expect sight(page) == aimed
+    }
+  }
+
+  aimed = sight(page)
+  page.drag(300, 600, -40, 0, true)
+  expect sight(page) == aimed
+
+  // A click is a use of the mouse too, and so is going to a button.
+  tab.pointer_down()
+  tab.pointer_up()
+  expect sight(page) is none
+  tab.press("shift+left")
+  tab.hover("Clearing")
+  expect sight(page) is none
+}
+
+test "the mouse keeps its own aim when a sign, a card or the guide has passed over it" {
+  set_time_limit(16m)
+  page = open_with("a")
+  tab = page.tab
+  tab.focus("Needle Hill")
+  for (x, y, there, back) in [
+    (530.0, 445.0, "right", "left"),
+    (1100.0, 300.0, "enter", "enter"),
+    (640.0, 300.0, "?", "escape"),
+  ] {
+    tab.point_at(css("canvas"), x, y)
+    for key in [there, back, "u"] {
+      tab.press(key)
+      wait(100ms)
+    }
+
+    expect sight(page) == (x, y)
+  }
+}
