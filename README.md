@@ -54,6 +54,8 @@ during a pause, unless you turn "Follow the colony" on, when it jumps straight t
   has no gaps between leaves, so it can be up to 8 units out, which is about an ant's length. Where
   no tree is drawn, a tap opens the card of a mound that's there, or else takes a tree that it only
   just missed. With Clearing or Plant, a mound always takes the tap.
+- **The sight stays where the keys put it** until you move the mouse over the forest or off it, or
+  click there. Nothing that passes under a mouse that's lying still takes the aim.
 - **A rare collapse or standstill is acceptable.** Nothing steps in to prevent one.
 - **Food and needles pass between mounds only when an ant carries them.**
 - **A worker takes food only from a mound that's better stocked for each resident than her own,**

@@ -127,7 +127,7 @@ test "the sight stays when a card opens over the mouse, until the mouse moves ov
   wait(500ms)
   expect sight(page) == (900.0, 300.0)
 
-  page.tab.point_at(css("canvas"), 800, 300)
+  page.tab.point_at(css("canvas"), 800, 350)
   expect sight(page) is none
 }
 

@@ -15,6 +15,9 @@ var is_alone = true
 // Whether the latest press on a surface ended as a tap, and not as a drag or a pinch.
 pub var was_tap = false
 
+// Where the mouse last moved to, on any part of the page.
+var mouse: (F64, F64)? = none
+
 pub view Stage() {
   <Surface class="stage" on.mount={watch_whole_page()}>
     <canvas
@@ -36,7 +39,8 @@ pub view Surface(children: view(), ...div) {
     on.pointerdown={press(in_window(event))}
     on.pointermove={move(in_window(event))}
     on.pointerup={lift(in_window(event))}
-    on.pointerleave={hand.hover(none)}
+    on.pointerenter={hover(in_window(event), is_in_use: false)}
+    on.pointerleave={leave(in_window(event))}
     on.pointercancel={@pointers.cancel(event)}
     on.touchend.prevent={}
     on.wheel.prevent={viewpoint.move(gestures.wheel(in_window(event), always_zooms: true))}
@@ -48,6 +52,9 @@ pub view Surface(children: view(), ...div) {
 
 fn watch_whole_page() {
   window.on_pointerdown(event => @is_alone = event.is_primary)
+  window.on_pointermove(event => {
+    if event.pointer_type != "touch" { @mouse = (event.client_x, event.client_y) }
+  })
 
   // A sign can go while it's being dragged, and then the pointer may be lifted anywhere.
   window.on_pointerup(event => @pointers.cancel(PointerEvent { id: event.pointer_id }))
@@ -56,13 +63,11 @@ fn watch_whole_page() {
 fn press(event: PointerEvent) {
   @pointers.press(event)
   (@has_pressed_forest, @was_tap) = (is_on_forest(event), false)
+  hover(event, is_in_use: true)
 }
 
 fn move(event: PointerEvent) {
-  if not event.touch {
-    hand.hover((event.x, event.y), is_covered: not is_on_forest(event))
-  }
-
+  hover(event, is_in_use: @mouse != (event.x, event.y))
   if @pointers.move(event) is some(motion) { viewpoint.move(motion) }
 }
 
@@ -71,6 +76,19 @@ fn lift(event: PointerEvent) {
   if @was_tap and event.button == 0 and @has_pressed_forest and is_on_forest(event) {
     hand.tap(viewpoint.camera.to_land(event.x, event.y))
   }
+}
+
+// A browser also reports a mouse that's lying still, whenever something else comes under it. That
+// mustn't take the aim from the keys.
+fn hover(event: PointerEvent, is_in_use: Bool) {
+  if event.touch or (hand.is_aimed_by_keys and not is_in_use) { return }
+  hand.hover((event.x, event.y), is_covered: not is_on_forest(event))
+}
+
+fn leave(event: PointerEvent) {
+  has_moved = @mouse is some(last) and last != (event.x, event.y)
+  if event.touch or (hand.is_aimed_by_keys and not has_moved) { return }
+  hand.hover(none)
 }
 
 // The camera measures from the window's corner, and not the surface's.
