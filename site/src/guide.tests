@@ -40,3 +40,34 @@ test "the field guide opens at its top, and the keys can read it all and close i
   wait(50ms)
   expect tab.count(css("dialog")) == 0
 }
+
+// Whatever has the focus mustn't be out of sight either, or Enter would press an unseen button.
+fn expect_opened_well(tab: BrowserTab, height: Int) {
+  wait(300ms)
+  dialog = tab.bounding_box(css("dialog:focus-within"))
+  for target in [css("dialog:focus-within h2"), css("dialog :focus")] {
+    box = tab.bounding_box(target)
+    expect 0 <= dialog.y <= box.y and box.y + box.height <= dialog.y + dialog.height <= F64(height)
+  }
+}
+
+test "every dialog opens with its title and its focus in view, in any window, however it's opened" {
+  set_time_limit(16m)
+  tab = viewing.open().tab
+  tab.set_frame_rate(4)
+  for width in [320, 844, 1920] {
+    for k, height in [280, 390, 520, 700, 1080] {
+      tab.resize(width, height)
+      match k % 3 {
+        0 => tab.press("?")
+        1 => tab.click("Field guide")
+        else => tab.tap("Field guide")
+      }
+
+      expect_opened_well(tab, height)
+      tab.press_in("Start a new forest", "enter")
+      expect_opened_well(tab, height)
+      for _ in 0..2 { tab.press("escape") }
+    }
+  }
+}
