@@ -56,6 +56,8 @@ during a pause, unless you turn "Follow the colony" on, when it jumps straight t
   just missed. With Clearing or Plant, a mound always takes the tap.
 - **The sight stays where the keys put it** until you move the mouse over the forest or off it, or
   click there. Nothing that passes under a mouse that's lying still takes the aim.
+- **The field guide opens at its top.** The arrow keys scroll it, Tab reaches its buttons, and Escape
+  closes it, as Enter does until you've gone to a button.
 - **A rare collapse or standstill is acceptable.** Nothing steps in to prevent one.
 - **Food and needles pass between mounds only when an ant carries them.**
 - **A worker takes food only from a mound that's better stocked for each resident than her own,**

@@ -159,6 +159,7 @@ button.share:hover { background: rgb(243 238 220 / 0.12); }
 @media (pointer: coarse) { .mound-card .share { padding-block: 6px; } }
 
 .guide { width: min(38rem, 100% - 2rem); font-size: 14px; }
+.guide h2 { outline: none; }
 .guide ul { margin: 0 0 12px; padding-left: 1.2em; }
 .guide li { margin: 2px 0; }
 .guide b { color: #ffe2a6; }

@@ -22,7 +22,10 @@ action ask_to_start_again() {
 
 pub view Guide() {
   <Dialog class="guide" aria-label="Field guide" on.close={commands.show_guide(false)}>
-    <h2>"Field guide"</h2>
+    // A dialog scrolls to whatever gets the focus, so that has to be at its top.
+    <h2 tabindex="-1" autofocus on.keydown.enter.prevent={commands.show_guide(false)}>
+      "Field guide"
+    </h2>
     <p>
       "This is one colony in many mounds. Each worker belongs to just one of them, and fetches food "
       "from a tree, or from a neighbor that has more for each resident than her own. Nobody is in "
@@ -59,9 +62,7 @@ pub view Guide() {
     <shortcuts.Sheet class="wide-only" commands={commands.commands}/>
     <footer class="row">
       <button on.click={ask_to_start_again()}>"Start a new forest"</button>
-      <button class="primary end" autofocus on.click={commands.show_guide(false)}>
-        "Back to the ants"
-      </button>
+      <button class="primary end" on.click={commands.show_guide(false)}>"Back to the ants"</button>
     </footer>
   </Dialog>
 }
