@@ -44,25 +44,14 @@ during a pause, unless you turn "Follow the colony" on, when it jumps straight t
   is.
 - **"Start a new forest" asks first,** and says that this forest will be lost. The choice that keeps
   it has the focus, and Escape keeps it too.
-- **A drag or a pinch never changes the forest,** and opens no card, wherever the other finger is.
-- **One tap does one thing at most.** A tap on a mound opens its card, and presses nothing on it.
-- **The camera keeps the colony in view.** Count the residents of the mounds whose middles are in the
-  window. While it follows, that's never under half of what a view of its size could hold for over
-  20 of the forest's seconds. It glides, and leaves one group only for another that's clearly bigger.
-- **Fell and Aphids act on the standing tree whose trunk or crown is drawn in front,** even with a
-  mound behind it, and the ring and the tree's note show that same tree. Its outline is smooth and
-  has no gaps between leaves, so it can be up to 8 units out, which is about an ant's length. Where
-  no tree is drawn, a tap opens the card of a mound that's there, or else takes a tree that it only
-  just missed. With Clearing or Plant, a mound always takes the tap.
-- **The sight stays where the keys put it** until you move the mouse over the forest or off it, or
-  click there. Nothing that passes under a mouse that's lying still takes the aim.
-- **The field guide opens at its top.** The arrow keys scroll it, Tab reaches its buttons, and Escape
-  closes it, as Enter does until you've gone to a button.
 - **A rare collapse or standstill is acceptable.** Nothing steps in to prevent one.
+- **A seedling keeps 70 units from a mound's middle,** whatever the mound's size. So a very big mound
+  may grow around a trunk.
 - **Food and needles pass between mounds only when an ant carries them.**
 - **A worker takes food only from a mound that's better stocked for each resident than her own,**
-  even if you sent her. "Send for food" goes by drops alone, so it can pick a neighbor that has less
-  to go round than your mound, and whoever finds it so comes home empty.
+  even if you sent her. "Send for food" goes by drops alone, since that nearly always serves a hungry
+  mound. So it can pick a neighbor that has less to go round than your mound, and whoever finds it so
+  comes home empty.
 - **One press sends at most 20 workers,** all from that mound, and all to the mound or ruin within
   reach that held the most drops at that moment. Ties go in alphabetical order. Settlers go first,
   and don't count. A worker who's home and out again before the last has left counts again. The
@@ -85,6 +74,30 @@ during a pause, unless you turn "Follow the colony" on, when it jumps straight t
   the tool. Once it has gone, cards and trees' notes list it as "(gone)" until its deliveries are a
   minute old, and it has no arrow or line. A later mound inherits nothing, even if it has the same
   name.
+- **A drag or a pinch never changes the forest,** and opens no card, wherever the other finger is.
+- **One tap does one thing at most.** A tap on a mound opens its card, and presses nothing on it.
+- **The camera keeps the colony in view.** Count the residents of the mounds whose middles are in the
+  window. While it follows, that's never under half of what a view of its size could hold for over
+  20 of the forest's seconds. It glides, and leaves one group only for another that's clearly bigger.
+- **Fell and Aphids act on the standing tree whose trunk or crown is drawn in front,** even with a
+  mound behind it, and the ring and the tree's note show that same tree. Its outline is smooth and
+  has no gaps between leaves, so it can be up to 8 units out, which is about an ant's length. Where
+  no tree is drawn, a tap opens the card of a mound that's there, or else takes a tree that it only
+  just missed. With Clearing or Plant, a mound always takes the tap.
+- **The sight stays where the keys put it** until you move the mouse over the forest or off it, or
+  click there. Nothing that passes under a mouse that's lying still takes the aim.
+- **The field guide opens at its top.** The arrow keys scroll it, Tab reaches its buttons, and Escape
+  closes it, as Enter does until you've gone to a button.
+
+## Known limits
+The first three can cost trees.
+- A tap or U while the page has no GPU is saved up, and uses the tool when the GPU comes back.
+- A double click on a card can reach the forest, if the first click closes or shortens the card.
+- A tree that's felled during a pause looks standing until you play, so a second tap can fell another.
+- Tab goes to signs that are out of the window, and the camera doesn't go to them.
+- With the focus on a card's rows, the arrow keys scroll them and move the forest too.
+- In a very short window, a card shows one row at a time, or none.
+- Nothing tells you when workers whom you sent for food come home empty.
 
 ## What's proved, and what's tested
 The *books* are the colony's counts of ants, food and needles, which only site/src/life/colony.stet
@@ -190,6 +203,13 @@ second of twenty minutes in three forests. That looking changes nothing is teste
 opening forest to second 1,200 with the map and cards in use. That no label covers a sign is tested
 at several zooms in three windows, and rests on a generous guess at the width of a name.
 
+The camera's limit of 20 seconds is tested at every second up to 2,400, in six forests and five
+windows, and on 500 made-up colonies that hold still. Where Fell and Aphids aim is tested all over
+three forests, against a picture that's painted by the trees' own shaders. Fingers are tested on each
+sign and panel, and a mouse that's lying still on each kind of them. A test's clock can't make a
+device slow, so the keys open the card under a finger just before it lifts. None of this is proved, or
+has been tried on a real phone.
+
 The page's tests look in the picture for roads old and new, mounds, ruins, ants and their loads,
 trees, logs, shadows, clearings, sunbeams, stones, every kind of plant, butterflies and fireflies,
 and read the page's figures. They also work it by keyboard, tap and drag its panels, send the paused
@@ -200,8 +220,8 @@ been run on Chromium's software GPU.
 | In site/src | |
 |-|-|
 | life/ | The world, with nothing about drawing. Start with world.stet, and then worker.stet. ledger.stet has the last minute's deliveries, and food_runs.stet has "Send for food". deeds.stet is only for claims. |
-| look/ | The shaders. scene.stet draws each layer in turn. There are no images or meshes. |
-| page/ | The frame loop in session.stet, the camera, the controls and the panels. supplies.stet works out the supply figures, and chart.stet lays out the map, which is SVG over the canvas. |
+| look/ | The shaders. scene.stet draws each layer in turn, and trees.stet also says which tree is in front at a place. There are no images or meshes. |
+| page/ | The frame loop in session.stet, the camera, the controls and the panels. stage.stet hears the mouse and fingers, and framing.stet finds the view with the most ants. supplies.stet works out the supply figures, and chart.stet lays out the map, which is SVG over the canvas. |
 
 The page uses Stet's look, icons, dialog, toasts, tooltips, floating panel, shortcuts and gestures,
 and the zooming rules from extra/zoomable. It leaves out the `Zoomable` view, which would enlarge the
