@@ -3,7 +3,7 @@ import shading { Vec2, mix, saturate, vec2 }
 import ../life/land
 import ../life/world { Home }
 
-// A mound that's this near to the edge of the view is cut off, or behind a panel.
+// A mound that's this near to the edge of the view may be partly cut off.
 const edge: Vec2 = vec2(80, 80)
 
 // How many times better a place has to be to move the view a little, or by its whole size. That's
