@@ -229,3 +229,21 @@ test "a tap that closes the field guide or a card does nothing to what was behin
   expect page.card() is none
   page.expect_untouched()
 }
+
+// A browser gives a button a finger that has only just missed it.
+test "a tap at any distance from a sign opens its card or uses the tool, and never both" {
+  set_time_limit(16m)
+  page = viewing.open(width: 1280, height: 800, is_touch: true)
+  tab = page.tab
+  tab.set_frame_rate(4)
+  tab.press("f")
+  sign = tab.bounding_box("Bilberry End")
+  for gap in [-3.0, 1.0, 4.0, 8.0, 14.0, 30.0] {
+    tab.finger_down(anywhere, sign.x + sign.width + gap, sign.y + 14)
+    tab.finger_up()
+    wait(300ms)
+    is_open = page.card() == "Bilberry End"
+    expect is_open != has_used_tool(tab)
+    if is_open { tab.press_in("Close", "enter") } else { wait(3s) }
+  }
+}
