@@ -230,7 +230,7 @@ test "a tap that closes the field guide or a card does nothing to what was behin
   page.expect_untouched()
 }
 
-// A browser gives a button a finger that has only just missed it.
+// A browser counts a finger that's just beside a button as on it.
 test "a tap at any distance from a sign opens its card or uses the tool, and never both" {
   set_time_limit(16m)
   page = viewing.open(width: 1280, height: 800, is_touch: true)

@@ -62,7 +62,10 @@ fn watch_whole_page() {
 
 fn press(event: PointerEvent) {
   @pointers.press(event)
-  (@has_pressed_forest, @was_tap) = (is_on_forest(event), false)
+  @was_tap = false
+
+  // This goes by the target, since a browser counts a finger that's just beside a sign as on it.
+  @has_pressed_forest = browser.event_of(event.handle)?.target?.as<HTMLCanvasElement>() is not none
   hover(event, is_in_use: true)
 }
 
