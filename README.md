@@ -85,7 +85,8 @@ during a pause, unless you turn "Follow the colony" on, when it jumps straight t
   no tree is drawn, a tap opens the card of a mound that's there, or else takes a tree that it only
   just missed. With Clearing or Plant, a mound always takes the tap.
 - **The sight stays where the keys put it** until you move the mouse over the forest or off it, or
-  click there. Nothing that passes under a mouse that's lying still takes the aim.
+  click there. A finger, the wheel, or something that passes under a mouse that's lying still doesn't
+  take the aim. The keys aim from where the mouse is, even if that's on a sign.
 - **The field guide opens at its top.** The arrow keys scroll it, Tab reaches its buttons, and Escape
   closes it, as Enter does until you've gone to a button.
 
@@ -98,6 +99,8 @@ The first three can cost trees.
 - With the focus on a card's rows, the arrow keys scroll them and move the forest too.
 - In a very short window, a card shows one row at a time, or none.
 - Nothing tells you when workers whom you sent for food come home empty.
+- On a tablet with no mouse, the sight stays once you've aimed by keys.
+- The camera counts the whole window, so it can leave a big mound behind the title panel.
 
 ## What's proved, and what's tested
 The *books* are the colony's counts of ants, food and needles, which only site/src/life/colony.stet
