@@ -187,3 +187,36 @@ test "the mouse keeps its own aim when a sign, a card or the guide has passed ov
     expect sight(page) == (x, y)
   }
 }
+
+test "Aphids and Plant say why they did nothing, for a moment" {
+  set_time_limit(16m)
+  page = open_with("a")
+  tab = page.tab
+  (no_tree, no_room) = ("Aphids need a standing tree.", "There's no room for a tree there.")
+  page.click_at(545, 410)
+  wait(50ms)
+  expect tab.is_visible(no_tree)
+
+  tab.press("t")
+  page.click_at(766, 212)
+  wait(50ms)
+  expect not tab.is_visible(no_room)
+  page.click_at(766, 212)
+  wait(50ms)
+  expect tab.is_visible(no_room)
+
+  wait(4s)
+  expect not tab.is_visible(no_tree) and not tab.is_visible(no_room)
+}
+
+test "the sight stays when the wheel is turned over the forest" {
+  set_time_limit(16m)
+  page = open_with("a")
+  tab = page.tab
+  tab.point_at(css("canvas"), 545, 410)
+  tab.press("shift+left")
+  sign = tab.bounding_box("Amber Row")
+  tab.scroll_by(css("canvas"), 0, -100)
+  wait(100ms)
+  expect tab.bounding_box("Amber Row") != sign and sight(page) == (525.0, 410.0)
+}

@@ -8,6 +8,8 @@ import ./look/air
 import ./look/ants { Figure }
 import ./look/plants
 import ./page/manual { manual_for }
+import ./page/report { report_on }
+import ./page/supplies
 import ./sights
 import ./viewing { Viewing, brightness }
 
@@ -665,4 +667,97 @@ test "the ants carry on after a lost GPU, however much of that the tab was there
 test "a browser with no GPU is told so" {
   tab = open_tab("/")
   expect tab.is_visible("This page needs WebGPU.")
+}
+
+test "a lost GPU loses nothing of the forest, the view, the card or a press" {
+  set_time_limit(16m)
+  var page = viewing.open(width: 1280, height: 800)
+  tab = page.tab
+  page.hold_still()
+  tab.press("f")
+  page.click_at(447, 482)
+  page.play_until(259)
+  expect page.tally() == ["1,343", "10", "10", "1"]
+
+  tab.press("s")
+  tab.press_in("Bilberry End", "enter")
+  tab.click("Send for food")
+  wait(300ms)
+  (signs, figures, arrows) =
+    (tab.bounding_boxes(css(".sign")), tab.texts(css(".mound-card dd")), page.arrows())
+  if each(true, false) {
+    tab.lose_gpu(missing_for: 5s)
+    wait(4s)
+    expect tab.is_visible("This page needs WebGPU.")
+    wait(4s)
+  }
+
+  expect page.tally() == ["1,343", "10", "10", "1"] and tab.bounding_boxes(css(".sign")) == signs
+  expect page.card() == "Bilberry End" and tab.texts(css(".mound-card dd")) == figures
+  expect not arrows.is_empty() and page.arrows() == arrows
+  expect tab.texts(css(".send")) == ["Fetching from Moss Heights: 20 to go"]
+
+  tab.focus("Play")
+  page.play_until(289)
+  expect page.tally() == ["1,450", "11", "11", "1"]
+}
+
+test "unless less motion is asked for, the page opens playing, following, and with Aphids in hand" {
+  set_time_limit(16m)
+  page = viewing.open(width: 1280, height: 800, reduces_motion: false)
+  tab = page.tab
+  for button in ["Normal speed", "Aphids", "Follow the colony"] {
+    expect tab.attribute(button, "aria-pressed") == "true"
+  }
+
+  expect tab.attribute("Supplies", "aria-pressed") == "false" and tab.count(css(".supply-map")) == 0
+  expect tab.is_visible("Pause") and page.tally() == ["1,311", "8", "7", "0"]
+
+  // That's half way through second 239.
+  wait(10500ms)
+  expect page.tally() == ["1,313", "10", "9", "0"]
+}
+
+test "the forest doesn't catch up on the time that its tab was hidden" {
+  set_time_limit(16m)
+  var page = viewing.open(width: 1280, height: 800)
+  tab = page.tab
+  tab.click("Needle Hill")
+  tab.press("p")
+  wait(500ms)
+  tab.hide()
+  wait(2m)
+  tab.show()
+
+  // It's the first frame back that would catch up.
+  wait(20ms)
+  tab.press("p")
+  wait(50ms)
+
+  // The card's totals tell one second from another.
+  var matching_seconds = List<Int>()
+  while page.world.age() < 240 {
+    card = supplies.supplies_of(report_on(page.world), page.world.habitat.sites[0].serial)
+    totals = [card.from_trees, card.from_neighbors, card.to_neighbors].map(drops => "{drops}")
+    if page.totals() == totals { matching_seconds.push(page.world.age()) }
+    page.world.run_for(1)
+  }
+
+  expect matching_seconds is [229] | [230]
+}
+
+test "the zoom buttons go in steps of 1.5, from half as close as the opening view to 4.5 times" {
+  set_time_limit(16m)
+  tab = viewing.open(width: 1280, height: 800).tab
+  opening = gap_between_signs(tab)
+  tab.click("Zoom in")
+  expect (gap_between_signs(tab) / opening).is_near(1.5, 0.01)
+  expect tab.attribute("Follow the colony", "aria-pressed") == "false"
+  tab.click("Zoom out")
+  expect gap_between_signs(tab).is_near(opening, 1)
+
+  for _ in 0..8 { tab.click("Zoom in") }
+  expect (gap_between_signs(tab) / opening).is_near(4.5, 0.01)
+  for _ in 0..12 { tab.click("Zoom out") }
+  expect (gap_between_signs(tab) / opening).is_near(0.5, 0.01)
 }

@@ -102,3 +102,27 @@ test "a long card scrolls to every row, and leaves the controls and half an upri
   tab.click("Bilberry End 1")
   expect is_within(tab.bounding_box(css(".doing")), tab.bounding_box(css("#figures")))
 }
+
+test "a card says what its mound is doing, and the news has the latest founding first" {
+  set_time_limit(16m)
+  var page = viewing.open(width: 1280, height: 800)
+  tab = page.tab
+  for (mound, doing) in [
+    ("Needle Hill", "Leaving for Moss Heights"),
+    ("Bilberry End", "Foraging and building"),
+    ("Resin Green", "Mustering settlers"),
+  ] {
+    tab.press_in(mound, "enter")
+    expect page.card() == mound and tab.texts(css(".doing")) == [doing]
+  }
+
+  expect tab.texts(css(".mound-card dd"))[..7] == ["222", "178", "11", "76", "0.62", "592", "15%"]
+
+  page.play_until(230)
+  expect tab.texts(css(".doing")) == ["Sending settlers to Cowberry Close"]
+  expect tab.texts(css(".news li")) == [
+    "Resin Green has founded Cowberry Close.",
+    "Bilberry End has founded Amber Row.",
+    "Needle Hill has founded Lichen Park.",
+  ]
+}

@@ -8,11 +8,16 @@ import ./page/camera { Camera }
 pub data Viewing { tab: BrowserTab, world: World, camera: Camera, width: Int, height: Int }
 
 // With reduced motion the page opens paused, so it shows just what `World.established(1)` holds.
-pub fn open(width: Int = 960, height: Int = 600, is_touch: Bool = false) -> Viewing {
+pub fn open(
+  width: Int = 960,
+  height: Int = 600,
+  is_touch: Bool = false,
+  reduces_motion: Bool = true,
+) -> Viewing {
   tab = open_blank_tab()
   tab.add_gpu()
   if is_touch { tab.add_touch_screen() }
-  tab.set_reduced_motion(true)
+  tab.set_reduced_motion(reduces_motion)
   tab.resize(width, height)
   tab.set_gpu_drawing(false)
   tab.visit("/")
@@ -121,6 +126,9 @@ pub fn Viewing.color_at(self, at: Vec2) -> TestColor {
   (x, y) = @camera.to_window(at)
   @tab.color_at(css("canvas"), x, y)
 }
+
+// The title panel's Ants, Mounds, Founded and Abandoned.
+pub fn Viewing.tally(self) -> List<Text> { @tab.texts(css(".tally dd")) }
 
 // The name on the card, if one is open.
 pub fn Viewing.card(self) -> Text? { @tab.texts(css(".mound-card h2")).first() }

@@ -1,4 +1,5 @@
 import random
+import shading { direction }
 
 const middle: Vec2 = vec2(1200, 750)
 
@@ -38,6 +39,27 @@ test "clearing the same place again renews the clearing" {
   run_for(edit forest, 350)
   forest.clear(middle + vec2(20, 0))
   expect forest.clearings.size == 1 and forest.sunlight(middle) == 1
+}
+
+test "clearing again 56 units away renews a clearing where it is, and 57 away opens another" (
+  seed: u8,
+  x: u8,
+  y: u8,
+  angle: u8,
+) {
+  var rng = random.new(seed)
+  var renewed = Forest.new(edit rng, vec2(400, 400))
+  (first, way) = (vec2(F32(x) * 9, F32(y) * 5), direction(F32(angle)))
+  renewed.clear(first)
+  run_for(edit renewed, 300)
+  var doubled = copy renewed
+
+  renewed.clear(first + way * 56)
+  expect renewed.clearings is [only] and only.at == first and only.age <= 5
+
+  doubled.clear(first + way * 57)
+  expect doubled.clearings.map(open => (open.at, open.age))
+    == [(first, F32(300)), (first + way * 57, F32(0))]
 }
 
 test "a seedling needs room, and has to be inland" {
