@@ -10,6 +10,7 @@ import ./look/plants
 import ./page/manual { manual_for }
 import ./page/report { report_on }
 import ./page/supplies
+import ./page/tapping
 import ./sights
 import ./viewing { Viewing, brightness }
 
@@ -73,7 +74,7 @@ test "a seedling appears where it's planted" {
   set_time_limit(16m)
   page = viewing.open()
   at = page.open_ground().last_where(
-    at => tools.target_of(page.world.habitat, :seedling, at) is not none
+    at => page.outcome_of(:seedling, at) is :use_tool(_)
       and page.is_in_window(at + vec2(0, 150))
       and page.is_in_plain_view(at - vec2(0, 45))
   ) else panic("there's no room")
@@ -349,7 +350,8 @@ test "the keys can aim anywhere in the window, and tap there with any tool" {
 // been used leaves a ripple there.
 fn ring_colors(page: Viewing, x: F64, y: F64) -> List<TestColor> {
   Tool.all
-    .filter_map(tool => tools.target_of(page.world.habitat, tool, page.camera.to_land(x, y)))
+    .filter_map(tool => page.outcome_of(tool, page.camera.to_land(x, y)).job())
+    .map(job => tapping.ring_around(job, page.world.habitat.forest))
     .flat_map(ring => List.filled_by(12, k => ring.at + direction(F32(k) * 0.52) * ring.radius))
     .filter(at => page.is_in_window(at))
     .map(at => page.color_at(at))

@@ -2,7 +2,6 @@
 import shading { Vec2, vec2 }
 import test_tabs { css, wait }
 import ./life/land { distance }
-import ./life/tools
 import ./viewing { Viewing }
 
 with test_tabs
@@ -81,8 +80,8 @@ test "the note follows the aim from tree to tree, stays in the window, and takes
   tab.point_at(css("canvas"), box.x + box.width / 2, box.y + box.height / 2)
 
   for (x, y) in [(1254.0, 540.0), (1170.0, 20.0)] {
-    target = tools.target_of(page.world.habitat, :axe, page.camera.to_land(x, y))
-    tree = page.world.habitat.forest.trees[target?.tree else panic("there's no tree there")]
+    aimed = page.outcome_of(:aphids, page.camera.to_land(x, y)).tree()
+    tree = page.world.habitat.forest.trees[aimed else panic("there's no tree there")]
     tab.point_at(css("canvas"), x, y)
     expect note(page) == ["{tree.species.label} Sap {(tree.sap * 100).to_fixed(0)}%"]
     expect tab.is_visible("Fed no mound in the last minute")

@@ -1,8 +1,10 @@
 // Helpers for tests that look at the picture.
 import shading { Vec2 }
 import test_tabs { BrowserTab, TestColor, css, open_blank_tab, wait }
+import ./life/tools { Tool }
 import ./life/world { World }
 import ./page/camera { Camera }
+import ./page/tapping { Outcome }
 
 // An open page, beside a world and a camera that are the same as the ones it began with.
 pub data Viewing { tab: BrowserTab, world: World, camera: Camera, width: Int, height: Int }
@@ -77,6 +79,11 @@ pub fn Viewing.aim_by_keys(self, at: Vec2) {
   for _ in 0..down.abs() {
     @tab.press(if down < 0 { "shift+up" } else { "shift+down" })
   }
+}
+
+// What a tap would do, until the forest has been played or changed.
+pub fn Viewing.outcome_of(self, tool: Tool, at: Vec2) -> Outcome {
+  tapping.outcome_of(@world.habitat, 0, tool, at)
 }
 
 pub fn Viewing.use_tool(self, label: Str, at: Vec2) {

@@ -1,5 +1,6 @@
 import random
 import ./land
+import ./props
 import ./site
 import ./tools { Tool }
 import ./watcher { Origin, Watcher }
@@ -32,7 +33,7 @@ test "whatever the viewer does, the ledger has just the drops that were seen to 
   for _ in 0..6000 {
     if rng.chance(0.02) {
       at = land.random_around(edit rng, watched.world.center(), 0, 700)
-      _ = watched.world.use_tool(Tool.all[rng.below(Tool.all.size)], at)
+      props.tap(edit watched.world, Tool.all[rng.below(Tool.all.size)], at)
     }
 
     watched.step()

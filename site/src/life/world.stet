@@ -7,7 +7,7 @@ import ./household
 import ./land
 import ./ledger { Serial }
 import ./settling
-import ./tools { Target, Tool }
+import ./tools { Job }
 import ./worker { Worker }
 
 const steps_a_second = 10
@@ -150,11 +150,11 @@ pub fn World.run_for(edit self, seconds: Size) {
   for _ in 0..seconds * steps_a_second { @step() }
 }
 
-pub fn World.use_tool(edit self, tool: Tool, at: Vec2, drawn: Size? = none) -> Target? {
+pub fn World.use_tool(edit self, job: Job) {
   claim identical(@habitat.sites, old @habitat.sites) and identical(@workers, old @workers)
   claim @habitat.forest.has_trees_of(old @habitat.forest)
 
-  tools.apply(edit @habitat, tool, at, drawn: drawn)
+  tools.apply(edit @habitat, job)
 }
 
 pub fn World.send_for_food(edit self, mound: Serial) -> food_runs.Answer {

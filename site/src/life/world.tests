@@ -2,6 +2,8 @@ import random
 import ../page/report { report_on }
 import ../page/supplies
 import ./land
+import ./props
+import ./tools { Tool }
 
 test "the first mound finds its trees, and wears roads to them" {
   var world = World.new(1)
@@ -58,10 +60,9 @@ test "settlers soon trek to an encouraged tree or a clearing, and otherwise woul
   set_time_limit(2m)
   var tempted = World.established(each(1, 2, 3))
   var untouched = copy tempted
-  goal = tempted.center() + vec2(750, 0)
-  tree =
-    tempted.habitat.forest.trees.min_by(tree => land.distance(tree.at, goal)) else panic("no trees")
-  expect tempted.use_tool(each(Tool.aphids, Tool.clearing), tree.at) is not none
+  index = props.nearest_tree(tempted, tempted.center() + vec2(750, 0))
+  tree = tempted.habitat.forest.trees[index]
+  tempted.use_tool(each(Job.encourage(index), Job.clear(tree.at)))
   tempted.run_for(30)
   untouched.run_for(30)
   expect tempted.habitat.mounds_near(tree.at, 175) == 1
@@ -73,7 +74,7 @@ test "a viewer who uses every tool all over the place can't break the colony" {
   var world = World.established(4), rng = random.new(each(1, 2))
   for _ in 0..400 {
     at = land.random_around(edit rng, world.center(), 0, 900)
-    _ = world.use_tool(Tool.all[rng.below(Tool.all.size)], at)
+    props.tap(edit world, Tool.all[rng.below(Tool.all.size)], at)
     world.run_for(1)
     expect world.workers.all(worker => worker.at.is_finite())
 
@@ -104,7 +105,7 @@ test "whatever the viewer does, no new mound is given up until 50 seconds after 
   for _ in 0..6000 {
     if rng.chance(0.02) {
       at = land.random_around(edit rng, world.center(), 0, 1200)
-      _ = world.use_tool(Tool.all[rng.below(Tool.all.size)], at)
+      props.tap(edit world, Tool.all[rng.below(Tool.all.size)], at)
     }
 
     world.step()
@@ -123,7 +124,7 @@ test "whatever the viewer does, no new mound is given up until 50 seconds after 
 // Opens a clearing, and returns whether the mound that's founded there is lived in, and not
 // leaving, two minutes after its first settler arrived. This is none if nobody comes.
 fn does_outpost_last(take world: World, clearing: Vec2) -> Bool? {
-  expect world.use_tool(:clearing, clearing) is not none
+  world.use_tool(:clear(clearing))
   var arrivals = Map<Text, Int>()
   for _ in 0..2000 {
     world.step()
@@ -172,7 +173,8 @@ test "no tree stands in a mound, however the viewer plants around the settlers" 
       expect world.habitat.forest.trees.all(tree => land.distance(tree.at, at) > 65)
 
       aim = if world.habitat.sites[id].plan is :budding(goal, _) { goal } else { at }
-      _ = world.use_tool(:seedling, land.random_around(edit rng, aim, 0, 75))
+      spot = land.random_around(edit rng, aim, 0, 75)
+      if tools.has_room_for_seedling(world.habitat, spot) { world.use_tool(:plant(spot)) }
     }
   }
 

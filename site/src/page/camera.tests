@@ -1,5 +1,6 @@
 import random
 import ../life/colony
+import ../life/props
 import ../life/world { Home, World }
 
 test "the opening view is centered, undistorted, and maps back to the same pixels" {
@@ -59,9 +60,7 @@ fn seconds_lost(edit world: World, width: Int, height: Int, seconds: Int) -> Int
 
 // Encourages the tree that's nearest to a place.
 fn lure_to(edit world: World, goal: Vec2) {
-  trees = world.habitat.forest.trees
-  at = trees.min_by(tree => land.distance(tree.at, goal))?.at else panic("no trees")
-  expect world.use_tool(:aphids, at) is not none
+  world.use_tool(:encourage(props.nearest_tree(world, goal)))
 }
 
 test "on a phone, the camera stays with the colony when settlers leave for a distant tree" {

@@ -2,13 +2,12 @@
 import shading { Camera2d, Vec2 }
 import ../life/food_runs
 import ../life/ledger { Serial }
-import ../life/tools { Tool }
+import ../life/tools { Job, Tool }
 import ../life/world { World, step_seconds }
 import ../look/rings { Ring }
 import ../look/scene { Shot }
 import ../look/sky
-import ../look/trees
-import ./manual { manual_for }
+import ./tapping { Outcome }
 
 const ripple_seconds: F32 = 1.1
 
@@ -39,39 +38,24 @@ pub fn Game.advance(edit self, seconds: F32, speed: Int) {
   }
 }
 
-// Uses the tool on just what it's aimed at, and returns false if that's nothing.
-pub fn Game.use_tool(edit self, tool: Tool, at: Vec2) -> Bool {
-  target = @aim(tool, at) else return false
-  _ = @world.use_tool(tool, at, drawn: target.tree)
-  @ripples.push((ring_around(target, tool), 0))
-  true
+// What a tap with this tool would do, at a place on the land.
+pub fn Game.aim(self, tool: Tool, at: Vec2) -> Outcome {
+  tapping.outcome_of(@world.habitat, @time, tool, at)
+}
+
+pub fn Game.use_tool(edit self, job: Job) {
+  @world.use_tool(job)
+  @ripples.push((tapping.ring_around(job, @world.habitat.forest), 0))
 }
 
 pub fn Game.send_for_food(edit self, mound: Serial) -> food_runs.Answer {
   @world.send_for_food(mound)
 }
 
-// What a tap would use the tool on. `pointer` is where on the land the viewer is holding it. A
-// mound keeps the tool off, unless that's a tool for trees and there's a tree in front.
-pub fn Game.aim(self, tool: Tool, pointer: Vec2?) -> tools.Target? {
-  at = try pointer
-  drawn = if tool is :aphids | :axe {
-    trees.tree_at(@world.habitat.forest, @time, at)
-  } else {
-    none
-  }
-
-  if drawn is none and @world.habitat.mound_under(at) is not none { return none }
-  tools.target_of(@world.habitat, tool, at, drawn: drawn)
-}
-
-pub fn Game.shot(self, camera: Camera2d, tool: Tool, pointer: Vec2?, chosen: Serial?) -> Shot {
+// `aimed` is the job that a tap would do just now.
+pub fn Game.shot(self, camera: Camera2d, aimed: Job?, chosen: Serial?) -> Shot {
   var marks = @ripples.map(((ring, age)) => ring.spread(age / ripple_seconds))
-  if @aim(tool, pointer) is some(target) { marks.push(ring_around(target, tool)) }
+  if aimed is some(job) { marks.push(tapping.ring_around(job, @world.habitat.forest)) }
   id = if chosen is some(serial) { @world.habitat.id_of(serial) } else { none }
   Shot { camera, time: @time, step_progress: @unspent / step_seconds, rings: marks, chosen: id }
-}
-
-fn ring_around(target: tools.Target, tool: Tool) -> Ring {
-  Ring { at: target.at, radius: target.radius, color: manual_for(tool).color }
 }

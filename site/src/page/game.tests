@@ -54,7 +54,7 @@ fn paint(game: Game) -> List<Size?> {
 // Where no tree is drawn, a mound takes the tap, and otherwise a tree that's close enough does.
 fn tree_for_bare_place(game: Game, at: Vec2) -> Size? {
   if game.world.habitat.mound_under(at) is not none { return none }
-  tools.target_of(game.world.habitat, :axe, at)?.tree
+  tapping.tree_just_missed(game.world.habitat.forest, at)
 }
 
 // How far a tree's outline may be from what's drawn. README.md gives this.
@@ -79,7 +79,8 @@ test "all over a forest, Fell and Aphids are aimed at the standing tree that's d
   // This leaves logs and seedlings among the grown trees, and moves the wind on.
   for k in 0..40 {
     at = vec2(F32(k * 53 + 150), F32(k * 370 % 1200 + 180))
-    _ = game.use_tool(if k % 4 == 0 { :axe } else { :seedling }, at)
+    outcome = game.aim(if k % 4 == 0 { :axe } else { :seedling }, at)
+    if outcome is :use_tool(job) { game.use_tool(job) }
   }
 
   game.advance(F32(seed) * 3, 1)
@@ -88,7 +89,7 @@ test "all over a forest, Fell and Aphids are aimed at the standing tree that's d
   for row in 0..rows {
     for column in row % 3..columns by 3 {
       (at, shown) = (place_of(column, row), picture[row * columns + column])
-      aimed = game.aim(tool, at)?.tree
+      aimed = game.aim(tool, at).tree()
       if shown is not none { drawn += 1 }
       if shown is not none and aimed == shown { exact += 1 }
 

@@ -84,20 +84,20 @@ fn show(edit game: Game, canvas: HTMLCanvasElement) {
 
     graphics.resize_to_display(canvas)
     held_at = if hand.is_covered { none } else { hand.pointer }
-    pointer = held_at.map(((x, y)) => viewpoint.camera.to_land(x, y))
-    note_aim(game, pointer)
-    scene.draw(
-      canvas,
-      game.world,
-      game.shot(viewpoint.camera.in_view(), hand.tool, pointer, hand.chosen),
-    )
+    aim = held_at.map(((x, y)) => game.aim(hand.tool, viewpoint.camera.to_land(x, y)))
+    note_aim(game, aim?.tree())
+    scene.draw(canvas, game.world, game.shot(viewpoint.camera.in_view(), aim?.job(), hand.chosen))
   }
 }
 
 // A tool can change a tree during a pause, so this doesn't wait for the next report.
-fn note_aim(game: Game, pointer: Vec2?) {
-  target = if hand.shows_supplies { game.aim(hand.tool, pointer) } else { none }
-  tree = (target?.tree).map(index => report_on_tree(game.world, index))
+fn note_aim(game: Game, aimed: Size?) {
+  tree = if hand.shows_supplies and aimed is some(index) {
+    report_on_tree(game.world, index)
+  } else {
+    none
+  }
+
   if tree != @aimed_tree { @aimed_tree = tree }
 }
 
@@ -123,12 +123,10 @@ fn advance(edit game: Game, seconds: F32) {
   viewpoint.update(game.world.spread(), seconds * F32(speed))
 }
 
-// A tap on a mound looks into it, unless it uses the tool on a tree that's in front.
 fn hear_tap(edit game: Game, tool: Tool, at: Vec2) {
-  if game.use_tool(tool, at) { return }
-  if game.world.habitat.mound_under(at) is some(id) {
-    hand.choose(game.world.habitat.sites[id].serial)
-  } else {
-    toasts.show(manual_for(tool).refusal, duration: 2s)
+  match game.aim(tool, at) {
+    :use_tool(job) => game.use_tool(job)
+    :open_card(mound) => hand.choose(mound)
+    :refuse => toasts.show(manual_for(tool).refusal, duration: 2s)
   }
 }
