@@ -59,9 +59,9 @@ pub fn hear_key(key: KeyEvent) {
 fn obey(order: Order) {
   match order {
     :pick_up(tool) => hand.pick_up(tool)
-    :aim(across, down) => _ = hand.aim(F64(across) * aiming_step, F64(down) * aiming_step)
+    :aim(across, down) => _ = hand.move_sight(F64(across) * aiming_step, F64(down) * aiming_step)
     :use_tool => {
-      (x, y) = hand.aim(0, 0)
+      (x, y) = hand.move_sight(0, 0)
       hand.tap(viewpoint.camera.to_land(x, y))
     }
     :set_speed(speed) => pace.set_speed(speed)

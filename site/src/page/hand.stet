@@ -3,16 +3,28 @@ import shading { Vec2 }
 import ../life/ledger { Serial }
 import ../life/tools { Tool }
 
+// What's aiming the tool, and at which pixel of the window. The keys can aim behind a sign or a
+// panel, but a mouse that's on one can't.
+pub type Aim =
+  | nowhere
+  | mouse(x: F64, y: F64)
+  | mouse_on_panel(x: F64, y: F64)
+  | keys(x: F64, y: F64)
+
+pub fn Aim.pixel(self) -> (F64, F64)? {
+  match self {
+    :nowhere => none
+    :mouse(x, y) | :mouse_on_panel(x, y) | :keys(x, y) => (x, y)
+  }
+}
+
+// Where the tool would act.
+pub fn Aim.pixel_of_forest(self) -> (F64, F64)? {
+  if self is :mouse_on_panel(_, _) { none } else { @pixel() }
+}
+
 pub var tool = Tool.aphids
-
-// Where a mouse or the keys have put the tool, in the window's pixels.
-pub var pointer: (F64, F64)? = none
-
-// The keys have no cursor, so the page draws a sight for them.
-pub var is_aimed_by_keys = false
-
-// Whether the mouse is over a panel, where the tool would do nothing.
-pub var is_covered = false
+pub var aim = Aim.nowhere
 
 // The mound or ruin that the viewer is looking into.
 pub var chosen: Serial? = none
@@ -35,16 +47,15 @@ pub fn toggle_card(mound: Serial) {
 
 pub fn toggle_supplies() { @shows_supplies = not @shows_supplies }
 
-pub fn hover(at: (F64, F64)?, is_covered: Bool = false) {
-  (@pointer, @is_aimed_by_keys, @is_covered) = (at, false, is_covered)
-}
+pub fn hover(by_mouse: Aim) { @aim = by_mouse }
 
-// Moves the tool within the window, starting from its middle, and returns where that leaves it.
-pub fn aim(dx: F64, dy: F64) -> (F64, F64) {
+// Has the keys aim this far from where the tool was, or else from the middle of the window. It
+// returns where that is, which is always within the window.
+pub fn move_sight(dx: F64, dy: F64) -> (F64, F64) {
   (width, height) = Window.size()
-  (x, y) = @pointer else (F64(width) / 2, F64(height) / 2)
+  (x, y) = @aim.pixel() else (F64(width) / 2, F64(height) / 2)
   at = ((x + dx).clamp(0, F64(width)), (y + dy).clamp(0, F64(height)))
-  (@pointer, @is_aimed_by_keys, @is_covered) = (at, true, false)
+  @aim = :keys(at.0, at.1)
   at
 }
 

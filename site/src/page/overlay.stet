@@ -59,7 +59,7 @@ pub view SupplyOverlay() {
 
   // The note floats above everything, so it has to make way for the guide.
   if session.aimed_tree is some(tree)
-      and hand.pointer is some((x, y))
+      and hand.aim.pixel() is some((x, y))
       and not commands.shows_guide {
     <TreeNote tree={tree} x={x} y={y} layout={@layout} panels={@panels}/>
   }

@@ -1,7 +1,7 @@
 // What the page says about the colony.
 import ./hand
 import ./session
-import ./stage { Surface }
+import ./stage { Surface, SurfaceButton }
 import ./viewpoint
 
 // The stock that fills a sign's gauge.
@@ -36,17 +36,12 @@ pub view Signs() {
     for suburb in session.report.suburbs {
       (x, y) = viewpoint.camera.to_window(suburb.foot())
 
-      // The empty handlers hold on to the mouse, so that its click comes here even after a drag. On
-      // a surface, a finger sends no click.
-      <button
+      <SurfaceButton
         class="plain sign"
         class.ruin={suburb.is_ruin()}
         style.translate="{x.round()}px {y.round()}px"
         aria-pressed={hand.chosen == suburb.serial}
-        on.pointerdown={}
-        on.pointermove={}
-        on.touchend={if stage.was_tap { hand.toggle_card(suburb.serial) }}
-        on.click={if stage.was_tap or is_by_keys(event) { hand.toggle_card(suburb.serial) }}
+        on.tap={hand.toggle_card(suburb.serial)}
       >
         {suburb.sign()}
         if not suburb.is_ruin() {
@@ -55,16 +50,14 @@ pub view Signs() {
             style.scale="{(suburb.stock / full_stock * 100).to_int_clamped(0, 100)}% 1"
           ></span>
         }
-      </button>
+      </SurfaceButton>
     }
   </Surface>
 }
 
-fn is_by_keys(click: PointerEvent) -> Bool { click.click_count == 0 }
-
-// Shows where the keys have aimed the tool.
+// The keys have no cursor, so this shows where they have aimed the tool.
 pub view Sight() {
-  if hand.is_aimed_by_keys and hand.pointer is some((x, y)) {
+  if hand.aim is :keys(x, y) {
     <div class="sight" style.translate="{x.round()}px {y.round()}px"></div>
   }
 }

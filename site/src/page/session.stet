@@ -83,10 +83,14 @@ fn show(edit game: Game, canvas: HTMLCanvasElement) {
     last_frame = now
 
     graphics.resize_to_display(canvas)
-    held_at = if hand.is_covered { none } else { hand.pointer }
-    aim = held_at.map(((x, y)) => game.aim(hand.tool, viewpoint.camera.to_land(x, y)))
-    note_aim(game, aim?.tree())
-    scene.draw(canvas, game.world, game.shot(viewpoint.camera.in_view(), aim?.job(), hand.chosen))
+    outcome = hand.aim.pixel_of_forest()
+      .map(((x, y)) => game.aim(hand.tool, viewpoint.camera.to_land(x, y)))
+    note_aim(game, outcome?.tree())
+    scene.draw(
+      canvas,
+      game.world,
+      game.shot(viewpoint.camera.in_view(), outcome?.job(), hand.chosen),
+    )
   }
 }
 
