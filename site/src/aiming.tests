@@ -1,9 +1,9 @@
 // What a tool acts on, as the page shows it. All of these are at 1280 by 800.
-import shading { Vec2, direction }
+import shading { Vec2 }
 import test_tabs { TestColor, css, wait }
 import ./life/land { distance }
 import ./life/tree { Tree }
-import ./viewing { Viewing, brightness }
+import ./viewing { Viewing, brightness, middle_of }
 
 with test_tabs
 
@@ -18,11 +18,10 @@ fn tree_with_foot_near(page: Viewing, x: F64, y: F64) -> Tree {
   page.world.habitat.forest.trees.min_by(tree => distance(tree.at, foot)) else panic("no trees")
 }
 
-// The heading of the note on whichever tree is at a pixel, while the map is on.
-fn note_at(page: Viewing, x: F64, y: F64) -> Text {
+// Points at a pixel, and gives the heading of the note there, such as "Pine Sap 100%".
+fn heading_at(page: Viewing, x: F64, y: F64) -> Text {
   page.tab.point_at(css("canvas"), x, y)
-  wait(50ms)
-  page.tab.texts(css("#tree-note header")).join("")
+  page.note().first() else ""
 }
 
 // Which of the pine west of Needle Hill, the spruce beside it and the birch below Resin Green
@@ -31,7 +30,7 @@ fn standing(page: Viewing) -> List<Str> {
   page.tab.press("s")
   page.tab.press("f")
   [("Pine", 440.0, 335.0), ("Spruce", 405.0, 500.0), ("Birch", 470.0, 640.0)]
-    .filter(((kind, x, y)) => note_at(page, x, y).starts_with(kind))
+    .filter(((kind, x, y)) => heading_at(page, x, y).starts_with(kind))
     .map(((kind, _, _)) => kind)
 }
 
@@ -57,37 +56,27 @@ test "a bare dome opens its card, and so does a crown in front of one with Clear
   expect page.card() == "Resin Green" and standing(page) == ["Pine", "Spruce", "Birch"]
 }
 
-// The picture's colors where a tool's ring would go around a tree's foot.
-fn ring_of(page: Viewing, tree: Tree) -> List<TestColor> {
-  List.filled_by(12, k => page.color_at(tree.at + direction(F32(k) * 0.52) * 30))
-}
-
 test "the ring and the note show the pine whose trunk is pointed at, and Aphids encourages it" {
   set_time_limit(16m)
   page = open_with("s")
   (pine, spruce) = (tree_with_foot_near(page, 446, 498), tree_with_foot_near(page, 410, 600))
   page.redraw()
-  (by_pine, by_spruce) = (ring_of(page, pine), ring_of(page, spruce))
-  spruce_note = note_at(page, 410, 490)
-  expect note_at(page, 447, 482).starts_with("Pine") and note_at(page, 447, 482) != "Pine Sap 100%"
+  (by_pine, by_spruce) = (page.colors_around(pine.at, 30), page.colors_around(spruce.at, 30))
+  spruce_note = heading_at(page, 410, 490)
+  expect heading_at(page, 447, 482).starts_with("Pine")
+    and heading_at(page, 447, 482) != "Pine Sap 100%"
   page.redraw()
 
   // The spruce's crown and the pine's own trunk hide half of the ring.
-  ringed = ring_of(page, pine)
+  ringed = page.colors_around(pine.at, 30)
   expect List
       .filled_by(12, k => brightness(ringed[k]) - brightness(by_pine[k]))
       .count(gain => gain > 20)
     >= 5
-  expect ring_of(page, spruce) == by_spruce
+  expect page.colors_around(spruce.at, 30) == by_spruce
 
   page.click_at(447, 482)
-  expect note_at(page, 440, 335) == "Pine Sap 100%" and note_at(page, 410, 490) == spruce_note
-}
-
-fn sight(page: Viewing) -> (F64, F64)? {
-  if page.tab.count(css(".sight")) == 0 { return none }
-  box = page.tab.bounding_box(css(".sight"))
-  (box.x + box.width / 2, box.y + box.height / 2)
+  expect heading_at(page, 440, 335) == "Pine Sap 100%" and heading_at(page, 410, 490) == spruce_note
 }
 
 // Leaves the mouse at a pixel, and moves the sight 200 pixels away from it.
@@ -102,11 +91,11 @@ test "the sight stays when a sign slides under the mouse, and U opens a clearing
   aim_away_from(page, 530, 445, "up")
   page.tab.press("right")
   wait(500ms)
-  expect sight(page) == (530.0, 245.0)
+  expect page.sight() == (530.0, 245.0)
 
   // That fells the pine above the sight, and not the birch near the middle of the window.
   for key in ["u", "s", "f"] { page.tab.press(key) }
-  expect note_at(page, 547, 170) == "" and note_at(page, 739, 360).starts_with("Birch")
+  expect heading_at(page, 547, 170) == "" and heading_at(page, 739, 360).starts_with("Birch")
 }
 
 test "the sight stays while the camera drifts under the mouse" {
@@ -116,7 +105,7 @@ test "the sight stays while the camera drifts under the mouse" {
   page.tab.set_frame_rate(4)
   page.tab.press("p")
   wait(5s)
-  expect sight(page) == (560.0, 241.0)
+  expect page.sight() == (560.0, 241.0)
 }
 
 test "the sight stays when a card opens over the mouse, until the mouse moves over the forest" {
@@ -125,10 +114,10 @@ test "the sight stays when a card opens over the mouse, until the mouse moves ov
   aim_away_from(page, 1100, 300, "left")
   page.tab.press_in("Needle Hill", "enter")
   wait(500ms)
-  expect sight(page) == (900.0, 300.0)
+  expect page.sight() == (900.0, 300.0)
 
   page.tab.point_at(css("canvas"), 800, 350)
-  expect sight(page) is none
+  expect page.sight() is none
 }
 
 // Between them, these move every sign, resize the hint, and open and close the card and the guide.
@@ -143,29 +132,29 @@ test "wherever the mouse lies, nothing but the mouse takes the aim from the keys
   tab = page.tab
   tab.press_in("Needle Hill", "enter")
   for resting in [".mound-card", ".masthead", ".hint", ".tools", ".sign:first-child", "canvas"] {
-    box = tab.bounding_box(css(resting))
-    tab.point_at(css("body"), box.x + box.width / 2, box.y + box.height / 2)
+    (x, y) = middle_of(tab.bounding_box(css(resting)))
+    tab.point_at(css("body"), x, y)
     tab.press("shift+left")
-    aimed = sight(page)
+    aimed = page.sight()
     expect aimed is not none
     for key in stirring_keys {
       tab.press(key)
       wait(20ms)
-      expect sight(page) == aimed
+      expect page.sight() == aimed
     }
   }
 
-  aimed = sight(page)
+  aimed = page.sight()
   page.drag(300, 600, -40, 0, true)
-  expect sight(page) == aimed
+  expect page.sight() == aimed
 
   // A click is a use of the mouse too, and so is going to a button.
   tab.pointer_down()
   tab.pointer_up()
-  expect sight(page) is none
+  expect page.sight() is none
   tab.press("shift+left")
   tab.hover("Clearing")
-  expect sight(page) is none
+  expect page.sight() is none
 }
 
 test "the mouse keeps its own aim when a sign, a card or the guide has passed over it" {
@@ -184,7 +173,7 @@ test "the mouse keeps its own aim when a sign, a card or the guide has passed ov
       wait(100ms)
     }
 
-    expect sight(page) == (x, y)
+    expect page.sight() == (x, y)
   }
 }
 
@@ -218,5 +207,5 @@ test "the sight stays when the wheel is turned over the forest" {
   sign = tab.bounding_box("Amber Row")
   tab.scroll_by(css("canvas"), 0, -100)
   wait(100ms)
-  expect tab.bounding_box("Amber Row") != sign and sight(page) == (525.0, 410.0)
+  expect tab.bounding_box("Amber Row") != sign and page.sight() == (525.0, 410.0)
 }

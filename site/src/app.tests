@@ -7,11 +7,10 @@ import ./life/tools { Tool }
 import ./look/air
 import ./look/ants { Figure }
 import ./look/plants
-import ./page/manual { manual_for }
 import ./page/report { report_on }
 import ./page/supplies
 import ./page/tapping
-import ./sights
+import ./spotting
 import ./viewing { Viewing, brightness }
 
 with test_tabs
@@ -21,15 +20,15 @@ test "the opening picture shows each kind of thing where it is" {
   set_time_limit(16m)
   page = viewing.open()
   page.redraw()
-  sights.expect_pale_roads(page)
-  sights.expect_brown_mounds(page)
-  sights.expect_dark_and_amber_gasters(page)
-  sights.expect_settlers_with_needles(page)
-  sights.expect_three_kinds_of_tree(page)
-  sights.expect_red_toadstools(page)
-  sights.expect_ferns_bilberries_and_stones(page)
-  sights.expect_ants_up_the_trunks(page)
-  sights.expect_shadows(page)
+  spotting.expect_pale_roads(page)
+  spotting.expect_brown_mounds(page)
+  spotting.expect_dark_and_amber_gasters(page)
+  spotting.expect_settlers_with_needles(page)
+  spotting.expect_three_kinds_of_tree(page)
+  spotting.expect_red_toadstools(page)
+  spotting.expect_ferns_bilberries_and_stones(page)
+  spotting.expect_ants_up_the_trunks(page)
+  spotting.expect_shadows(page)
 }
 
 test "a few minutes on, the first mound is a mossy ruin among faint old roads" {
@@ -40,12 +39,12 @@ test "a few minutes on, the first mound is a mossy ruin among faint old roads" {
   page.world.run_for(120)
   page.redraw()
   expect not page.tab.texts(css(".sign")).has("Needle Hill")
-  expect page.tab.texts(css(".tally dd"))[3] != "0"
+  expect page.tally()[3] != "0"
 
   // The ruin is greener than thatch, and its shadow darkens the bare earth around it.
   ruin = page.world.habitat.sites[0].at
   radius = site.radius_of(page.world.habitat.colony.mounds[0])
-  expect sights.ring_of_colors(page, ruin, radius * 0.4).count(color => color.g > color.r) >= 4
+  expect page.colors_around(ruin, radius * 0.4, steps: 8).count(color => color.g > color.r) >= 4
   expect brightness(page.color_at(ruin + vec2(0, radius * 0.72)))
     < brightness(page.color_at(ruin + vec2(0, radius * 1.5))) - 10
 
@@ -79,10 +78,10 @@ test "a seedling appears where it's planted" {
       and page.is_in_plain_view(at - vec2(0, 45))
   ) else panic("there's no room")
   page.redraw()
-  before = sights.ring_of_colors(page, at - vec2(0, 45), 4)
+  before = page.colors_around(at - vec2(0, 45), 4, steps: 8)
   page.use_tool("Plant", at)
   page.redraw()
-  after = sights.ring_of_colors(page, at - vec2(0, 45), 4)
+  after = page.colors_around(at - vec2(0, 45), 4, steps: 8)
   expect List
       .filled_by(8, k => (after[k].r - before[k].r).abs() + (after[k].g - before[k].g).abs())
       .count(change => change > 10)
@@ -93,7 +92,7 @@ test "a felled tree's crown is gone, and an encouraged one glitters" {
   set_time_limit(16m)
   page = viewing.open()
   page.hold_still()
-  spruce = sights.tree_in_view(page, :spruce)
+  spruce = spotting.tree_in_view(page, :spruce)
   crown = spruce.at - vec2(0, spruce.height() * 0.6)
   page.redraw()
   expect beads_on(page, crown) == 0
@@ -105,7 +104,7 @@ test "a felled tree's crown is gone, and an encouraged one glitters" {
   page.use_tool("Fell", crown)
   page.watch_for(1250ms, speed: "Fastest")
   page.redraw()
-  expect sights.crown_colors(page, spruce).count(sights.is_spruce_green) <= 1
+  expect spotting.crown_colors(page, spruce).count(spotting.is_spruce_green) <= 1
 
   page.use_tool("Fell", spruce.at)
   expect page.tab.is_visible("There's no tree there to fell.")
@@ -129,16 +128,16 @@ test "a clearing is outlined under the pointer, and then lights up the ground" {
   page.tab.click("Clearing")
   page.point_at(center)
   page.redraw()
-  (shaded, haze) = (page.average_brightness(inside), sights.haze_beyond(page, center, 12))
+  (shaded, haze) = (page.average_brightness(inside), spotting.haze_beyond(page, center, 12))
   expect rim.size >= 4 and rim.all(at => brightness(page.color_at(at)) > 150)
 
   page.use_tool("Clearing", center)
   page.watch_for(12s)
   page.redraw()
   expect page.average_brightness(inside) > shaded + 30
-  expect sights.haze_beyond(page, center, 12) > haze + 8
-  sights.expect_logs(page, center, 12)
-  sights.expect_grass(page, center)
+  expect spotting.haze_beyond(page, center, 12) > haze + 8
+  spotting.expect_logs(page, center, 12)
+  spotting.expect_grass(page, center)
 
   flowers = plants.sow().filter(plant => plant.kind == :flower and distance(plant.at, center) < 100)
   expect flowers.count(plant => page.color_at(plant.at + vec2(0.2, -0.4) * plant.radius).b > 170)
@@ -175,12 +174,7 @@ test "the page counts the colony, and puts a sign under each mound" {
   page = viewing.open()
   habitat = page.world.habitat
   mound_count = habitat.colony.mounds.count(mound => mound.residents > 0)
-  expect page.tab.texts(css(".tally dd")) == [
-    habitat.colony.ants.size.with_commas(),
-    "{mound_count}",
-    "{habitat.founded}",
-    "{habitat.abandoned}",
-  ]
+  page.expect_true_tally()
   expect habitat.latest_events.last() is some(:founded(name, parent))
     and page.tab.texts(css(".news li"))[0] == "{parent} has founded {name}."
 
@@ -201,7 +195,7 @@ test "tapping a mound shows its figures, and marks just its own ants" {
   expect figures[4] == (F64(mound.food) / F64(mound.residents)).to_fixed(2)
 
   page.redraw()
-  ants_in_view = sights.uncovered_ants(page, chosen: 1).filter(ant => not ant.is_settler)
+  ants_in_view = spotting.uncovered_ants(page, chosen: 1).filter(ant => not ant.is_settler)
   own = ants_in_view.filter(ant => ant.is_marked)
   others = ants_in_view.filter(ant => own.all(marked => distance(marked.at, ant.at) > 20))
   expect own.size >= 3 and own[..3].all(ant => has_blue_halo(page, ant))
@@ -281,7 +275,8 @@ test "the wheel zooms while the pointer is over a mound's sign" {
 
 test "the keys pan and zoom whichever control has the focus, and the wheel zooms over every sign" {
   set_time_limit(16m)
-  tab = viewing.open().tab
+  page = viewing.open()
+  tab = page.tab
   tab.click("Needle Hill")
   tab.focus("Needle Hill")
   for _ in 0..tab.count(css("button")) {
@@ -298,21 +293,17 @@ test "the keys pan and zoom whichever control has the focus, and the wheel zooms
   for name in tab.texts(css(".sign")) {
     // The toolbar is in front of that one.
     if name == "Fern Rise" { continue }
-    before = gap_between_signs(tab)
+    before = page.closeness()
     tab.scroll_by(name, 0, -100)
-    expect gap_between_signs(tab) > before + 20
+    expect page.closeness() > before + 20
     tab.scroll_by(name, 0, 100)
   }
-}
-
-fn gap_between_signs(tab: BrowserTab) -> F64 {
-  tab.bounding_box("Lichen Park").x - tab.bounding_box("Amber Row").x
 }
 
 test "a viewer with only a keyboard can fell a tree" {
   set_time_limit(16m)
   page = viewing.open()
-  spruce = sights.tree_in_view(page, :spruce)
+  spruce = spotting.tree_in_view(page, :spruce)
   page.aim_by_keys(spruce.at - vec2(0, spruce.height() * 0.7))
   page.tab.press("f")
   page.tab.press("u")
@@ -341,57 +332,45 @@ test "the keys can aim anywhere in the window, and tap there with any tool" {
   tab.resize(200, 100)
   for (key, x, y) in [("down", 200, 100), ("left", 0, 100), ("up", 0, 0), ("right", 200, 0)] {
     for _ in 0..11 { tab.press("shift+{key}") }
-    sight = tab.bounding_box(css(".sight"))
-    expect (sight.x + sight.width / 2, sight.y + sight.height / 2) == (F64(x), F64(y))
+    expect page.sight() == (F64(x), F64(y))
   }
 }
 
-// The picture's colors wherever a tool's ring would be if it were held at a pixel. A tool that has
-// been used leaves a ripple there.
-fn ring_colors(page: Viewing, x: F64, y: F64) -> List<TestColor> {
+// The picture's colors wherever any tool's ring would be if it were held at a pixel. A tool that
+// has been used leaves a ripple there.
+fn where_rings_go(page: Viewing, x: F64, y: F64) -> List<TestColor> {
   Tool.all
     .filter_map(tool => page.outcome_of(tool, page.camera.to_land(x, y)).job())
     .map(job => tapping.ring_around(job, page.world.habitat.forest))
-    .flat_map(ring => List.filled_by(12, k => ring.at + direction(F32(k) * 0.52) * ring.radius))
-    .filter(at => page.is_in_window(at))
-    .map(at => page.color_at(at))
-}
-
-fn middle_of(page: Viewing, panel: Str) -> (F64, F64) {
-  box = page.tab.bounding_box(css(panel))
-  (box.x + box.width / 2, box.y + box.height / 2)
-}
-
-fn is_refusing(tab: BrowserTab) -> Bool {
-  Tool.all.any(tool => tool != :clearing and tab.is_visible(manual_for(tool).refusal))
+    .flat_map(ring => page.colors_around(ring.at, ring.radius))
 }
 
 test "a tap on the title panel or the hint uses no tool, but one just beside them does" {
   set_time_limit(16m)
   page = viewing.open(width: each(1280, 390), height: 800)
-  title = if page.width == 1280 { (200.0, 110.0) } else { middle_of(page, ".masthead") }
+  title = if page.width == 1280 { (200.0, 110.0) } else { page.middles(".masthead")[0] }
   page.redraw()
   for panel in [".masthead", ".hint"] {
-    (x, y) = if panel == ".hint" { middle_of(page, panel) } else { title }
-    before = ring_colors(page, x, y)
+    (x, y) = if panel == ".hint" { page.middles(panel)[0] } else { title }
+    before = where_rings_go(page, x, y)
     for tool in ["Clearing", "Fell", "Plant", "Aphids"] {
       page.tab.click(tool)
       page.click_at(x, y)
     }
 
     page.redraw()
-    expect ring_colors(page, x, y) == before and not is_refusing(page.tab)
+    expect where_rings_go(page, x, y) == before and page.refused_tools().is_empty()
   }
 
   page.tab.click("Clearing")
   for panel in [".masthead", ".hint"] {
     box = page.tab.bounding_box(css(panel))
     (x, y) = (box.x + 40, box.y - 3)
-    before = ring_colors(page, x, y)
+    before = where_rings_go(page, x, y)
     page.click_at(x, y)
     page.tab.hover("Clearing")
     page.redraw()
-    expect ring_colors(page, x, y) != before
+    expect where_rings_go(page, x, y) != before
   }
 }
 
@@ -413,7 +392,7 @@ test "no panel lets a mouse or a finger through to the forest, or shows the tool
   tab.click("Clearing")
   page.redraw()
   edges = edges_of(tab, ".glass")
-  before = edges.map(((x, y)) => ring_colors(page, x, y))
+  before = edges.map(((x, y)) => where_rings_go(page, x, y))
   expect edges.size >= 6 * 4
   for (x, y) in edges { page.click_at(x, y) }
 
@@ -435,7 +414,7 @@ test "no panel lets a mouse or a finger through to the forest, or shows the tool
       page.redraw()
     }
 
-    expect ring_colors(page, x, y) == before[k]
+    expect where_rings_go(page, x, y) == before[k]
   }
 }
 
@@ -447,28 +426,28 @@ test "a press that slips onto a panel, or off one, uses no tool and shows no rin
   page.redraw()
   top = tab.bounding_box(css(".masthead")).y
   (on, off) = (top + 1, top - 1)
-  before = ring_colors(page, 100, on)
+  before = where_rings_go(page, 100, on)
   for (from, to) in [(on, off), (off, on)] {
     tab.point_at(css("body"), 100, from)
     tab.pointer_down()
     tab.point_at(css("body"), 100, to)
     if to == on {
       page.redraw()
-      expect ring_colors(page, 100, on) == before
+      expect where_rings_go(page, 100, on) == before
     }
 
     tab.pointer_up()
   }
 
   page.redraw()
-  expect ring_colors(page, 100, on) == before
+  expect where_rings_go(page, 100, on) == before
 }
 
 test "the title panel and the hint can be dragged and pinched, as the forest can" {
   set_time_limit(16m)
   page = viewing.open()
   tab = page.tab
-  (x, y) = middle_of(page, each(".masthead", ".hint"))
+  (x, y) = page.middles(each(".masthead", ".hint"))[0]
   sign = tab.bounding_box("Needle Hill")
   tab.point_at(css("body"), x, y)
   tab.pointer_down()
@@ -479,23 +458,23 @@ test "the title panel and the hint can be dragged and pinched, as the forest can
   expect tab.bounding_box("Needle Hill").y.is_near(sign.y - 40, 1)
 
   // One finger is on the panel, and the other on the ground.
-  gap = gap_between_signs(tab)
+  gap = page.closeness()
   tab.finger_down(css("body"), x, y)
   tab.finger_down(css("body"), x + 300, y, finger: 2)
   tab.finger_move(css("body"), x - 100, y)
   tab.finger_up()
   tab.finger_up(finger: 2)
-  expect (gap_between_signs(tab) / gap).is_near(4.0 / 3, 0.02)
+  expect (page.closeness() / gap).is_near(4.0 / 3, 0.02)
 }
 
 test "the wheel zooms about the pointer while that's over the title panel or the hint" {
   set_time_limit(16m)
   page = viewing.open()
   panel = each(".masthead", ".hint")
-  (sign, gap) = (page.tab.bounding_box("Amber Row"), gap_between_signs(page.tab))
-  (x, _) = middle_of(page, panel)
+  (sign, gap) = (page.tab.bounding_box("Amber Row"), page.closeness())
+  (x, _) = page.middles(panel)[0]
   page.tab.scroll_by(css(panel), 0, -100)
-  growth = gap_between_signs(page.tab) / gap
+  growth = page.closeness() / gap
   expect growth > 1.1
   expect (page.tab.bounding_box("Amber Row").x + sign.width / 2 - x).is_near(
     (sign.x + sign.width / 2 - x) * growth,
@@ -508,18 +487,17 @@ test "the keys aim from where the mouse is, even behind a panel, and use the too
   page = viewing.open()
   page.tab.click("Clearing")
   page.redraw()
-  before = ring_colors(page, 220, 110)
+  before = where_rings_go(page, 220, 110)
   page.tab.point_at(css("body"), 200, 110)
   page.tab.press("shift+right")
-  sight = page.tab.bounding_box(css(".sight"))
-  expect (sight.x + sight.width / 2, sight.y + sight.height / 2) == (220, 110)
+  expect page.sight() == (220.0, 110.0)
   page.redraw()
-  expect ring_colors(page, 220, 110) != before
+  expect where_rings_go(page, 220, 110) != before
 
   page.tab.press("u")
   page.tab.hover("Clearing")
   page.redraw()
-  expect ring_colors(page, 220, 110) != before
+  expect where_rings_go(page, 220, 110) != before
 }
 
 fn signs_in_view(page: Viewing) -> Int {
@@ -532,7 +510,7 @@ test "following the colony shows it while the world is paused" {
   page = viewing.open()
   tab = page.tab
   tab.set_frame_rate(4)
-  (signs, figures) = (tab.bounding_boxes(css(".sign")), tab.texts(css(".tally dd")))
+  (signs, figures) = (tab.bounding_boxes(css(".sign")), page.tally())
   wait(5s)
   expect tab.bounding_boxes(css(".sign")) == signs
 
@@ -541,7 +519,7 @@ test "following the colony shows it while the world is paused" {
   if each(true, false) { tab.click("Follow the colony") } else { tab.press("h") }
   wait(2s)
   expect signs_in_view(page) == signs.size
-  expect tab.is_visible("Play") and tab.texts(css(".tally dd")) == figures
+  expect tab.is_visible("Play") and page.tally() == figures
 }
 
 test "a paused camera moves only when it's asked to, and finds the colony from anywhere" {
@@ -585,8 +563,9 @@ fn expect_at_rest(tab: BrowserTab) {
 
 test "the field guide can start a new forest, but only once the viewer has agreed" {
   set_time_limit(16m)
-  tab = viewing.open().tab
-  (signs, figures) = (tab.bounding_boxes(css(".sign")), tab.texts(css(".tally dd")))
+  page = viewing.open()
+  tab = page.tab
+  (signs, figures) = (tab.bounding_boxes(css(".sign")), page.tally())
   tab.click("Field guide")
   expect tab.has_text(css("dialog"), "Amber ants")
   for key in ["enter", "escape"] {
@@ -594,18 +573,18 @@ test "the field guide can start a new forest, but only once the viewer has agree
     wait(50ms)
     expect tab.is_visible("This forest will be lost, and can’t be got back.")
     expect tab.is_focused("Keep this forest")
-    expect tab.bounding_boxes(css(".sign")) == signs and tab.texts(css(".tally dd")) == figures
+    expect tab.bounding_boxes(css(".sign")) == signs and page.tally() == figures
 
     tab.press(key)
     wait(50ms)
     expect tab.count(css("dialog")) == 1 and tab.is_focused("Start a new forest")
-    expect tab.bounding_boxes(css(".sign")) == signs and tab.texts(css(".tally dd")) == figures
+    expect tab.bounding_boxes(css(".sign")) == signs and page.tally() == figures
   }
 
   tab.click("Start a new forest")
   tab.click("Start again")
   wait(50ms)
-  expect tab.count(css("dialog")) == 0 and tab.texts(css(".tally dd")) != figures
+  expect tab.count(css("dialog")) == 0 and page.tally() != figures
 }
 
 test "the controls fit on a phone, without overlapping" {
@@ -629,8 +608,8 @@ test "the same world is drawn again after the GPU has been lost" {
   page.tab.set_frame_rate(60)
   wait(300ms)
   page.redraw()
-  sights.expect_pale_roads(page)
-  sights.expect_dark_and_amber_gasters(page)
+  spotting.expect_pale_roads(page)
+  spotting.expect_dark_and_amber_gasters(page)
 }
 
 test "the same world is drawn again if the GPU was lost and found while the tab was hidden" {
@@ -642,7 +621,7 @@ test "the same world is drawn again if the GPU was lost and found while the tab 
   page.tab.show()
   wait(300ms)
   page.redraw()
-  sights.expect_pale_roads(page)
+  spotting.expect_pale_roads(page)
 }
 
 test "the ants carry on after a lost GPU, however much of that the tab was there to see" {
@@ -750,16 +729,17 @@ test "the forest doesn't catch up on the time that its tab was hidden" {
 
 test "the zoom buttons go in steps of 1.5, from half as close as the opening view to 4.5 times" {
   set_time_limit(16m)
-  tab = viewing.open(width: 1280, height: 800).tab
-  opening = gap_between_signs(tab)
+  page = viewing.open(width: 1280, height: 800)
+  tab = page.tab
+  opening = page.closeness()
   tab.click("Zoom in")
-  expect (gap_between_signs(tab) / opening).is_near(1.5, 0.01)
+  expect (page.closeness() / opening).is_near(1.5, 0.01)
   expect tab.attribute("Follow the colony", "aria-pressed") == "false"
   tab.click("Zoom out")
-  expect gap_between_signs(tab).is_near(opening, 1)
+  expect page.closeness().is_near(opening, 1)
 
   for _ in 0..8 { tab.click("Zoom in") }
-  expect (gap_between_signs(tab) / opening).is_near(4.5, 0.01)
+  expect (page.closeness() / opening).is_near(4.5, 0.01)
   for _ in 0..12 { tab.click("Zoom out") }
-  expect (gap_between_signs(tab) / opening).is_near(0.5, 0.01)
+  expect (page.closeness() / opening).is_near(0.5, 0.01)
 }

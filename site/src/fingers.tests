@@ -1,22 +1,18 @@
 // Drags, pinches and taps, as the page hears them.
 import test_tabs { BrowserTab, css, wait }
+import ./life/tools { Tool }
 import ./viewing { Viewing }
 
 with test_tabs
 
 const anywhere = css("body")
 
-// How far apart two signs are, which grows as the view gets closer.
-fn closeness(tab: BrowserTab) -> F64 {
-  tab.bounding_box("Needle Hill").y - tab.bounding_box("Bilberry End").y
-}
-
 test "a pinch with one finger on a sign zooms, and uses no tool and opens no card" {
   set_time_limit(16m)
   var page = viewing.open(width: 390, height: 800, is_touch: true)
   tab = page.tab
   tab.press("c")
-  before = closeness(tab)
+  before = page.closeness()
   places = [(230.0, 560.0), (213.0, 446.0)]
   for k in each([0, 1], [1, 0]) {
     tab.finger_down(anywhere, places[k].0, places[k].1, finger: k + 1)
@@ -25,7 +21,7 @@ test "a pinch with one finger on a sign zooms, and uses no tool and opens no car
   tab.finger_move(anywhere, 213, 300, finger: 2)
   for finger in each([1, 2], [2, 1]) { tab.finger_up(finger: finger) }
   wait(50ms)
-  expect (closeness(tab) / before).is_near(2.26, 0.02) and page.card() is none
+  expect (page.closeness() / before).is_near(2.26, 0.02) and page.card() is none
   page.expect_untouched()
 }
 
@@ -33,11 +29,11 @@ test "a pinch from two signs zooms the forest, and not the page" {
   set_time_limit(16m)
   page = viewing.open(width: 390, height: 800, is_touch: true)
   tab = page.tab
-  (before, controls) = (closeness(tab), tab.bounding_boxes(css(".glass")))
+  (before, controls) = (page.closeness(), tab.bounding_boxes(css(".glass")))
   tab.finger_down(anywhere, 60, 296)
   tab.finger_down(anywhere, 213, 446, finger: 2)
   tab.finger_move(anywhere, 293, 526, finger: 2)
-  expect (closeness(tab) / before).is_near(1.53, 0.02)
+  expect (page.closeness() / before).is_near(1.53, 0.02)
   expect tab.bounding_boxes(css(".glass")) == controls
 
   tab.finger_up()
@@ -71,20 +67,8 @@ test "a sign can be dragged, and a click, a tap or Enter on it still opens and c
   }
 }
 
-// The middle of each match that's in the window.
-fn middles_of(page: Viewing, selector: Str) -> List<(F64, F64)> {
-  page.tab.bounding_boxes(css(selector))
-    .map(box => (box.x + box.width / 2, box.y + box.height / 2))
-    .filter(((x, y)) => 0 < x < F64(page.width) and 0 < y < F64(page.height))
-}
-
 // At 1280 by 800, Fell says here that there's no tree, which shows that it has been used.
 const bare_ground = (545.0, 410.0)
-
-fn has_used_tool(tab: BrowserTab) -> Bool {
-  wait(50ms)
-  tab.is_visible("There's no tree there to fell.")
-}
 
 test "a finger on the ground uses no tool if another was down meanwhile, wherever that was" {
   set_time_limit(16m)
@@ -93,20 +77,20 @@ test "a finger on the ground uses no tool if another was down meanwhile, whereve
   tab.press("f")
   tab.press_in("Needle Hill", "enter")
   (lands, lifts) = (each([0, 1], [1, 0]), each([0, 1], [1, 0]))
-  for other in middles_of(page, "canvas, .glass, .sign, .send, button[aria-label='Close']") {
+  for other in page.middles("canvas, .glass, .sign, .send, button[aria-label='Close']") {
     places = [bare_ground, other]
     for k in lands {
       tab.finger_down(anywhere, places[k].0, places[k].1, finger: k + 1)
     }
 
     for k in lifts { tab.finger_up(finger: k + 1) }
-    expect not has_used_tool(tab)
+    expect page.refused_tools().is_empty()
     expect page.card() == "Needle Hill" and tab.is_visible("Send for food")
   }
 
   tab.finger_down(anywhere, bare_ground.0, bare_ground.1)
   tab.finger_up()
-  expect has_used_tool(tab)
+  expect page.refused_tools() == [:axe]
 }
 
 test "a drag from any sign, even a ruin's, moves the forest that far and does nothing else" {
@@ -121,7 +105,7 @@ test "a drag from any sign, even a ruin's, moves the forest that far and does no
 
   // The shorter drags end on the sign, and are so short that a browser would take them for taps.
   is_touch = each(false, true)
-  for (x, y) in middles_of(page, ".sign").filter(((_, y)) => y < 680) {
+  for (x, y) in page.middles(".sign").filter(((_, y)) => y < 680) {
     for (dx, dy) in [(-12.0, 0.0), (-60.0, -40.0)] {
       expect_drag(page, x, y, dx, dy, is_touch)
       expect_drag(page, x + dx, y + dy, -dx, -dy, is_touch)
@@ -134,7 +118,7 @@ fn expect_drag(page: Viewing, x: F64, y: F64, dx: F64, dy: F64, is_touch: Bool) 
   page.drag(x, y, dx, dy, is_touch)
   after = page.tab.bounding_box("Bilberry End")
   expect (after.x - before.x).is_near(dx, 1) and (after.y - before.y).is_near(dy, 1)
-  expect page.card() is none and not has_used_tool(page.tab)
+  expect page.card() is none and page.refused_tools().is_empty()
 }
 
 test "a finger whose sign has gone from under it isn't taken to be down for ever" {
@@ -143,7 +127,7 @@ test "a finger whose sign has gone from under it isn't taken to be down for ever
   tab = page.tab
   page.hold_still()
   page.play_until(259)
-  (ruin, button) = (middles_of(page, ".sign.ruin")[0], middles_of(page, ".tools")[0])
+  (ruin, button) = (page.middles(".sign.ruin")[0], page.middles(".tools")[0])
   tab.finger_down(anywhere, ruin.0, ruin.1)
   page.play_until(439)
   expect tab.count(css(".sign", showing: "Needle Hill")) == 0
@@ -191,7 +175,7 @@ test "a finger presses no button of a card that wasn't there when it landed, wha
   tab = page.tab
   tab.press_in("Lichen Park", "enter")
   card = tab.bounding_box(css(".mound-card"))
-  buttons = middles_of(page, ".mound-card button").filter(((_, y)) => y < card.y + card.height)
+  buttons = page.middles(".mound-card button").filter(((_, y)) => y < card.y + card.height)
   expect buttons.size >= 3
   for (x, y) in buttons {
     tab.press_in("Close", "enter")
@@ -214,12 +198,12 @@ test "a tap that closes the field guide or a card does nothing to what was behin
   var page = viewing.open(width: 1280, height: 800, is_touch: true)
   tab = page.tab
   tab.press("f")
-  for (x, y) in [(40.0, 400.0), middles_of(page, ".sign").last() else panic("no signs")] {
+  for (x, y) in [(40.0, 400.0), page.middles(".sign").last() else panic("no signs")] {
     tab.press("?")
     guide = tab.bounding_box(css("dialog"))
     tab.finger_down(css("dialog"), x - guide.x, y - guide.y)
     tab.finger_up()
-    expect not has_used_tool(tab) and page.card() is none and tab.count(css("dialog")) == 0
+    expect page.refused_tools().is_empty() and page.card() is none and tab.count(css("dialog")) == 0
   }
 
   tab.press("c")
@@ -243,7 +227,7 @@ test "a tap at any distance from a sign opens its card or uses the tool, and nev
     tab.finger_up()
     wait(300ms)
     is_open = page.card() == "Bilberry End"
-    expect is_open != has_used_tool(tab)
+    expect page.refused_tools() == (if is_open { [] } else { [Tool.axe] })
     if is_open { tab.press_in("Close", "enter") } else { wait(3s) }
   }
 }

@@ -14,5 +14,5 @@ test "on a phone, the camera is with the biggest mounds at second 1,080, and cha
   }
 
   page.play_until(1200)
-  expect page.tab.texts(css(".tally dd")) is ["1,435", _, "36", "27"]
+  expect page.tally() is ["1,435", _, "36", "27"]
 }

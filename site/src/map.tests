@@ -88,7 +88,7 @@ test "a forest that's looked into goes just as one that isn't" {
     if second % 240 == 60 { tab.click("Supplies") }
   }
 
-  expect tab.texts(css(".tally dd")) is ["1,435", _, "36", "27"]
+  expect page.tally() is ["1,435", _, "36", "27"]
 }
 
 test "a new forest opens with its own last minute counted" {

@@ -9,11 +9,6 @@ with test_tabs
 const birch_foot: Vec2 = vec2(815, 939)
 const birch_middle: Vec2 = vec2(815, 870)
 
-fn note(page: Viewing) -> List<Text> {
-  wait(50ms)
-  page.tab.texts(css("#tree-note :is(header, li)"))
-}
-
 test "a tree's note lists whom it fed, and felling it changes no figure until the minute runs out" {
   set_time_limit(16m)
   var page = viewing.open(width: 1280, height: 800)
@@ -24,14 +19,14 @@ test "a tree's note lists whom it fed, and felling it changes no figure until th
   tab.press("s")
   tab.press("f")
   page.point_at(birch_middle)
-  expect note(page)
+  expect page.note()
     == ["Birch Resting", "Needle Hill 76", "Moss Heights 46", "Fern Rise 35", "Lichen Park 24"]
   arrows = page.arrows()
   expect tab.count(lines) == 4
 
   tab.pointer_down()
   tab.pointer_up()
-  expect note(page).first() != "Birch Resting"
+  expect page.note().first() != "Birch Resting"
   expect tab.count(lines) == 4 and tab.count(css(".line")) == 41 and page.arrows() == arrows
   tab.click("Needle Hill")
   expect page.totals() == ["260", "309", "22"]
@@ -46,24 +41,24 @@ test "the note shows only while the map is on, and Aphids or Fell is aimed at a 
   page = viewing.open(width: 1280, height: 800)
   tab = page.tab
   if each(true, false) { page.point_at(birch_middle) } else { page.aim_by_keys(birch_middle) }
-  expect note(page).is_empty()
+  expect page.note().is_empty()
   tab.press("s")
   for (key, is_shown) in [("c", false), ("f", true), ("t", false), ("a", true)] {
     tab.press(key)
-    expect (note(page).size == 5) == is_shown
+    expect (page.note().size == 5) == is_shown
   }
 
   // Aphids wake the tree at once, though the forest is paused.
   tab.press("u")
-  expect note(page)[..2] == ["Birch Sap 100%", "Needle Hill 76"]
+  expect page.note()[..2] == ["Birch Sap 100%", "Needle Hill 76"]
   page.point_at(page.world.habitat.sites[0].at)
-  expect note(page).is_empty()
+  expect page.note().is_empty()
 
   // There's a tree behind the title panel, which only the keys can aim at.
   tab.point_at(css("body"), 300, 100)
-  expect note(page).is_empty()
+  expect page.note().is_empty()
   tab.press("shift+right")
-  expect not note(page).is_empty()
+  expect not page.note().is_empty()
 }
 
 test "the note follows the aim from tree to tree, stays in the window, and takes no tap" {
@@ -72,7 +67,7 @@ test "the note follows the aim from tree to tree, stays in the window, and takes
   tab = page.tab
   tab.press("s")
   page.point_at(birch_middle)
-  expect note(page).size == 5
+  expect page.note().size == 5
   box = tab.bounding_box(css("#tree-note"))
   expect not tab.bounding_boxes(css(".sign")).any(sign => sign.overlaps(box))
 
@@ -83,7 +78,7 @@ test "the note follows the aim from tree to tree, stays in the window, and takes
     aimed = page.outcome_of(:aphids, page.camera.to_land(x, y)).tree()
     tree = page.world.habitat.forest.trees[aimed else panic("there's no tree there")]
     tab.point_at(css("canvas"), x, y)
-    expect note(page) == ["{tree.species.label} Sap {(tree.sap * 100).to_fixed(0)}%"]
+    expect page.note() == ["{tree.species.label} Sap {(tree.sap * 100).to_fixed(0)}%"]
     expect tab.is_visible("Fed no mound in the last minute")
     shown = tab.bounding_box(css("#tree-note"))
     expect shown.x < x < shown.x + shown.width <= 1280
@@ -99,6 +94,6 @@ test "the note keeps off an open card, and still lists every mound" {
   tab.press("s")
   tab.click("Needle Hill")
   page.point_at(birch_middle)
-  expect note(page).size == 5
+  expect page.note().size == 5
   expect not tab.bounding_box(css("#tree-note")).overlaps(tab.bounding_box(css(".mound-card")))
 }

@@ -16,7 +16,7 @@ test "a card stays open when its mound is abandoned, and closes for good when th
   page.play_until(289)
   ruin = page.world.habitat.colony.mounds[0]
   expect tab.texts(css(".sign.ruin")) == ["Needle Hill (ruin)"]
-  expect tab.texts(css(".tally dd"))[1] == "11" and tab.count(css(".sign")) == 12
+  expect page.tally()[1] == "11" and tab.count(css(".sign")) == 12
   expect tab.count(css(".gauge")) == 11 and tab.count(css(".ruin .gauge")) == 0
   expect tab.texts(css(".mound-card dl div"))[..2]
     == ["Food left {ruin.food}", "Needles left {ruin.needles}"]

@@ -89,7 +89,7 @@ test "a press says so if no neighbor has any food, and the forest goes on as it 
   send(page, "Heather Vale")
   expect page.tab.is_visible("No neighbor has any food.") and button_of(page) == "Send for food"
   page.play_until(1200)
-  expect page.tab.texts(css(".tally dd")) is ["1,435", _, "36", "27"]
+  expect page.tally() is ["1,435", _, "36", "27"]
 }
 
 test "the button goes when its mound is abandoned" {

@@ -1,9 +1,11 @@
-// Helpers for tests that look at the picture.
-import shading { Vec2 }
-import test_tabs { BrowserTab, TestColor, css, open_blank_tab, wait }
+// Helpers for the tests that open the page.
+import math { tau }
+import shading { Vec2, direction }
+import test_tabs { BoundingBox, BrowserTab, TestColor, css, open_blank_tab, wait }
 import ./life/tools { Tool }
 import ./life/world { World }
 import ./page/camera { Camera }
+import ./page/manual { manual_for }
 import ./page/tapping { Outcome }
 
 // An open page, beside a world and a camera that are the same as the ones it began with.
@@ -120,8 +122,12 @@ pub fn Viewing.drag(self, x: F64, y: F64, dx: F64, dy: F64, is_touch: Bool) {
 // Plays on for half a minute, by when a clearing would have changed the colony's fortunes.
 pub fn Viewing.expect_untouched(edit self) {
   @play_until(@world.age() + 30)
+  @expect_true_tally()
+}
+
+pub fn Viewing.expect_true_tally(self) {
   habitat = @world.habitat
-  expect @tab.texts(css(".tally dd")) == [
+  expect @tally() == [
     habitat.colony.ants.size.with_commas(),
     "{habitat.colony.mounds.count(mound => mound.residents > 0)}",
     "{habitat.founded}",
@@ -132,6 +138,46 @@ pub fn Viewing.expect_untouched(edit self) {
 pub fn Viewing.color_at(self, at: Vec2) -> TestColor {
   (x, y) = @camera.to_window(at)
   @tab.color_at(css("canvas"), x, y)
+}
+
+// The picture's colors at even steps around a circle, as far as that's in the window.
+pub fn Viewing.colors_around(self, center: Vec2, radius: F32, steps: Int = 12) -> List<TestColor> {
+  List
+    .filled_by(steps, k => center + direction(F32(k) / F32(steps) * tau) * radius)
+    .filter(at => @is_in_window(at))
+    .map(at => @color_at(at))
+}
+
+pub fn middle_of(box: BoundingBox) -> (F64, F64) { (box.x + box.width / 2, box.y + box.height / 2) }
+
+// The middle of each match that's in the window.
+pub fn Viewing.middles(self, selector: Str) -> List<(F64, F64)> {
+  @tab.bounding_boxes(css(selector))
+    .map(middle_of)
+    .filter(((x, y)) => 0 < x < F64(@width) and 0 < y < F64(@height))
+}
+
+// How far apart two signs are, which grows as the view gets closer.
+pub fn Viewing.closeness(self) -> F64 {
+  middle_of(@tab.bounding_box("Lichen Park")).0 - middle_of(@tab.bounding_box("Amber Row")).0
+}
+
+// Where the keys' sight is, if it's shown.
+pub fn Viewing.sight(self) -> (F64, F64)? {
+  if @tab.count(css(".sight")) == 0 { return none }
+  middle_of(@tab.bounding_box(css(".sight")))
+}
+
+// The tools that the page says did nothing, once it has had a frame to hear of a tap.
+pub fn Viewing.refused_tools(self) -> List<Tool> {
+  wait(50ms)
+  Tool.all.filter(tool => tool != :clearing and @tab.is_visible(manual_for(tool).refusal))
+}
+
+// The heading and the rows of the note on the tree that's aimed at, once there has been a frame.
+pub fn Viewing.note(self) -> List<Text> {
+  wait(50ms)
+  @tab.texts(css("#tree-note :is(header, li)"))
 }
 
 // The title panel's Ants, Mounds, Founded and Abandoned.

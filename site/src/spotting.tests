@@ -1,5 +1,5 @@
 // How to recognize each kind of thing in the picture.
-import shading { Vec2, direction, vec2 }
+import shading { Vec2, vec2 }
 import test_tabs { TestColor }
 import ./life/colony
 import ./life/forest
@@ -19,16 +19,12 @@ pub fn expect_pale_roads(page: Viewing) {
   expect page.average_brightness(busy) > page.average_brightness(untrodden) + 30
 }
 
-pub fn ring_of_colors(page: Viewing, center: Vec2, radius: F32) -> List<TestColor> {
-  List.filled_by(8, k => page.color_at(center + direction(F32(k) * 0.8) * radius))
-}
-
 pub fn expect_brown_mounds(page: Viewing) {
   domes = mounds.domes_of(page.world.habitat)
     .filter(dome => dome.radius > 25 and page.is_in_plain_view(dome.at))
   expect domes.size >= 2
   for dome in domes {
-    colors = ring_of_colors(page, dome.at, dome.radius * 0.5)
+    colors = page.colors_around(dome.at, dome.radius * 0.5, steps: 8)
     expect colors.count(color => color.r > color.g * 5 / 4 and color.r > color.b * 7 / 4) >= 6
   }
 }
