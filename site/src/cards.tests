@@ -1,8 +1,61 @@
-// The supply figures on a mound's card, as the page shows them.
+// A mound's card, as the page shows it.
 import test_tabs { BoundingBox, css, wait }
-import ./viewing
+import ./life/land { distance }
+import ./look/ants { Figure }
+import ./spotting
+import ./viewing { Viewing }
 
 with test_tabs
+
+fn has_blue_halo(page: Viewing, ant: Figure) -> Bool {
+  color = page.color_at(ant.at + ant.heading.perpendicular() * (2.4 * ant.size))
+  color.b > color.r + 20
+}
+
+test "tapping a mound shows its figures, and marks just its own ants" {
+  set_time_limit(16m)
+  page = viewing.open()
+  mound = page.world.habitat.colony.mounds[1]
+  page.use_tool("Fell", page.world.habitat.sites[1].at)
+  expect page.tab.texts(css(".mound-card h2")) == ["Bilberry End"]
+  figures = page.tab.texts(css(".mound-card dd"))
+  expect figures[0] == "{mound.residents}" and figures[5] == mound.needles.with_commas()
+  expect figures[4] == (F64(mound.food) / F64(mound.residents)).to_fixed(2)
+
+  page.redraw()
+  ants_in_view = spotting.uncovered_ants(page, chosen: 1).filter(ant => not ant.is_settler)
+  own = ants_in_view.filter(ant => ant.is_marked)
+  others = ants_in_view.filter(ant => own.all(marked => distance(marked.at, ant.at) > 20))
+  expect own.size >= 3 and own[..3].all(ant => has_blue_halo(page, ant))
+  expect not others[..8].any(ant => has_blue_halo(page, ant))
+
+  page.tab.click("Close")
+  expect page.tab.count(css(".mound-card")) == 0
+}
+
+test "a card says what its mound is doing, and the news has the latest founding first" {
+  set_time_limit(16m)
+  var page = viewing.open(width: 1280, height: 800)
+  tab = page.tab
+  for (mound, doing) in [
+    ("Needle Hill", "Leaving for Moss Heights"),
+    ("Bilberry End", "Foraging and building"),
+    ("Resin Green", "Mustering settlers"),
+  ] {
+    tab.press_in(mound, "enter")
+    expect page.card() == mound and tab.texts(css(".doing")) == [doing]
+  }
+
+  expect tab.texts(css(".mound-card dd"))[..7] == ["222", "178", "11", "76", "0.62", "592", "15%"]
+
+  page.play_until(230)
+  expect tab.texts(css(".doing")) == ["Sending settlers to Cowberry Close"]
+  expect tab.texts(css(".news li")) == [
+    "Resin Green has founded Cowberry Close.",
+    "Bilberry End has founded Amber Row.",
+    "Needle Hill has founded Lichen Park.",
+  ]
+}
 
 test "a card says who feeds its mound and whom that feeds, and a pause holds the figures" {
   set_time_limit(16m)
@@ -101,28 +154,4 @@ test "a long card scrolls to every row, and leaves the controls and half an upri
   // The next card starts at its top.
   tab.click("Bilberry End 1")
   expect is_within(tab.bounding_box(css(".doing")), tab.bounding_box(css("#figures")))
-}
-
-test "a card says what its mound is doing, and the news has the latest founding first" {
-  set_time_limit(16m)
-  var page = viewing.open(width: 1280, height: 800)
-  tab = page.tab
-  for (mound, doing) in [
-    ("Needle Hill", "Leaving for Moss Heights"),
-    ("Bilberry End", "Foraging and building"),
-    ("Resin Green", "Mustering settlers"),
-  ] {
-    tab.press_in(mound, "enter")
-    expect page.card() == mound and tab.texts(css(".doing")) == [doing]
-  }
-
-  expect tab.texts(css(".mound-card dd"))[..7] == ["222", "178", "11", "76", "0.62", "592", "15%"]
-
-  page.play_until(230)
-  expect tab.texts(css(".doing")) == ["Sending settlers to Cowberry Close"]
-  expect tab.texts(css(".news li")) == [
-    "Resin Green has founded Cowberry Close.",
-    "Bilberry End has founded Amber Row.",
-    "Needle Hill has founded Lichen Park.",
-  ]
 }

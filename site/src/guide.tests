@@ -1,4 +1,4 @@
-// The field guide in windows that are too short for it.
+// The field guide, and starting a new forest from it.
 import test_tabs { BrowserTab, css, wait }
 import ./viewing
 
@@ -70,4 +70,30 @@ test "every dialog opens with its title and its focus in view, in any window, ho
       for _ in 0..2 { tab.press("escape") }
     }
   }
+}
+
+test "the field guide can start a new forest, but only once the viewer has agreed" {
+  set_time_limit(16m)
+  page = viewing.open()
+  tab = page.tab
+  (signs, figures) = (tab.bounding_boxes(css(".sign")), page.tally())
+  tab.click("Field guide")
+  expect tab.has_text(css("dialog"), "Amber ants")
+  for key in ["enter", "escape"] {
+    tab.click("Start a new forest")
+    wait(50ms)
+    expect tab.is_visible("This forest will be lost, and can’t be got back.")
+    expect tab.is_focused("Keep this forest")
+    expect tab.bounding_boxes(css(".sign")) == signs and page.tally() == figures
+
+    tab.press(key)
+    wait(50ms)
+    expect tab.count(css("dialog")) == 1 and tab.is_focused("Start a new forest")
+    expect tab.bounding_boxes(css(".sign")) == signs and page.tally() == figures
+  }
+
+  tab.click("Start a new forest")
+  tab.click("Start again")
+  wait(50ms)
+  expect tab.count(css("dialog")) == 0 and page.tally() != figures
 }

@@ -8,6 +8,9 @@ import ./page/camera { Camera }
 import ./page/manual { manual_for }
 import ./page/tapping { Outcome }
 
+// The target for a step at a pixel of the window, whatever is there.
+pub const anywhere = css("body")
+
 // An open page, beside a world and a camera that are the same as the ones it began with.
 pub data Viewing { tab: BrowserTab, world: World, camera: Camera, width: Int, height: Int }
 
@@ -28,6 +31,13 @@ pub fn open(
   wait(50ms)
   world = World.established(1)
   Viewing { tab, camera: Camera.new(world.center(), width, height), world, width, height }
+}
+
+// Opens the page at 1280 by 800, and presses a key.
+pub fn open_with(key: Str) -> Viewing {
+  page = open(width: 1280, height: 800)
+  page.tab.press(key)
+  page
 }
 
 // A test's GPU is slow, so it only draws when there's something to look at.
@@ -98,7 +108,7 @@ pub fn Viewing.use_tool(self, label: Str, at: Vec2) {
 
 // Clicks a pixel of the window, whatever is there.
 pub fn Viewing.click_at(self, x: F64, y: F64) {
-  @tab.point_at(css("body"), x, y)
+  @tab.point_at(anywhere, x, y)
   @tab.pointer_down()
   @tab.pointer_up()
 }
@@ -106,13 +116,13 @@ pub fn Viewing.click_at(self, x: F64, y: F64) {
 // Drags from a pixel of the window, by a finger or by the mouse.
 pub fn Viewing.drag(self, x: F64, y: F64, dx: F64, dy: F64, is_touch: Bool) {
   if is_touch {
-    @tab.finger_down(css("body"), x, y)
-    @tab.finger_move(css("body"), x + dx, y + dy)
+    @tab.finger_down(anywhere, x, y)
+    @tab.finger_move(anywhere, x + dx, y + dy)
     @tab.finger_up()
   } else {
-    @tab.point_at(css("body"), x, y)
+    @tab.point_at(anywhere, x, y)
     @tab.pointer_down()
-    @tab.point_at(css("body"), x + dx, y + dy)
+    @tab.point_at(anywhere, x + dx, y + dy)
     @tab.pointer_up()
   }
 
@@ -148,6 +158,15 @@ pub fn Viewing.colors_around(self, center: Vec2, radius: F32, steps: Int = 12) -
     .map(at => @color_at(at))
 }
 
+// The picture's colors wherever any tool's ring would be if it were held at a pixel. A tool that
+// has been used leaves a ripple there.
+pub fn Viewing.colors_where_rings_go(self, x: F64, y: F64) -> List<TestColor> {
+  Tool.all
+    .filter_map(tool => @outcome_of(tool, @camera.to_land(x, y)).job())
+    .map(job => tapping.ring_around(job, @world.habitat.forest))
+    .flat_map(ring => @colors_around(ring.at, ring.radius))
+}
+
 pub fn middle_of(box: BoundingBox) -> (F64, F64) { (box.x + box.width / 2, box.y + box.height / 2) }
 
 // The middle of each match that's in the window.
@@ -178,6 +197,12 @@ pub fn Viewing.refused_tools(self) -> List<Tool> {
 pub fn Viewing.note(self) -> List<Text> {
   wait(50ms)
   @tab.texts(css("#tree-note :is(header, li)"))
+}
+
+// Points at a pixel, and gives the heading of the note there, such as "Pine Sap 100%".
+pub fn Viewing.note_heading_at(self, x: F64, y: F64) -> Text {
+  @tab.point_at(css("canvas"), x, y)
+  @note().first() else ""
 }
 
 // The title panel's Ants, Mounds, Founded and Abandoned.

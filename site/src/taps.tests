@@ -1,71 +1,9 @@
-// Drags, pinches and taps, as the page hears them.
+// One tap does one thing at most, and two fingers make no tap.
 import test_tabs { BrowserTab, css, wait }
 import ./life/tools { Tool }
-import ./viewing { Viewing }
+import ./viewing { anywhere }
 
 with test_tabs
-
-const anywhere = css("body")
-
-test "a pinch with one finger on a sign zooms, and uses no tool and opens no card" {
-  set_time_limit(16m)
-  var page = viewing.open(width: 390, height: 800, is_touch: true)
-  tab = page.tab
-  tab.press("c")
-  before = page.closeness()
-  places = [(230.0, 560.0), (213.0, 446.0)]
-  for k in each([0, 1], [1, 0]) {
-    tab.finger_down(anywhere, places[k].0, places[k].1, finger: k + 1)
-  }
-
-  tab.finger_move(anywhere, 213, 300, finger: 2)
-  for finger in each([1, 2], [2, 1]) { tab.finger_up(finger: finger) }
-  wait(50ms)
-  expect (page.closeness() / before).is_near(2.26, 0.02) and page.card() is none
-  page.expect_untouched()
-}
-
-test "a pinch from two signs zooms the forest, and not the page" {
-  set_time_limit(16m)
-  page = viewing.open(width: 390, height: 800, is_touch: true)
-  tab = page.tab
-  (before, controls) = (page.closeness(), tab.bounding_boxes(css(".glass")))
-  tab.finger_down(anywhere, 60, 296)
-  tab.finger_down(anywhere, 213, 446, finger: 2)
-  tab.finger_move(anywhere, 293, 526, finger: 2)
-  expect (page.closeness() / before).is_near(1.53, 0.02)
-  expect tab.bounding_boxes(css(".glass")) == controls
-
-  tab.finger_up()
-  tab.finger_up(finger: 2)
-  wait(50ms)
-  expect page.card() is none
-}
-
-test "a sign can be dragged, and a click, a tap or Enter on it still opens and closes its card" {
-  set_time_limit(16m)
-  page = viewing.open(width: 1280, height: 800)
-  tab = page.tab
-  is_touch = each(false, true)
-  before = tab.bounding_box("Needle Hill")
-  page.drag(before.x + 30, before.y + 10, -120, -40, is_touch)
-  after = tab.bounding_box("Needle Hill")
-  expect (after.x - before.x).is_near(-120, 1) and (after.y - before.y).is_near(-40, 1)
-  expect page.card() is none
-
-  for way in ["enter", "click", "tap"] {
-    for card in [some("Needle Hill"), none] {
-      match way {
-        "click" => tab.click(css(".sign", text: "Needle Hill"))
-        "tap" => tab.tap(css(".sign", text: "Needle Hill"))
-        else => tab.press_in(css(".sign", text: "Needle Hill"), way)
-      }
-
-      wait(50ms)
-      expect page.card() == card
-    }
-  }
-}
 
 // At 1280 by 800, Fell says here that there's no tree, which shows that it has been used.
 const bare_ground = (545.0, 410.0)
@@ -91,54 +29,6 @@ test "a finger on the ground uses no tool if another was down meanwhile, whereve
   tab.finger_down(anywhere, bare_ground.0, bare_ground.1)
   tab.finger_up()
   expect page.refused_tools() == [:axe]
-}
-
-test "a drag from any sign, even a ruin's, moves the forest that far and does nothing else" {
-  set_time_limit(16m)
-  var page = viewing.open(width: 1280, height: 800)
-  tab = page.tab
-  page.hold_still()
-  page.play_until(259)
-  tab.set_frame_rate(60)
-  tab.press("f")
-  expect tab.count(css(".sign.ruin")) == 1
-
-  // The shorter drags end on the sign, and are so short that a browser would take them for taps.
-  is_touch = each(false, true)
-  for (x, y) in page.middles(".sign").filter(((_, y)) => y < 680) {
-    for (dx, dy) in [(-12.0, 0.0), (-60.0, -40.0)] {
-      expect_drag(page, x, y, dx, dy, is_touch)
-      expect_drag(page, x + dx, y + dy, -dx, -dy, is_touch)
-    }
-  }
-}
-
-fn expect_drag(page: Viewing, x: F64, y: F64, dx: F64, dy: F64, is_touch: Bool) {
-  before = page.tab.bounding_box("Bilberry End")
-  page.drag(x, y, dx, dy, is_touch)
-  after = page.tab.bounding_box("Bilberry End")
-  expect (after.x - before.x).is_near(dx, 1) and (after.y - before.y).is_near(dy, 1)
-  expect page.card() is none and page.refused_tools().is_empty()
-}
-
-test "a finger whose sign has gone from under it isn't taken to be down for ever" {
-  set_time_limit(16m)
-  var page = viewing.open(width: 1280, height: 800, is_touch: true)
-  tab = page.tab
-  page.hold_still()
-  page.play_until(259)
-  (ruin, button) = (page.middles(".sign.ruin")[0], page.middles(".tools")[0])
-  tab.finger_down(anywhere, ruin.0, ruin.1)
-  page.play_until(439)
-  expect tab.count(css(".sign", showing: "Needle Hill")) == 0
-
-  tab.finger_move(anywhere, button.0, button.1)
-  tab.finger_up()
-  before = tab.bounding_boxes(css(".sign"))
-  page.drag(100, 400, -60, 0, true)
-  for k, sign in tab.bounding_boxes(css(".sign")) {
-    expect sign.x.is_near(before[k].x - 60, 1) and sign.y == before[k].y
-  }
 }
 
 // A browser follows a tap with a click, on whatever is under the finger by then. A slow device
