@@ -6,6 +6,7 @@ import ./life/site
 import ./life/tree { Tree }
 import ./viewing { Viewing, brightness }
 
+// viewing.tests says why these tests set a time limit.
 with test_tabs
 
 // Which of the pine west of Needle Hill, the spruce beside it and the birch below Resin Green

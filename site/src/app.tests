@@ -4,6 +4,7 @@ import ./page/report { report_on }
 import ./page/supplies
 import ./viewing
 
+// viewing.tests says why these tests set a time limit.
 with test_tabs
 
 test "unless less motion is asked for, the page opens playing, following, and with Aphids in hand" {

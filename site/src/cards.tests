@@ -5,6 +5,7 @@ import ./look/ants { Figure }
 import ./spotting
 import ./viewing { Viewing }
 
+// viewing.tests says why these tests set a time limit.
 with test_tabs
 
 fn has_blue_halo(page: Viewing, ant: Figure) -> Bool {

@@ -2,6 +2,7 @@
 import test_tabs { BoundingBox, BrowserTab, css, wait }
 import ./viewing { Viewing }
 
+// viewing.tests says why these tests set a time limit.
 with test_tabs
 
 test "on a phone, the camera is with the biggest mounds at second 1,080, and changes nothing" {

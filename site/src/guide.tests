@@ -2,6 +2,7 @@
 import test_tabs { BrowserTab, css, wait }
 import ./viewing
 
+// viewing.tests says why these tests set a time limit.
 with test_tabs
 
 // Whether the whole height of something is inside the guide's box, and the window.

@@ -2,6 +2,7 @@
 import test_tabs { css, wait }
 import ./viewing { Viewing, anywhere, brightness }
 
+// viewing.tests says why these tests set a time limit.
 with test_tabs
 
 test "dragging moves the picture, and stops the camera from following the colony" {

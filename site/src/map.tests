@@ -2,6 +2,7 @@
 import test_tabs { BoundingBox, css, wait }
 import ./viewing
 
+// viewing.tests says why these tests set a time limit.
 with test_tabs
 
 test "the map has the last minute's arrows and lines, or just those of the open card" {

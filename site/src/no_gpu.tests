@@ -3,6 +3,7 @@ import test_tabs { css, open_tab, wait }
 import ./spotting
 import ./viewing
 
+// viewing.tests says why these tests set a time limit.
 with test_tabs
 
 test "a browser with no GPU is told so" {

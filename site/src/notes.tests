@@ -4,6 +4,7 @@ import test_tabs { css, wait }
 import ./life/land { distance }
 import ./viewing { Viewing }
 
+// viewing.tests says why these tests set a time limit.
 with test_tabs
 
 const birch_foot: Vec2 = vec2(815, 939)

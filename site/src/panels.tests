@@ -2,6 +2,7 @@
 import test_tabs { BrowserTab, css }
 import ./viewing { anywhere }
 
+// viewing.tests says why these tests set a time limit.
 with test_tabs
 
 test "a tap on the title panel or the hint uses no tool, but one just beside them does" {

@@ -9,6 +9,7 @@ import ./look/plants
 import ./spotting
 import ./viewing { Viewing, brightness }
 
+// viewing.tests says why these tests set a time limit.
 with test_tabs
 
 // Compiling the shaders is what takes the time, so one picture serves for all of these.

@@ -3,6 +3,7 @@ import shading { vec2 }
 import test_tabs { css, wait }
 import ./viewing
 
+// viewing.tests says why these tests set a time limit.
 with test_tabs
 
 test "a card stays open when its mound is abandoned, and closes for good when the ruin has gone" {

@@ -2,6 +2,7 @@
 import test_tabs { css, wait }
 import ./viewing { Viewing }
 
+// viewing.tests says why these tests set a time limit.
 with test_tabs
 
 fn button_of(page: Viewing) -> Text { page.tab.texts(css(".send")).join("") }

@@ -4,6 +4,7 @@ import test_tabs { css, wait }
 import ./spotting
 import ./viewing { Viewing, anywhere, middle_of }
 
+// viewing.tests says why these tests set a time limit.
 with test_tabs
 
 test "a viewer with only a keyboard can fell a tree" {

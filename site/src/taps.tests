@@ -3,6 +3,7 @@ import test_tabs { BrowserTab, css, wait }
 import ./life/tools { Tool }
 import ./viewing { anywhere }
 
+// viewing.tests says why these tests set a time limit.
 with test_tabs
 
 // At 1280 by 800, Fell says here that there's no tree, which shows that it has been used.

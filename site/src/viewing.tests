@@ -1,4 +1,9 @@
 // Helpers for the tests that open the page.
+//
+// Each of those begins with `set_time_limit(16m)`. A test otherwise gets 30 seconds, and `open` can
+// use up half of that, as the page and the test each grow a forest. The slowest take minutes on the
+// software GPU, so the limit leaves room for a busy machine, and only stops a test that's stuck.
+// Stet wants it written as a literal in the test itself, so it can't go in a helper or a const.
 import math { tau }
 import shading { Vec2, direction }
 import test_tabs { BoundingBox, BrowserTab, TestColor, css, open_blank_tab, wait }
