@@ -11,6 +11,8 @@ import ./ledger { Delivery, Source }
 import ./settling
 import ./site { Errand, Site }
 
+part fair_turns
+
 const climbing_speed: F32 = 30
 
 // Each meal that a worker misses takes this many seconds off her life.
@@ -56,43 +58,10 @@ pub fn Worker.seen_at(self) -> Vec2 { @at - vec2(0, @height) }
 // An old ant dies at home, so that nobody vanishes from a road.
 pub fn Worker.is_dying(self) -> Bool { @seconds_to_live < 0 and @task is :indoors(_) }
 
-// Whether she has reached a place, to within less than her own length.
-pub spec fn Worker.is_at(self, place: Vec2) -> Bool {
-  identical(@at, place) or distance(@at, place) < 7
-}
-
-// Whether her body agrees with this ant's entry in the books. Indoors, she's in that ant's home.
-// She sets out with empty jaws, brings no needle down a tree, and takes no food to a new home.
-// She has a source just when she has a drop.
-pub spec fn Worker.matches(self, ant: Size, habitat: Habitat) -> Bool {
-  Ant { home, load } = habitat.colony.ants[ant]
-  if (@source is not none) != (load == :food) { return false }
-  match @task {
-    :indoors(_) => load == :nothing and @is_at(habitat.sites[home].at)
-    :going(_) | :climbing(_) => load == :nothing
-    :fetching(larder) => load == :nothing and larder.can_be_found(habitat, home)
-    :descending(_) => load != :needle
-    :settling => load != :food
-    :returning => true
-  }
-}
-
-// `ant` is her place in the colony's books.
+// Her turn. `ant` is her place in the colony's books.
 pub fn Worker.step(edit self, ant: Size, edit habitat: Habitat, seconds: F32) {
   proved require ant < habitat.colony.ants.size and @matches(ant, habitat)
   proved require food_runs.can_all_be_found(habitat)
-  claim @matches(ant, habitat)
-
-  // A mound stays where it is for as long as anything is left of it.
-  claim every id, mound in old habitat.colony.mounds {
-    mound == Mound {} or identical(habitat.sites[id].at, (old habitat).sites[id].at)
-  }
-
-  // Whatever she does, even founding a mound, no ant comes or goes and no other ant is affected.
-  claim habitat.colony.ants.size == old habitat.colony.ants.size
-  claim every other, entry in old habitat.colony.ants {
-    other == ant or habitat.colony.ants[other] == entry
-  }
 
   // No mound loses food to her unless it has more for each resident than her own.
   spec own = old habitat.colony.mounds[habitat.colony.ants[ant].home]
@@ -101,68 +70,19 @@ pub fn Worker.step(edit self, ant: Size, edit habitat: Habitat, seconds: F32) {
       or other.food * own.residents > own.food * other.residents
   }
 
-  // Nor unless she's standing at it, and it's a neighbor of her own.
-  spec home_site = (old habitat).sites[old habitat.colony.ants[ant].home].at
-  claim every id, other in old habitat.colony.mounds {
-    at = habitat.sites[id].at
-    habitat.colony.mounds[id].food >= other.food
-      or (@is_at(at) and distance(home_site, at) < site.neighbor_reach)
-  }
-
-  // Nothing gets into a mound unless one of its own ants has walked there with it.
-  claim every id, was in old habitat.colony.mounds {
-    now = habitat.colony.mounds[id]
-    (now.food <= was.food and now.needles <= was.needles)
-      or (id == old habitat.colony.ants[ant].home and @is_at(habitat.sites[id].at))
-  }
-
-  // A mound that she founds has had no settler yet, and inherits no run for food.
-  claim if (old habitat).colony.mounds[habitat.colony.ants[ant].home] == Mound {} {
-    habitat.sites[habitat.colony.ants[ant].home].occupied_for is none
-      and habitat.sites[habitat.colony.ants[ant].home].food_run is none
-  }
-
-  // A mound's grace starts as the first of its own ants comes in, and doesn't start again.
-  claim every id, was in old habitat.sites {
-    now = habitat.sites[id].occupied_for
-    is_coming_in = @task is :indoors(_) and old @task is not :indoors(_)
-    if is_coming_in and id == habitat.colony.ants[ant].home {
-      now == some(was.occupied_for else 0)
-    } else {
-      now == was.occupied_for or old habitat.colony.mounds[id] == Mound {}
-    }
-  }
-
-  // She climbs only a tree that she has walked to, and it loses a drop just when she harvests one.
-  claim if @task is :climbing(tree) and @task != old @task { @is_at(habitat.forest.trees[tree].at) }
-  claim habitat.forest.trees.size == old habitat.forest.trees.size
-  claim every index, tree in old habitat.forest.trees {
-    has_harvested = habitat.colony.harvested > old habitat.colony.harvested
-    is_milked = has_harvested and old @task == :climbing(index)
-    left = if is_milked { tree.honeydew - 1 } else { tree.honeydew }
-    identical(habitat.forest.trees[index].honeydew, left)
-  }
-
-  // Unless she's sent, she sets out only for needles, or for a tree or a mound that's on her home's
-  // list.
-  claim if old @task is :indoors(_) and @task is :going(errand) {
-    errand is :needles(_) or habitat.sites[habitat.colony.ants[ant].home].nearby.has(errand)
-  }
-
+  // These are her other promises, which fair_turns.stet spells out.
   claim @accounts_for(old habitat, habitat.colony, ant, old @task)
+  claim @takes_food_in_person(old habitat, habitat, ant)
+  claim @harvests_in_person(old @task, old habitat, habitat)
   claim @keeps_ledger_true(old self, old habitat, habitat, ant)
   claim @goes_as_sent(old @task, old habitat, habitat, ant)
+  claim @sets_out_by_list(old @task, habitat, ant)
+  claim founds_afresh(old habitat, habitat, ant)
+  claim @starts_grace_once(old @task, old habitat, habitat, ant)
 
-  // A mound keeps its serial and its place, and one that she founds gets the next.
-  claim habitat.founded >= old habitat.founded
-  claim every id, was in old habitat.sites {
-    if (old habitat).is_there(id) or not habitat.is_there(id) {
-      habitat.sites[id].serial == was.serial and identical(habitat.sites[id].at, was.at)
-    } else {
-      id == habitat.colony.ants[ant].home
-        and Int(habitat.sites[id].serial) == habitat.founded == old habitat.founded + 1
-    }
-  }
+  // These only carry the proofs of World's own claims from one turn to the next.
+  claim @matches(ant, habitat)
+  claim keeps_serials(old habitat, habitat, ant)
 
   before = @seen_at()
   home = habitat.colony.ants[ant].home
@@ -194,128 +114,6 @@ pub fn Worker.step(edit self, ant: Size, edit habitat: Habitat, seconds: F32) {
   prove @accounts_for(old habitat, habitat.colony, ant, old @task) by { cases old @task }
   prove @keeps_ledger_true(old self, old habitat, habitat, ant) by { cases old @task }
   prove @goes_as_sent(old @task, old habitat, habitat, ant) by { cases old @task }
-}
-
-// Whether her step accounts for all that has changed in the books. They change only as she leaves
-// home or gets somewhere, and then in just one way.
-pub spec fn Worker.accounts_for(
-  self,
-  before: Habitat,
-  now: Colony,
-  ant: Size,
-  last_task: Task,
-) -> Bool {
-  was = before.colony
-  if not (ant < was.ants.size == now.ants.size) { return false }
-  home = was.ants[ant].home
-  match (last_task, @task) {
-    (:indoors(_), :settling) => deeds.is_move(was, now, ant)
-    (:going(:neighbor(id)), :returning) => {
-      (own, other) = (was.mounds[home], was.mounds[id])
-      is_better_stocked = other.food * own.residents > own.food * other.residents
-      if not (distance(before.sites[home].at, before.sites[id].at) < site.neighbor_reach) {
-        return now == was
-      }
-
-      @is_at(before.sites[id].at)
-        and if is_better_stocked { deeds.is_taking(was, now, ant, id) } else { now == was }
-    }
-    (:fetching(larder), :returning) => {
-      (own, other) = (was.mounds[home], was.mounds[larder.id])
-      is_due = before.sites[larder.id].serial == larder.serial
-        and other.food * own.residents > own.food * other.residents
-      @is_at(larder.at)
-        and if is_due { deeds.is_taking(was, now, ant, larder.id) } else { now == was }
-    }
-    (:going(:needles(place)), :returning) => {
-      @is_at(place) and if was.litter > 0 { deeds.is_gathering(was, now, ant) } else { now == was }
-    }
-    (:climbing(tree), :descending(_)) => {
-      if tree >= before.forest.trees.size { return false }
-      has_honeydew = before.forest.trees[tree].honeydew >= 1
-      if has_honeydew { deeds.is_harvest(was, now, ant) } else { now == was }
-    }
-    (:returning | :settling, :indoors(_)) => {
-      @is_at(before.sites[home].at) and deeds.is_unloading(was, now, ant)
-    }
-    else => now == was
-  }
-}
-
-// Whether she knows where her drop came from, and the ledger has gained just the one, if any, that
-// her step has added to a mound.
-pub spec fn Worker.keeps_ledger_true(
-  self,
-  was: Worker,
-  before: Habitat,
-  now: Habitat,
-  ant: Size,
-) -> Bool {
-  if not (ant < before.colony.ants.size == now.colony.ants.size) { return false }
-  Ant { home, load } = before.colony.ants[ant]
-  has_drop = now.colony.ants[ant].load == :food
-  is_delivering = load == :food and not has_drop
-  knows_source = if not has_drop {
-    @source is none
-  } else if load == :food {
-    @source == was.source
-  } else {
-    match was.task {
-      :climbing(tree) =>
-        @source == some(:tree(tree)) and deeds.is_harvest(before.colony, now.colony, ant)
-      :going(:neighbor(id)) => {
-        @source == some(:mound(before.sites[id].serial))
-          and deeds.is_taking(before.colony, now.colony, ant, id)
-      }
-      :fetching(larder) => {
-        @source == some(:mound(larder.serial))
-          and before.sites[larder.id].serial == larder.serial
-          and deeds.is_taking(before.colony, now.colony, ant, larder.id)
-      }
-      else => false
-    }
-  }
-
-  (to, second) = (before.sites[home].serial, before.ledger.second)
-  is_counted = if is_delivering {
-    was.source is some(from)
-      and now.ledger.this_second == before.ledger.this_second + [Delivery { from, to, second }]
-  } else {
-    now.ledger.this_second == before.ledger.this_second
-  }
-
-  is_stored = every id, mound in before.colony.mounds {
-    gain = now.colony.mounds[id].food - mound.food
-    if is_delivering and id == home { gain == 1 } else { gain <= 0 }
-  }
-
-  knows_source
-    and is_counted
-    and is_stored
-    and now.ledger.second == second
-    and now.ledger.last_minute == before.ledger.last_minute
-}
-
-// Whether she goes to the larder just if she's leaving a mound that has a run, and isn't a settler.
-// That counts as one of the run's, and she doesn't turn back until she's there.
-pub spec fn Worker.goes_as_sent(
-  self,
-  last_task: Task,
-  before: Habitat,
-  now: Habitat,
-  ant: Size,
-) -> Bool {
-  if ant >= before.colony.ants.size { return false }
-  home = before.colony.ants[ant].home
-  is_leaving = last_task is :indoors(_) and @task is not :indoors(_) and @task is not :settling
-  if is_leaving and before.sites[home].food_run is some(run) {
-    return identical(@task, :fetching(run.larder)) and food_runs.is_a_turn_later(before, now, home)
-  }
-
-  food_runs.is_a_turn_later(before, now, none) and match last_task {
-    :fetching(larder) => identical(@task, last_task) or (@task is :returning and @is_at(larder.at))
-    else => @task is not :fetching(_)
-  }
 }
 
 // Takes a step toward a place, and returns whether she has got there.

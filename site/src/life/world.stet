@@ -94,6 +94,7 @@ fn World.take_turns(edit self) {
   spec var history: List<Habitat> = [@habitat]
   for ant, edit worker in @workers {
     invariant food_runs.can_all_be_found(@habitat)
+    invariant every other, body in @workers { body.matches(other, @habitat) }
     invariant every id in 0..most_mounds {
       @sent_since(old self, id, ant) + food_runs.left_to_go(@habitat, id)
         <= food_runs.left_to_go(old @habitat, id)
@@ -118,6 +119,14 @@ fn World.take_turns(edit self) {
     }
 
     worker.step(ant, edit @habitat, step_seconds)
+
+    // The other bodies still match, since their entries and their homes are where they were.
+    prove every other, entry in history[ant].colony.ants {
+      other == ant
+        or (@habitat.colony.ants[other] == entry
+          and identical(@habitat.sites[entry.home].at, history[ant].sites[entry.home].at))
+    }
+
     spec history += [@habitat]
   }
 }
