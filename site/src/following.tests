@@ -15,7 +15,7 @@ test "on a phone, the camera is with the biggest mounds at second 1,080, and cha
   }
 
   page.play_until(1200)
-  expect page.tally() is ["1,435", _, "36", "27"]
+  page.expect_opening_forest_at_1200()
 }
 
 fn signs_in_view(page: Viewing) -> Int {

@@ -89,7 +89,7 @@ test "a forest that's looked into goes just as one that isn't" {
     if second % 240 == 60 { tab.click("Supplies") }
   }
 
-  expect page.tally() is ["1,435", _, "36", "27"]
+  page.expect_opening_forest_at_1200()
 }
 
 test "a new forest opens with its own last minute counted" {

@@ -90,7 +90,7 @@ test "a press says so if no neighbor has any food, and the forest goes on as it 
   send(page, "Heather Vale")
   expect page.tab.is_visible("No neighbor has any food.") and button_of(page) == "Send for food"
   page.play_until(1200)
-  expect page.tally() is ["1,435", _, "36", "27"]
+  page.expect_opening_forest_at_1200()
 }
 
 test "the button goes when its mound is abandoned" {

@@ -7,6 +7,7 @@
 import math { tau }
 import shading { Vec2, direction }
 import test_tabs { BoundingBox, BrowserTab, TestColor, css, open_blank_tab, wait }
+import ./life/props { Census }
 import ./life/tools { Tool }
 import ./life/world { World }
 import ./page/camera { Camera }
@@ -148,6 +149,12 @@ pub fn Viewing.expect_true_tally(self) {
     "{habitat.founded}",
     "{habitat.abandoned}",
   ]
+}
+
+pub fn Viewing.expect_opening_forest_at_1200(self) {
+  Census { ants, founded, abandoned } = props.opening_forest_at_1200
+  shown = @tally()
+  expect (shown[0], shown[2], shown[3]) == (ants.with_commas(), "{founded}", "{abandoned}")
 }
 
 pub fn Viewing.color_at(self, at: Vec2) -> TestColor {

@@ -1,3 +1,5 @@
+import ./props { stock }
+
 test "a drop of food goes from a tree to the worker's home" {
   var colony = Colony.new(100)
   expect colony.harvest(7)
@@ -25,13 +27,8 @@ fn two_mounds(first_food: Size, second_food: Size) -> Colony {
   expect colony.found(0) == 1
   for ant in 1..10 { expect colony.move(ant, 1) }
   for ant in 0..10 { colony.unload(ant) }
-  for (ant, drops) in [(99, first_food), (0, second_food)] {
-    for _ in 0..drops {
-      expect colony.harvest(ant)
-      colony.unload(ant)
-    }
-  }
-
+  stock(edit colony, 99, first_food)
+  stock(edit colony, 0, second_food)
   colony
 }
 

@@ -1,35 +1,11 @@
 import shading { vec2 }
 import ./land { distance }
-import ./settling
+import ./props { bare_habitat, first_home, settle, stock, walk_home }
 import ./site { Errand }
 import ./tree { Tree }
 import ./worker { Worker }
 
-const first_home: Vec2 = vec2(600, 600)
 const needle_hill = Serial(0)
-
-// One mound of 100 ants, with no trees about.
-fn bare_habitat() -> Habitat {
-  var habitat = Habitat.new(1, first_home, 100)
-  habitat.forest.trees = []
-  habitat.survey(0)
-  habitat
-}
-
-// One of Needle Hill's ants founds a mound this far from it, and lives there with this much food.
-fn settle(edit habitat: Habitat, ant: Size, offset: Vec2, food: Int) {
-  habitat.sites[0].plan = :budding(first_home + offset, 1)
-  expect settling.enlist(edit habitat, ant)
-  stock(edit habitat, ant, food)
-}
-
-fn stock(edit habitat: Habitat, ant: Size, food: Int) {
-  habitat.colony.unload(ant)
-  for _ in 0..food {
-    expect habitat.colony.harvest(ant)
-    habitat.colony.unload(ant)
-  }
-}
 
 // Needle Hill has been sent to Bilberry End, where ant 99 lives alone with this much food.
 fn sent_for(food: Int) -> Habitat {
@@ -49,17 +25,13 @@ fn walk_there(edit worker: Worker, ant: Size, edit habitat: Habitat) {
   while worker.task is :fetching(_) { worker.step(ant, edit habitat, 0.1) }
 }
 
-fn walk_home(edit worker: Worker, ant: Size, edit habitat: Habitat) {
-  while worker.task is not :indoors(_) { worker.step(ant, edit habitat, 0.1) }
-}
-
 fn picked(habitat: Habitat) -> Text? {
   fullest_neighbor(habitat, 0).map(id => copy habitat.sites[id].name)
 }
 
 test "the pick goes by drops and then by name, and never to the mound itself or one out of reach" {
   var habitat = bare_habitat()
-  stock(edit habitat, 0, 50)
+  stock(edit habitat.colony, 0, 50)
   settle(edit habitat, 99, vec2(380, 0), 40)
   expect picked(habitat) is none
 
@@ -68,7 +40,7 @@ test "the pick goes by drops and then by name, and never to the mound itself or 
   settle(edit habitat, 97, vec2(0, -200), 7)
   settle(edit habitat, 96, vec2(-200, 0), 6)
   expect picked(habitat) == "Fern Rise"
-  stock(edit habitat, 98, 1)
+  stock(edit habitat.colony, 98, 1)
   expect picked(habitat) == "Resin Green"
 }
 
@@ -91,7 +63,7 @@ test "if the neighbor runs out when eight have left, the rest aren't sent, even 
   expect habitat.sites[0].food_run?.to_go == 12
 
   walk_there(edit party[0], 0, edit habitat)
-  stock(edit habitat, 99, 1)
+  stock(edit habitat.colony, 99, 1)
   expect habitat.sites[0].food_run is none and set_out(edit habitat, 8).task is :going(_)
 
   // The eight all walk there, and find just the two drops.
@@ -114,7 +86,7 @@ test "an ordinary forager who takes the last drop ends the run too" {
 test "a worker who's sent takes nothing from a neighbor that has no more for each resident" {
   (own_food, taken) = each((197, 1), (198, 0), (500, 0))
   var habitat = sent_for(2)
-  stock(edit habitat, 0, own_food)
+  stock(edit habitat.colony, 0, own_food)
   var worker = set_out(edit habitat, 0)
   walk_home(edit worker, 0, edit habitat)
   expect habitat.colony.mounds[0].food == own_food + taken
@@ -155,7 +127,7 @@ test "if her ruin vanishes, she walks to where it was, and leaves alone the moun
 
 test "a mound doesn't inherit the run of one that was abandoned a moment ago" {
   var habitat = bare_habitat()
-  stock(edit habitat, 0, 5)
+  stock(edit habitat.colony, 0, 5)
   settle(edit habitat, 99, vec2(250, 0), 0)
   expect start(edit habitat, Serial(1)) == :started
   expect habitat.colony.move(99, 0)

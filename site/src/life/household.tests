@@ -1,13 +1,9 @@
-import shading { vec2 }
+import ./props { first_home, stock }
 
 fn mound_with(food: Int, sunlight: F32) -> Habitat {
-  var habitat = Habitat.new(1, vec2(600, 600), 200)
+  var habitat = Habitat.new(1, first_home, 200)
   habitat.sites[0].sunlight = sunlight
-  for _ in 0..food {
-    expect habitat.colony.harvest(0)
-    habitat.colony.unload(0)
-  }
-
+  stock(edit habitat.colony, 0, food)
   habitat
 }
 

@@ -1,5 +1,6 @@
 import shading { vec2 }
 import ./forest
+import ./props { stock }
 
 const home: Vec2 = vec2(1200, 750)
 
@@ -70,9 +71,7 @@ test "a new mound keeps clear of a ruin, and of where other settlers are bound" 
   for _ in 0..20 { expect find_site(edit bound_there, best, :tempted) is none }
 
   expect habitat.colony.found(0) == 1
-  habitat.colony.unload(0)
-  expect habitat.colony.harvest(0)
-  habitat.colony.unload(0)
+  stock(edit habitat.colony, 0, 1)
   expect habitat.colony.move(0, 0)
   habitat.sites[1].at = best
   expect sites_found(edit habitat).all(at => distance(at, best) >= 80)

@@ -3,6 +3,7 @@ import random
 import ./colony { Mound, MoundId }
 import ./habitat { Habitat }
 import ./ledger { Serial }
+import ./props { opening_forest_at_1200 }
 import ./site { Site }
 import ./watcher { Likeness, Watcher, likeness_of }
 import ./world { World }
@@ -13,7 +14,7 @@ fn fingerprint(world: World) -> (Int, Int, Int) {
   (world.workers.size, world.habitat.colony.harvested, rng.below(1_000_000_000))
 }
 
-test "a forest in which nobody is sent runs just as it did before anybody could be" {
+test "a forest in which nobody is sent runs exactly as recorded" {
   set_time_limit(2m)
   prints = [1, 2, 3].map(seed => {
     var world = World.new(seed)
@@ -21,7 +22,11 @@ test "a forest in which nobody is sent runs just as it did before anybody could 
     fingerprint(world)
   })
 
-  expect prints == [(1435, 38822, 806183029), (1334, 29805, 446003787), (1640, 33409, 971928872)]
+  expect prints == [
+    (opening_forest_at_1200.ants, 38822, 806183029),
+    (1334, 29805, 446003787),
+    (1640, 33409, 971928872),
+  ]
 }
 
 // ## The opening forest

@@ -1,4 +1,5 @@
 import shading { vec2 }
+import ./props { stock }
 import ./tree { Tree }
 import ./worker { Worker }
 
@@ -109,11 +110,7 @@ test "an outpost by an encouraged tree is content to be alone" {
 
 test "an abandoned mound keeps the food and needles that were left in it" {
   var habitat = two_mounds()
-  for _ in 0..40 {
-    expect habitat.colony.harvest(179)
-    habitat.colony.unload(179)
-  }
-
+  stock(edit habitat.colony, 179, 40)
   habitat.sites[0].plan = :leaving(1)
   expect muster(edit habitat, 0) == 120
   plan_for(edit habitat, 0, 5)

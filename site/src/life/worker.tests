@@ -1,32 +1,12 @@
+import ./props { bare_habitat, first_home, settle, stock, walk_home }
 import ./tree { Tree }
-
-const first_home: Vec2 = vec2(600, 600)
-
-// One mound of 100 ants, with no trees about.
-fn bare_habitat() -> Habitat {
-  var habitat = Habitat.new(1, first_home, 100)
-  habitat.forest.trees = []
-  habitat.survey(0)
-  habitat
-}
 
 // Ant 99 lives alone in mound 1, with this much food.
 fn with_neighbor(food: Int) -> Habitat {
   var habitat = bare_habitat()
-  expect habitat.colony.found(99) == 1
-  habitat.sites[1].at = vec2(850, 650)
-  stock(edit habitat, 99, food)
+  settle(edit habitat, 99, vec2(250, 50), food)
   habitat.survey(0)
   habitat
-}
-
-fn stock(edit habitat: Habitat, ant: Size, food: Int) {
-  for _ in 0..food {
-    habitat.colony.unload(ant)
-    expect habitat.colony.harvest(ant)
-  }
-
-  habitat.colony.unload(ant)
 }
 
 // Has ant 0 run one errand, and returns her once she's indoors again.
@@ -64,7 +44,7 @@ test "a worker forages at a better-stocked neighbor" {
 
 test "a worker comes back from a poorer neighbor with nothing, and gives up on it" {
   var habitat = with_neighbor(1)
-  stock(edit habitat, 0, 200)
+  stock(edit habitat.colony, 0, 200)
   expect run_errand(edit habitat, :neighbor(1)).favorite is none
   expect habitat.colony.mounds[0].food == 200 and habitat.colony.mounds[1].food == 1
 }
@@ -84,7 +64,7 @@ fn with_ruin(food: Int) -> Habitat {
 
 test "a worker takes a ruin's last drop, however rich her home, and then finds nothing there" {
   var habitat = with_ruin(1)
-  stock(edit habitat, 0, 500)
+  stock(edit habitat.colony, 0, 500)
   expect run_errand(edit habitat, :neighbor(1)).favorite == some(:neighbor(1))
   expect habitat.colony.mounds[0].food == 501 and habitat.colony.mounds[1].food == 0
 
@@ -116,9 +96,8 @@ test "a worker turns back if her ruin vanishes, and its id goes to a mound that'
   for _ in 0..30 { worker.step(0, edit habitat, 0.1) }
 
   expect habitat.colony.take_food(1, 1)
-  habitat.sites[0].plan = :budding(vec2(1800, 1200), 1)
-  expect settling.enlist(edit habitat, 2) and habitat.colony.ants[2].home == 1
-  stock(edit habitat, 2, 5)
+  settle(edit habitat, 2, vec2(1200, 600), 5)
+  expect habitat.colony.ants[2].home == 1
 
   for _ in 0..1000 {
     worker.step(0, edit habitat, 0.1)
@@ -177,7 +156,6 @@ fn bring_home(take worker: Worker, edit habitat: Habitat) -> List<(Source, Text)
 
 test "a ruin's last drop counts as that ruin's, though a new mound has its id by then" {
   var habitat = with_ruin(1)
-  (habitat.founded, habitat.sites[1].serial) = (1, ledger.Serial(1))
   worker = fetch_drop(edit habitat, :neighbor(1))
   habitat.sites[0].plan = :budding(vec2(850, 650), 1)
   expect settling.enlist(edit habitat, 2) and habitat.colony.ants[2].home == 1
@@ -197,10 +175,10 @@ test "needles and empty trips aren't deliveries, even just after one" {
   var habitat = with_ruin(1)
   var worker = fetch_drop(edit habitat, :neighbor(1))
   for errand in [Errand.neighbor(1), Errand.needles(vec2(650, 650))] {
-    while worker.task is not :indoors(_) { worker.step(0, edit habitat, 0.1) }
+    walk_home(edit worker, 0, edit habitat)
     worker.task = :going(errand)
   }
 
-  while worker.task is not :indoors(_) { worker.step(0, edit habitat, 0.1) }
+  walk_home(edit worker, 0, edit habitat)
   expect habitat.colony.mounds[0].food == 1 and habitat.ledger.this_second.size == 1
 }

@@ -240,11 +240,7 @@ test "a ruin's last drop is in no figure until it's home, and then counts once, 
   for edit worker in world.workers { worker.task = :indoors(99) }
 
   // Ant 1 founds Bilberry End, brings it one drop, and moves back with its only needle.
-  world.habitat.sites[0].plan = :budding(first_mound + vec2(300, 0), 1)
-  expect settling.enlist(edit world.habitat, 1)
-  world.habitat.colony.unload(1)
-  expect world.habitat.colony.harvest(1)
-  world.habitat.colony.unload(1)
+  props.settle(edit world.habitat, 1, vec2(300, 0), 1)
   expect world.habitat.colony.move(1, 0)
   world.habitat.colony.unload(1)
 

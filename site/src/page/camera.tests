@@ -172,8 +172,8 @@ test "the camera doesn't swing between two groups that take turns to be a little
   }
 }
 
-// These were recorded before the camera looked for the most ants.
-test "a colony that fits in the window is framed as it always was" {
+// Each view is its left, its top and its width, taken every four minutes.
+test "a colony that fits in the window is framed as recorded" {
   set_time_limit(2m)
   var world = World.established(1), camera = Camera.new(world.center(), 1280, 800)
   var views = List<Text>()

@@ -1,3 +1,4 @@
+import ../life/props { Census, opening_forest_at_1200 }
 import ../life/watcher { Origin, Sighting, Watcher }
 import ./report { report_on }
 
@@ -75,10 +76,10 @@ test "at every second for twenty minutes, the figures are the drops that were se
     expect_true_map(now, seen, now.suburbs[second % now.suburbs.size])
   }
 
-  // The ants have done just what they did before there was a ledger.
-  report = report_on(watched.world)
+  // Counting the drops changes nothing that the ants do.
+  Report { ants, founded, abandoned, .. } = report_on(watched.world)
   if seed == 1 {
-    expect (report.ants, report.founded, report.abandoned) == (1435, 36, 27)
+    expect Census { ants, founded, abandoned } == opening_forest_at_1200
   }
 }
 
