@@ -4,7 +4,6 @@ import ./colony { MoundId, most_mounds }
 import ./food_runs
 import ./habitat { Habitat }
 import ./household
-import ./land
 import ./ledger { Serial }
 import ./settling
 import ./tools { Job }
@@ -310,33 +309,4 @@ pub fn World.center(self) -> Vec2 {
   var sum = Vec2.zero()
   for worker in @workers { sum += worker.at }
   sum / F32(@workers.size)
-}
-
-// A mound that's lived in.
-pub data Home { at: Vec2, residents: Size }
-
-// The rectangle that holds every home. Its middle may be empty forest, so `heart` is the mound
-// that's nearest to the middle of the ants.
-pub data Spread { homes: List<Home>, top_left: Vec2, bottom_right: Vec2, heart: Vec2 }
-
-pub fn Spread.new(take homes: List<Home>, center: Vec2) -> Spread {
-  var top_left = land.extent, bottom_right = Vec2.zero()
-  for home in homes {
-    (top_left, bottom_right) = (top_left.min(home.at), bottom_right.max(home.at))
-  }
-
-  heart =
-    homes.min_by(home => land.distance(home.at, center))?.at else panic("every ant has a home")
-  Spread { homes, top_left, bottom_right, heart }
-}
-
-pub fn World.spread(self) -> Spread {
-  var homes = List<Home>()
-  for id, mound in @habitat.colony.mounds {
-    if mound.residents > 0 {
-      homes.push(Home { at: @habitat.sites[id].at, residents: mound.residents })
-    }
-  }
-
-  Spread(homes, @center())
 }

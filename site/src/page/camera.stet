@@ -3,13 +3,16 @@ import shading { Camera2d, Vec2, vec2 }
 import extra/gestures { Motion }
 import extra/zoomable/zoom { Extent, Zoom }
 import ../life/land
-import ../life/world { Spread }
 import ./framing
+import ./settlement { Spread }
 
 const opening_scale = 2.0
 const closest_scale = 9.0
 const widest_framing = 1.35
 const framing_margin: Vec2 = vec2(320, 300)
+
+// The share of the way to its goal that it glides in each of the forest's seconds.
+const glide_rate: F32 = 0.15
 
 // A camera that's short of ants glides as if it had at least this share of the land still to cross,
 // and this much scale. That gets it anywhere in under 20 seconds, where it would otherwise creep.
@@ -41,6 +44,11 @@ pub fn Camera.resize(edit self, width: Int, height: Int) {
 pub fn Camera.move(edit self, motion: Motion) {
   (across, down) = @extents()
   @zoom.follow(motion, across, down, closest_scale)
+}
+
+// Glides after the settlement for this many of the forest's seconds.
+pub fn Camera.follow(edit self, spread: Spread, seconds: F32) {
+  @drift_toward(spread, min(seconds * glide_rate, 1))
 }
 
 // Goes this share of the way toward showing the settlement, with some room around it. If that would

@@ -1,7 +1,8 @@
 import random
 import ../life/colony
 import ../life/props
-import ../life/world { Home, World }
+import ../life/world { World }
+import ./settlement { Home, spread_of }
 
 test "the opening view is centered, undistorted, and maps back to the same pixels" {
   camera = Camera.new(vec2(1200, 700), 900, 400)
@@ -38,12 +39,17 @@ test "the camera draws back from a settlement that has outgrown the window" {
   expect camera.in_view().top_left.y.is_near(220, 1)
 }
 
+// Follows for one of the forest's seconds, as the page would at four frames a second.
+fn follow_for_a_second(edit camera: Camera, spread: Spread) {
+  for _ in 0..4 { camera.follow(spread, 0.25) }
+}
+
 // Follows the world for a while, and returns the number of seconds in which no mound was in view.
 fn seconds_lost(edit world: World, width: Int, height: Int, seconds: Int) -> Int {
   var camera = Camera.new(world.center(), width, height), lost = 0
   for _ in 0..seconds {
     world.run_for(1)
-    camera.drift_toward(world.spread(), 0.14)
+    follow_for_a_second(edit camera, spread_of(world))
 
     var is_any_in_view = false
     for id, place in world.habitat.sites {
@@ -75,11 +81,6 @@ test "the camera keeps a mound in view in a window of any shape, wherever settle
   lure_to(edit world, each(vec2(2300, 200), vec2(2300, 1400), vec2(100, 200)))
   (width, height) = each((320, 900), (390, 800), (844, 390), (1920, 500), (1440, 900))
   expect seconds_lost(edit world, width, height, 90) == 0
-}
-
-// Follows for one of the forest's seconds, as the page would at four frames a second.
-fn follow(edit camera: Camera, spread: Spread) {
-  for _ in 0..4 { camera.drift_toward(spread, 0.25 * 0.15) }
 }
 
 // The residents of the mounds whose middles are in a view.
@@ -120,7 +121,7 @@ test "the camera glides, and never shows under half of the ants that it could fo
     world.run_for(1)
     for k, edit camera in cameras {
       before = camera.in_view()
-      follow(edit camera, world.spread())
+      follow_for_a_second(edit camera, spread_of(world))
       view = camera.in_view()
       expect land.distance(view.top_left, before.top_left) < 300
 
@@ -149,13 +150,13 @@ test "the limit holds for any colony, wherever the viewer left the camera, and i
     var camera = Camera.new(random_place(edit rng), width, height), seconds_short = 0
     camera.move(Motion { x: 0, y: 0, scale: F64(land.random_between(edit rng, 0.5, 4.5)) })
     for _ in 0..60 {
-      follow(edit camera, spread)
+      follow_for_a_second(edit camera, spread)
       seconds_short = if is_under_half(homes, camera.in_view()) { seconds_short + 1 } else { 0 }
       expect seconds_short <= 20
     }
 
     before = camera.in_view()
-    follow(edit camera, spread)
+    follow_for_a_second(edit camera, spread)
     expect seconds_short == 0 and land.distance(camera.in_view().top_left, before.top_left) < 1
   }
 }
@@ -166,7 +167,7 @@ test "the camera doesn't swing between two groups that take turns to be a little
   for second in 0..300 {
     lead = if second / 15 % 2 == 0 { 40 } else { -40 }
     homes = [Home { at: west, residents: 500 + lead }, Home { at: east, residents: 500 - lead }]
-    follow(edit camera, Spread(homes, if lead > 0 { west } else { east }))
+    follow_for_a_second(edit camera, Spread(homes, if lead > 0 { west } else { east }))
     if second == 50 { settled = camera.in_view().top_left }
     if second > 50 { expect land.distance(camera.in_view().top_left, settled) < 2 }
   }
@@ -179,7 +180,7 @@ test "a colony that fits in the window is framed as recorded" {
   var views = List<Text>()
   while world.age() < 1200 {
     world.run_for(1)
-    follow(edit camera, world.spread())
+    follow_for_a_second(edit camera, spread_of(world))
     Camera2d { top_left, size } = camera.in_view()
     if world.age() % 240 == 0 {
       views.push([top_left.x, top_left.y, size.x].map(units => units.to_fixed(0)).join(" "))

@@ -1,7 +1,7 @@
 // Where a view has to be to hold the most ants. Places and sizes are in the land's units.
 import shading { Vec2, mix, saturate, vec2 }
 import ../life/land
-import ../life/world { Home }
+import ./settlement { Home }
 
 // A mound that's this near to the edge of the view may be partly cut off.
 const edge: Vec2 = vec2(80, 80)

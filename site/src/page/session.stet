@@ -12,6 +12,7 @@ import ./hand
 import ./manual { manual_for }
 import ./pace
 import ./report { Readiness, Report, TreeReport, report_on, report_on_food_runs, report_on_tree }
+import ./settlement
 import ./viewpoint
 
 // A hidden tab gets no frames, and shouldn't have to catch up on them afterward.
@@ -124,7 +125,7 @@ fn advance(edit game: Game, seconds: F32) {
   if game.world.age() != age { @report = report_on(game.world) }
   note_food_runs(game)
   if @chosen_suburb is none { hand.choose(none) }
-  viewpoint.update(game.world.spread(), seconds * F32(speed))
+  viewpoint.update(settlement.spread_of(game.world), seconds * F32(speed))
 }
 
 fn hear_tap(edit game: Game, tool: Tool, at: Vec2) {

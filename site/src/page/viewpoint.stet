@@ -1,9 +1,9 @@
 // The viewer's camera. It follows the settlement until they move it themselves.
 import shading { Vec2 }
 import extra/gestures { Motion }
-import ../life/world { Spread }
 import ./camera { Camera }
 import ./pace
+import ./settlement { Spread }
 
 pub var camera = Camera.new(Vec2.zero(), 1, 1)
 pub var is_following = true
@@ -20,8 +20,9 @@ pub fn start_at(center: Vec2) {
 pub fn update(spread: Spread, seconds: F32) {
   (width, height) = Window.size()
   @camera.resize(width, height)
-  share = if replace(edit @is_jump_due, false) { 1 } else { min(seconds * 0.15, 1) }
-  if @is_following { @camera.drift_toward(spread, share) }
+  is_jumping = replace(edit @is_jump_due, false)
+  if not @is_following { return }
+  if is_jumping { @camera.drift_toward(spread, 1) } else { @camera.follow(spread, seconds) }
 }
 
 pub fn toggle_following() {
