@@ -102,12 +102,12 @@ test "with a drop or without, she goes back to her own tree, and no nestmate fol
     set_out(edit habitat, 1, favorite: :tree(0)),
   ]
   for ant, edit worker in party { walk_home(edit worker, ant, edit habitat) }
-  expect habitat.colony.mounds[0].food == 1 and habitat.sites[0].news is none
+  expect habitat.colony.mounds[0].food == 1 and habitat.sites[0].last_find is none
   expect party.all(worker => worker.favorite == some(:tree(0)))
 
   // She may fetch a needle or two first.
   for _ in 0..1000 { party[0].step(0, edit habitat, 0.1) }
-  expect habitat.colony.harvested == 3 and habitat.sites[0].news == some(:tree(0))
+  expect habitat.colony.harvested == 3 and habitat.sites[0].last_find == some(:tree(0))
 }
 
 test "if her ruin vanishes, she walks to where it was, and leaves alone the mound that has its id" {

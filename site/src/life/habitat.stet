@@ -117,8 +117,10 @@ pub fn Habitat.survey(edit self, id: MoundId) {
       nearby.has(:neighbor(k)) == (k < other and @is_worth_a_visit(k, id))
     }
 
-    is_there = other != id and (mound.residents > 0 or mound.food > 0)
-    if is_there and @is_in_reach(other, id) { nearby.push(:neighbor(other)) }
+    has_ants_or_food = mound.residents > 0 or mound.food > 0
+    if other != id and has_ants_or_food and @is_in_reach(other, id) {
+      nearby.push(:neighbor(other))
+    }
   }
 
   @sites[id].nearby = nearby

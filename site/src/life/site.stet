@@ -30,7 +30,7 @@ pub data Site {
   sunlight: F32 = 0,
   recent_trade: F32 = 0,  // The drops that it has lately fetched from trees or passed to neighbors.
   nearby: List<Errand> = [],  // The trees and mounds that are within reach.
-  news: Errand? = none,  // Where the last forager who brought food home had found it.
+  last_find: Errand? = none,  // Where the last forager who brought food home had found it.
   food_run: FoodRun? = none,  // Where the viewer is sending its next workers.
 }
 

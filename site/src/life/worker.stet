@@ -165,8 +165,8 @@ fn Worker.reconsider(edit self, home: MoundId, edit habitat: Habitat) {
   neighbors = place.nearby.filter(errand => errand is :neighbor(_))
   @favorite = if not neighbors.is_empty() and habitat.rng.chance(0.25) {
     habitat.rng.choice(neighbors)
-  } else if place.news is some(news) and place.nearby.has(news) and habitat.rng.chance(0.6) {
-    news
+  } else if place.last_find is some(find) and place.nearby.has(find) and habitat.rng.chance(0.6) {
+    find
   } else {
     habitat.rng.choice(place.nearby)
   }
@@ -254,7 +254,7 @@ fn Worker.hug_trunk(edit self, foot: Vec2, growth: F32, seconds: F32) {
 
 fn Worker.come_home(edit self, ant: Size, edit habitat: Habitat) {
   entry = habitat.colony.ants[ant]
-  if entry.load == :food and not @is_sent { habitat.sites[entry.home].news = @favorite }
+  if entry.load == :food and not @is_sent { habitat.sites[entry.home].last_find = @favorite }
   habitat.colony.unload(ant)
   if @source.take() is some(from) {
     habitat.ledger.record(from, habitat.sites[entry.home].serial)

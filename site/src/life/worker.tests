@@ -21,11 +21,11 @@ fn run_errand(edit habitat: Habitat, errand: Errand) -> Worker {
   worker
 }
 
-test "a worker brings honeydew home from a tree, and spreads the news" {
+test "a worker brings honeydew home from a tree, and tells her nestmates where" {
   var habitat = bare_habitat()
   habitat.forest.trees.push(Tree { at: vec2(780, 520), species: :pine, growth: 1, honeydew: 1 })
   expect run_errand(edit habitat, :tree(0)).favorite == some(:tree(0))
-  expect habitat.colony.mounds[0].food == 1 and habitat.sites[0].news == some(:tree(0))
+  expect habitat.colony.mounds[0].food == 1 and habitat.sites[0].last_find == some(:tree(0))
 
   // That was the tree's only drop, so she gives up on it.
   expect run_errand(edit habitat, :tree(0)).favorite is none

@@ -27,7 +27,7 @@ pub fn Maps.exposure(self, at: Vec2) -> F32 {
   (1 - @cover.sample(at / land.extent).r * 0.92) * (0.3 + @openness(at) * 0.95)
 }
 
-pub fn chart_roads(network: Roads) -> Texture {
+pub fn texture_of_roads(network: Roads) -> Texture {
   pixels = network.patches.map(
     patch => byte_of(patch.traffic / (patch.traffic + 1.5)) | (byte_of(patch.wear) << 8)
   )
@@ -43,7 +43,7 @@ fn byte_of(share: F32) -> u32 { u32((share * 255).to_int_clamped(0, 255)) }
 // A round patch that fades out between two radii.
 data Blot { at: Vec2, inner: F32, outer: F32, canopy: F32 = 0, clearing: F32 = 0 }
 
-pub fn chart_cover(edit frame: Frame, woods: Forest, shadows: [Piece]) -> Texture {
+pub fn texture_of_cover(edit frame: Frame, woods: Forest, shadows: [Piece]) -> Texture {
   frame.render_to_texture(960, 600, transparent, (edit pass) => {
     pass.camera = Camera2d { top_left: Vec2.zero(), size: land.extent }
     draw_blots(edit pass, woods)

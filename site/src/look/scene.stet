@@ -16,7 +16,7 @@ import ./sky { Sky }
 import ./trees
 
 // The roads change slowly and are costly to send to the GPU, so they're sent only this often.
-const seconds_between_charts: F32 = 0.25
+const seconds_between_uploads: F32 = 0.25
 
 // What the viewer sees of the world, and when. `time` is in the viewer's seconds, so the wind
 // doesn't race when the ants are sped up.
@@ -33,20 +33,20 @@ pub type Scene {
   roads: Texture,
   undergrowth: gpu.Buffer<Plant>,
   swarm: gpu.Buffer<Flier>,
-  charted_at: F32 = 0,
+  uploaded_at: F32 = 0,
 }
 
 pub fn Scene.new(world: World) -> Scene {
   Scene {
-    roads: maps.chart_roads(world.habitat.roads),
+    roads: maps.texture_of_roads(world.habitat.roads),
     undergrowth: gpu.Buffer.of(plants.sow()),
     swarm: gpu.Buffer.of(air.fliers()),
   }
 }
 
 pub fn Scene.draw(edit self, canvas: HTMLCanvasElement, world: World, shot: Shot) {
-  if (shot.time - @charted_at).abs() > seconds_between_charts {
-    (@roads, @charted_at) = (maps.chart_roads(world.habitat.roads), shot.time)
+  if (shot.time - @uploaded_at).abs() > seconds_between_uploads {
+    (@roads, @uploaded_at) = (maps.texture_of_roads(world.habitat.roads), shot.time)
   }
 
   var frame = Frame.new(canvas)
@@ -54,22 +54,22 @@ pub fn Scene.draw(edit self, canvas: HTMLCanvasElement, world: World, shot: Shot
   domes = mounds.domes_of(world.habitat)
   woods = trees.woods_of(world.habitat.forest, sky, world.forest_age(shot.step_progress))
   figures = ants.figures_of(world, shot.step_progress, shot.chosen)
-  charts = Maps {
+  land_maps = Maps {
     roads: @roads,
-    cover: maps.chart_cover(edit frame, world.habitat.forest, woods.shadows),
+    cover: maps.texture_of_cover(edit frame, world.habitat.forest, woods.shadows),
   }
 
   picture = frame.render_to_texture(frame.width, frame.height, transparent, (edit pass) => {
     pass.camera = shot.camera
-    draw_floor(edit pass, charts, sky)
-    plants.draw(edit pass, @undergrowth, charts, sky)
+    draw_floor(edit pass, land_maps, sky)
+    plants.draw(edit pass, @undergrowth, land_maps, sky)
     rings.draw(edit pass, shot.rings, sky)
     mounds.draw(edit pass, domes, sky)
     ants.draw(edit pass, figures.walking, sky)
     trees.draw(edit pass, woods.trunks, sky)
     ants.draw(edit pass, figures.climbing, sky)
     trees.draw(edit pass, woods.crowns, sky)
-    air.draw(edit pass, @swarm, world.habitat.forest.clearings, charts, sky)
+    air.draw(edit pass, @swarm, world.habitat.forest.clearings, land_maps, sky)
   })
 
   frame.render_to_screen(black, (edit pass) => {
@@ -77,10 +77,10 @@ pub fn Scene.draw(edit self, canvas: HTMLCanvasElement, world: World, shot: Shot
   })
 }
 
-fn draw_floor(edit pass: RenderPass, charts: Maps, sky: Sky) {
+fn draw_floor(edit pass: RenderPass, land_maps: Maps, sky: Sky) {
   pass.fill(pixel => {
     at = pixel.position_2d()
-    ground.color_at(at, charts, sky) * sky.light(ground.exposure_at(at, charts, sky))
+    ground.color_at(at, land_maps, sky) * sky.light(ground.exposure_at(at, land_maps, sky))
   })
 }
 
