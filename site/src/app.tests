@@ -1,5 +1,5 @@
 // The page as a whole: how it opens, its figures and its controls.
-import test_tabs { css, wait }
+import test_tabs { becomes_true, css, wait }
 import ./page/report { report_on }
 import ./page/supplies
 import ./viewing
@@ -21,6 +21,24 @@ test "unless less motion is asked for, the page opens playing, following, and wi
   // That's half way through second 239.
   wait(10500ms)
   expect page.tally() == ["1,313", "10", "9", "0"]
+}
+
+test "README.md's walk through the page goes as it says, early or late in the first minute" {
+  set_time_limit(16m)
+  page = viewing.open(width: 1280, height: 800, reduces_motion: false)
+  tab = page.tab
+  tab.set_frame_rate(4)
+  wait(each(1s, 30s, 60s))
+  tab.press("p")
+  tab.click(css(".sign", text: "Bilberry End"))
+  tab.press("s")
+  expect page.card() == "Bilberry End" and not page.arrows().is_empty()
+
+  tab.click("Send for food")
+  wait(300ms)
+  expect tab.has_text(css(".send"), ": 20 to go")
+  tab.press("p")
+  expect becomes_true(10s, () => not tab.has_text(css(".send"), ": 20 to go"))
 }
 
 test "the page counts the colony, and puts a sign under each mound" {
